@@ -1,0 +1,43 @@
+// What one line of a listing says about a file, and why a line may be refused.
+
+import time { Date, TimeOfDay }
+
+pub data Entry {
+  name: Text,
+  kind: Kind,
+  size: Int,  // in bytes
+  modified: Modified,
+  permissions: Int? = none,  // Unix mode bits, such as 0o755
+  link_count: Int? = none,
+  owner: Text? = none,
+  group: Text? = none,
+}
+
+pub type Kind = file | directory | link | pipe | socket | other
+
+// A time on the clock of the machine that made the listing.
+pub data Modified {
+  date: Date,
+  time: TimeOfDay? = none,  // none if the precision is :day
+  precision: Precision,
+  year_source: YearSource = :printed,
+}
+
+// The smallest unit that the listing showed.
+pub type Precision = day | minute
+
+pub type YearSource = printed | restored
+
+pub type Problem = unknown_format | no_date | impossible_date | bad_size | no_name
+
+Problem is Shown {
+  fn text(self) -> LogLine {
+    match self {
+      :unknown_format => "it isn't in a known listing style"
+      :no_date => "it has no date in a known form"
+      :impossible_date => "its date or time doesn't exist"
+      :bad_size => "its size can't be read"
+      :no_name => "it has no name"
+    }
+  }
+}
