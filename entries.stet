@@ -7,7 +7,8 @@ pub data Entry {
   kind: Kind,
   size: Int,  // in bytes
   modified: Modified,
-  permissions: Int? = none,  // Unix mode bits, such as 0o755
+  link_target: Text? = none,  // none unless it's a link whose target was shown
+  permissions: Int? = none,   // Unix mode bits, such as 0o755
   link_count: Int? = none,
   owner: Text? = none,
   group: Text? = none,
@@ -28,7 +29,7 @@ pub type Precision = day | minute
 
 pub type YearSource = printed | restored
 
-pub type Problem = unknown_format | no_date | impossible_date | bad_size | no_name
+pub type Problem = unknown_format | no_date | impossible_date | bad_size | no_name | ambiguous_link
 
 Problem is Shown {
   fn text(self) -> LogLine {
@@ -38,6 +39,7 @@ Problem is Shown {
       :impossible_date => "its date or time doesn't exist"
       :bad_size => "its size can't be read"
       :no_name => "it has no name"
+      :ambiguous_link => "it isn't clear where the link's name ends and its target begins"
     }
   }
 }

@@ -7,6 +7,7 @@
 
 import ./dates { ListingDay, PrintedDate }
 import ./entries { Entry, Problem }
+import ./links { Named }
 import ./modes
 import ./unix_dates { read_date }
 import ./words { Cursor, starts_with_digit }
@@ -23,13 +24,20 @@ pub fn parse_line(line: Str, listed: ListingDay) -> Entry {
   details = read_details(columns.details) else fail Problem.no_date
   modified = columns.date.resolve(listed) else fail Problem.impossible_date
   size = columns.size.parse_digits(10) else fail Problem.bad_size
-  if columns.name.is_empty() { fail Problem.no_name }
+  named = if mode.kind == :link {
+    links.split_at_arrow(columns.name, size)
+  } else {
+    Named { name: columns.name }
+  }
+
+  if named.name.is_empty() { fail Problem.no_name }
 
   Entry {
-    name: columns.name,
+    name: named.name,
     kind: mode.kind,
     size,
     modified,
+    link_target: named.target,
     permissions: mode.permissions,
     link_count: details.link_count,
     owner: details.owner,
