@@ -3,8 +3,8 @@
 // Readers recognize a date by its shape alone, and it's checked here. If they passed over
 // February 30 instead, they could take a date in the file's name for the file's own.
 
-import time { Date, TimeOfDay }
-import ./entries { Modified }
+import time { Date, Offset, TimeOfDay }
+import ./entries { Modified, Precision }
 import ./words { digits }
 import ./years
 
@@ -12,12 +12,30 @@ pub data ListingDay { date: Date, slack_days: Size }
 
 pub data PrintedDate { year: PrintedYear, month: Int, day: Int, time: PrintedTime? = none }
 pub type PrintedYear = omitted | full(Int)
-pub data PrintedTime { hour: Int, minute: Int }
 
-// Reads H:MM or HH:MM.
+pub data PrintedTime {
+  hour: Int,
+  minute: Int,
+  second: Int? = none,
+  nanosecond: Int? = none,
+  utc_offset: Offset? = none,
+}
+
+// Reads H:MM or HH:MM, which may go on with :SS and then a fraction.
 pub fn read_time(word: Str) -> PrintedTime? {
-  (hour, minute) = word.cut(':')
-  PrintedTime { hour: try digits(hour, 1, 2), minute: try digits(try minute, 2, 2) }
+  (hour, after_hour) = word.cut(':')
+  (minute, after_minute) = (try after_hour).cut(':')
+  var printed = PrintedTime { hour: try digits(hour, 1, 2), minute: try digits(minute, 2, 2) }
+  (second, after_second) = (after_minute else return printed).cut('.')
+  printed.second = try digits(second, 2, 2)
+  fraction = after_second else return printed
+  if fraction.is_empty() { return none }
+  printed.nanosecond = try digits(fraction.pad_end(9, '0'), 9, 9)
+  printed
+}
+
+fn PrintedTime.precision(self) -> Precision {
+  if @nanosecond is not none { :subsecond } else if @second is not none { :second } else { :minute }
 }
 
 // Returns none if there's no such date or time.
@@ -32,8 +50,11 @@ pub fn PrintedDate.resolve(self, listed: ListingDay) -> Modified? {
   }
 
   if @time is some(printed) {
-    modified.time = try TimeOfDay.of(printed.hour, printed.minute, 0)
-    modified.precision = :minute
+    whole_seconds = try TimeOfDay.of(printed.hour, printed.minute, printed.second else 0)
+    modified.nanosecond = printed.nanosecond else 0
+    modified.time = whole_seconds.plus(Duration.from_ms(modified.nanosecond / 1_000_000))
+    modified.utc_offset = printed.utc_offset
+    modified.precision = printed.precision()
   }
 
   modified

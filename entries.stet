@@ -1,6 +1,6 @@
 // What one line of a listing says about a file, and why a line may be refused.
 
-import time { Date, TimeOfDay }
+import time { Date, Offset, TimeOfDay }
 
 pub data Entry {
   name: Text,
@@ -20,12 +20,14 @@ pub type Kind = file | directory | link | pipe | socket | other
 pub data Modified {
   date: Date,
   time: TimeOfDay? = none,  // none if the precision is :day
+  nanosecond: Int = 0,  // the whole fraction of the second, since `time` stops at milliseconds
+  utc_offset: Offset? = none,  // in minutes east of UTC, if the listing showed it
   precision: Precision,
   year_source: YearSource = :printed,
 }
 
 // The smallest unit that the listing showed.
-pub type Precision = day | minute
+pub type Precision = day | minute | second | subsecond
 
 pub type YearSource = printed | restored
 

@@ -1,19 +1,33 @@
 // Recognizes the date column of a Unix listing.
 
-import time
+import time { Offset }
 import ./dates { PrintedDate, read_time }
 import ./words { Cursor, digits }
 
 // Reads a date if one comes next, and returns it with a cursor at the start of the name.
 pub fn read_date(start: Cursor) -> (PrintedDate, Cursor)? {
   var cursor = start
-  month = try month_number(cursor.word())
-  day = try digits(cursor.word(), 1, 2)
-  date = try read_year_or_time(edit cursor, month, day)
+  first = cursor.word()
+  date = if month_number(first) is some(month) {
+    day = try digits(cursor.word(), 1, 2)
+    try read_year_or_time(edit cursor, month, day)
+  } else if digits(first, 1, 2) is some(day) {
+    month = try month_number(cursor.word())
+    try read_year_or_time(edit cursor, month, day)
+  } else {
+    try read_numeric_date(edit cursor, first)
+  }
+
   cursor.skip_padding(1)
   (date, cursor)
 }
 
+fn month_number(word: Str) -> Int? {
+  if word.size != 3 { return none }
+  1 + try time.month_names.find_where(name => word.equals_no_case_ascii(name.first_bytes(3)))
+}
+
+// Reads what follows "Jan 5" or "5 Jan".
 fn read_year_or_time(edit cursor: Cursor, month: Int, day: Int) -> PrintedDate? {
   gap = cursor.gap()
   word = cursor.word()
@@ -23,10 +37,65 @@ fn read_year_or_time(edit cursor: Cursor, month: Int, day: Int) -> PrintedDate? 
     return PrintedDate { year: :full(year), month, day }
   }
 
-  PrintedDate { year: :omitted, month, day, time: try read_time(word) }
+  var date = PrintedDate { year: :omitted, month, day, time: try read_time(word) }
+
+  // BSD's ls -T puts the year after the seconds. After minutes alone, a number starts the name.
+  if date.time?.second is not none
+      and read_optional(edit cursor, next => digits(next, 4, 4)) is some(year) {
+    date.year = :full(year)
+  }
+
+  date
 }
 
-fn month_number(word: Str) -> Int? {
-  if word.size != 3 { return none }
-  1 + try time.month_names.find_where(name => word.equals_no_case_ascii(name.first_bytes(3)))
+// Reads YYYY-MM-DD or rsync's YYYY/MM/DD, with or without a time, or MM-DD with one.
+fn read_numeric_date(edit cursor: Cursor, word: Str) -> PrintedDate? {
+  (first, after_first) = word.cut_in(date_separators)
+  (second, after_second) = (try after_first).cut_in(date_separators)
+  third = after_second else return PrintedDate {
+    year: :omitted,
+    month: try digits(first, 2, 2),
+    day: try digits(second, 2, 2),
+    time: try read_time(cursor.word()),
+  }
+
+  var date = PrintedDate {
+    year: :full(try digits(first, 4, 4)),
+    month: try digits(second, 2, 2),
+    day: try digits(third, 2, 2),
+  }
+
+  // GNU's iso style pads a date that has no time.
+  if cursor.gap() > 1 {
+    cursor.skip_padding(1)
+    return date
+  }
+
+  var printed = read_optional(edit cursor, read_time) else return date
+
+  // Only the full-iso style has an offset, and it always has a fraction too.
+  if printed.nanosecond is not none { printed.utc_offset = read_optional(edit cursor, read_offset) }
+  date.time = printed
+  date
+}
+
+const date_separators = ascii_set("-/")
+
+// Reads +HHMM or -HHMM.
+fn read_offset(word: Str) -> Offset? {
+  unsigned = try (word.strip_prefix("+") else word.strip_prefix("-"))
+  number = try digits(unsigned, 4, 4)
+  if number % 100 >= 60 { return none }
+  minutes = number / 100 * 60 + number % 100
+  Offset.of(if word.starts_with("-") { -minutes } else { minutes })
+}
+
+// Reads a part that only some styles have. The line's last word is left to be the name.
+fn read_optional<T: Plain>(edit cursor: Cursor, parse: fn(Str) -> T?) -> T? {
+  var ahead = cursor
+  if ahead.gap() != 1 { return none }
+  value = try parse(ahead.word())
+  if ahead.rest().size <= 1 { return none }
+  cursor = ahead
+  value
 }
