@@ -9,6 +9,7 @@ import ./unix
 
 pub type Entry = entries.Entry
 pub type Kind = entries.Kind
+pub type FileSize = entries.FileSize
 pub type Modified = entries.Modified
 pub type Precision = entries.Precision
 pub type YearSource = entries.YearSource

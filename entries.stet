@@ -5,7 +5,7 @@ import time { Date, Offset, TimeOfDay }
 pub data Entry {
   name: Text,
   kind: Kind,
-  size: Int,  // in bytes
+  size: FileSize?,  // none for a device
   modified: Modified,
   link_target: Text? = none,  // none unless it's a link whose target was shown
   permissions: Int? = none,   // Unix mode bits, such as 0o755
@@ -14,7 +14,16 @@ pub data Entry {
   group: Text? = none,
 }
 
-pub type Kind = file | directory | link | pipe | socket | other
+pub type Kind = file | directory | link | block_device | char_device | pipe | socket | other
+
+// A size in bytes. It's rounded if it was printed with a unit, as in 1.5K.
+pub type FileSize = exact(Int) | rounded(Int)
+
+pub fn FileSize.bytes(self) -> Int {
+  match self {
+    :exact(bytes) | :rounded(bytes) => bytes
+  }
+}
 
 // A time on the clock of the machine that made the listing.
 pub data Modified {

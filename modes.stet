@@ -2,26 +2,30 @@
 
 import ./entries { Kind }
 
-pub data Mode { kind: Kind, permissions: Int }
+// A wide link count may run into the mode, with no space between them.
+pub data Mode { kind: Kind, permissions: Int, link_count: Str }
 
 // These follow the permissions of a file that has an access list or extended attributes.
 const markers = ascii_set("+@.")
 
 pub fn read_mode(word: Str) -> Mode? {
-  letters = word.trim_end_chars(markers).bytes
-  if letters.size != 10 { return none }
+  letters = (try word.slice(0, 10)).bytes
+  link_count = (try word.slice(10, word.size)).trim_start_chars(markers)
+  if not link_count.bytes.all(byte => byte.is_digit()) { return none }
   user = try read_triple(letters[1], letters[2], letters[3], 's')
   group = try read_triple(letters[4], letters[5], letters[6], 's')
   others = try read_triple(letters[7], letters[8], letters[9], 't')
   special = user.special * 4 + group.special * 2 + others.special
   permissions = special * 0o1000 + user.access * 0o100 + group.access * 0o10 + others.access
-  Mode { kind: try kind_of(letters[0]), permissions }
+  Mode { kind: try kind_of(letters[0]), permissions, link_count }
 }
 
 table kind_of(letter: u8) -> Kind? {
   '-'        => :file
   'd'        => :directory
   'l'        => :link
+  'b'        => :block_device
+  'c'        => :char_device
   'p'        => :pipe
   's'        => :socket
   'D' or 'w' => :other  // a Solaris door or a BSD whiteout

@@ -6,9 +6,10 @@
 // The date is found first. The size is just before it, and the name is all that comes after it.
 
 import ./dates { ListingDay, PrintedDate }
-import ./entries { Entry, Problem }
+import ./entries { Entry, FileSize, Kind, Problem }
 import ./links { Named }
-import ./modes
+import ./modes { Mode }
+import ./sizes { read_size }
 import ./unix_dates { read_date }
 import ./words { Cursor, starts_with_digit }
 
@@ -19,13 +20,13 @@ data Details { link_count: Int?, owner: Text?, group: Text? }
 
 pub fn parse_line(line: Str, listed: ListingDay) -> Entry {
   var cursor = Cursor(line)
-  mode = modes.read_mode(cursor.word()) else fail Problem.unknown_format
-  columns = find_columns(cursor) else fail Problem.no_date
+  mode = find_mode(edit cursor) else fail Problem.unknown_format
+  columns = find_columns(cursor, mode) else fail Problem.no_date
   details = read_details(columns.details) else fail Problem.no_date
   modified = columns.date.resolve(listed) else fail Problem.impossible_date
-  size = columns.size.parse_digits(10) else fail Problem.bad_size
+  size = size_of(mode.kind, columns.size)
   named = if mode.kind == :link {
-    links.split_at_arrow(columns.name, size)
+    links.split_at_arrow(columns.name, if size is some(:exact(bytes)) { bytes } else { none })
   } else {
     Named { name: columns.name }
   }
@@ -45,9 +46,20 @@ pub fn parse_line(line: Str, listed: ListingDay) -> Entry {
   }
 }
 
+// An inode number and a block count may come first, as in ls -lis.
+fn find_mode(edit cursor: Cursor) -> Mode? {
+  for _ in 0..3 {
+    word = cursor.word()
+    if read_size(word) is none { return modes.read_mode(word) }
+  }
+
+  none
+}
+
 // Anchors on the first date in the line, since any later one is part of the name.
-fn find_columns(after_mode: Cursor) -> Columns? {
+fn find_columns(after_mode: Cursor, mode: Mode) -> Columns? {
   var cursor = after_mode, details = List<Str>()
+  if not mode.link_count.is_empty() { details.push(mode.link_count) }
   loop {
     word = cursor.word()
     if word.is_empty() { return none }
@@ -59,8 +71,17 @@ fn find_columns(after_mode: Cursor) -> Columns? {
       }
     }
 
-    details.push(word)
+    // The first half of a device's "8, 1" isn't an owner or a group.
+    if not (is_device(mode.kind) and word.ends_with(",")) { details.push(word) }
   }
+}
+
+fn is_device(kind: Kind) -> Bool { kind is :block_device | :char_device }
+
+// A device has its numbers in this column, and no size.
+fn size_of(kind: Kind, word: Str) -> FileSize? {
+  if is_device(kind) and starts_with_digit(word) { return none }
+  read_size(word) else fail Problem.bad_size
 }
 
 // A group may have spaces, as in "domain users", but a number among its later words means that the

@@ -6,7 +6,7 @@ test "every column of a recent entry is read" {
   expect entry("-rw-r--r--  2 ann  staff  2048 Dec 24 18:05 notes.txt") == Entry {
     name: "notes.txt",
     kind: :file,
-    size: 2048,
+    size: :exact(2048),
     modified: Modified {
       date: on("2026-12-24"),
       time: TimeOfDay.of(18, 5, 0),
@@ -45,13 +45,13 @@ test "the link count, the owner and the group may be missing" {
   for (details, link_count, owner, group) in cases {
     found = entry("-rw-r--r-- {details} 12 Jan  5 12:00 a b")
     expect (found.link_count, found.owner, found.group) == (link_count, owner, group)
-    expect found.size == 12 and found.name == "a b"
+    expect found.size == :exact(12) and found.name == "a b"
   }
 }
 
 test "an owner who is named like a month isn't the date" {
   found = entry("-rw-r--r-- 1 jan 20 2048 Mar  5 12:00 a")
-  expect found.owner == "jan" and found.group == "20" and found.size == 2048
+  expect found.owner == "jan" and found.group == "20" and found.size == :exact(2048)
   expect found.modified.date == on("2026-03-05") and found.name == "a"
 }
 
@@ -98,4 +98,14 @@ test "a date in the name never stands in for a bad one" {
   expect entry(
     "-rw-r--r-- 1 {each("", "ann staff")} 1 Okt  5 12:00 7 Feb  3  2020 a"
   ) fails :no_date
+}
+
+test "an inode number and a block count may come first" {
+  found = entry("{each("  131 ", "131 4.0K ", "8 ")}-rw-r--r-- 2 ann staff 12 Jan  5 12:00 a")
+  expect found.link_count == 2 and found.size == :exact(12) and found.name == "a"
+}
+
+test "the link count may run into the mode" {
+  found = entry("drwxr-xr-x{each("", "+")}1024 1000 20 12 Jan  5 12:00 a")
+  expect found.link_count == 1024 and found.owner == "1000" and found.group == "20"
 }

@@ -21,7 +21,7 @@ test "each style gives its date and its precision" {
   for (printed, date, time, precision, year_source) in cases {
     found = dated("{printed} a b")
     expect found.modified == Modified { date: on(date), time, precision, year_source }
-    expect found.size == 12 and found.name == "a b"
+    expect found.size == :exact(12) and found.name == "a b"
   }
 }
 

@@ -1,0 +1,30 @@
+import dirlisting { FileSize }
+import ./helpers { entry }
+
+fn size(word: Str) -> FileSize? { entry("-rw-r--r-- 1 ann staff {word} Jan  5 12:00 a").size }
+
+test "a size in bytes is exact" {
+  expect size(each("1234567", "1,234,567", "1.234.567")) == :exact(1_234_567)
+  expect size("512B") == :exact(512)
+  expect size("9,223,372,036,854,775,807") == :exact(Int.max_value())
+}
+
+test "a size with a unit is rounded" {
+  expect size(each("1.5K", "1,5K")) == :rounded(1536)
+  expect size("1.5k") == :rounded(1500)
+  expect size("20M") == :rounded(20 << 20)
+  expect size("7.5E")?.bytes() == 15 << 59
+}
+
+test "a size that's malformed or too large is refused" {
+  expect size(each("1,23", "1234,567", "1.5", "K", "1.K", "1X", "-1", "?")) fails :bad_size
+  expect size(each("8E", "9,223,372,036,854,775,808")) fails :bad_size
+}
+
+test "a device's numbers are neither its size nor its group" {
+  (letter, kind) = each(("b", dirlisting.Kind.block_device), ("c", dirlisting.Kind.char_device))
+  numbers = each("8,   1", "8,100", "0x1000005")
+  found = entry("{letter}rw-rw---- 1 root disk {numbers} Jan  5 12:00 sda1")
+  expect found.kind == kind and found.size is none
+  expect found.group == "disk" and found.name == "sda1"
+}
