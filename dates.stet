@@ -11,7 +11,7 @@ import ./years
 pub data ListingDay { date: Date, slack_days: Size }
 
 pub data PrintedDate { year: PrintedYear, month: Int, day: Int, time: PrintedTime? = none }
-pub type PrintedYear = omitted | full(Int)
+pub type PrintedYear = omitted | two_digits(Int) | full(Int)
 
 pub data PrintedTime {
   hour: Int,
@@ -42,6 +42,11 @@ fn PrintedTime.precision(self) -> Precision {
 pub fn PrintedDate.resolve(self, listed: ListingDay) -> Modified? {
   var modified = match @year {
     :full(year) => Modified { date: try Date.of(year, @month, @day), precision: :day }
+    :two_digits(year) => Modified {
+      date: try Date.of(years.restore_century(year, listed.date), @month, @day),
+      precision: :day,
+      year_source: :century_restored,
+    }
     :omitted => Modified {
       date: try years.restore_year(@month, @day, listed.date, listed.slack_days),
       precision: :day,

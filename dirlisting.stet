@@ -6,6 +6,7 @@ import time { Date }
 import ./dates { ListingDay }
 import ./entries
 import ./unix
+import ./windows
 
 pub type Entry = entries.Entry
 pub type Kind = entries.Kind
@@ -13,14 +14,25 @@ pub type FileSize = entries.FileSize
 pub type Modified = entries.Modified
 pub type Precision = entries.Precision
 pub type YearSource = entries.YearSource
+pub type Style = entries.Style
 pub type Problem = entries.Problem
+pub type DateOrder = windows.DateOrder
 
 // One day covers a server whose time zone is ahead of the caller's.
 pub const default_slack_days = 1
 
 // Parses one entry, given without its line ending. A date with no year gets the latest one that
 // puts it no more than `slack_days` after `listed_on`, the day on which the listing was made.
-pub fn parse_line(line: Str, listed_on: Date, slack_days: Size = default_slack_days) -> Entry
-    fails Problem {
-  unix.parse_line(line, ListingDay { date: listed_on, slack_days })
+pub fn parse_line(
+  line: Str,
+  listed_on: Date,
+  slack_days: Size = default_slack_days,
+  date_order: DateOrder = :month_first,
+) -> Entry fails Problem {
+  listed = ListingDay { date: listed_on, slack_days }
+  if windows.has_style(line) {
+    windows.parse_line(line, listed, date_order)
+  } else {
+    unix.parse_line(line, listed)
+  }
 }

@@ -5,14 +5,17 @@ import time { Date, Offset, TimeOfDay }
 pub data Entry {
   name: Text,
   kind: Kind,
-  size: FileSize?,  // none for a device
+  size: FileSize?,  // none for a device, or for a directory or a link on Windows
   modified: Modified,
   link_target: Text? = none,  // none unless it's a link whose target was shown
-  permissions: Int? = none,   // Unix mode bits, such as 0o755
+  style: Style,
+  permissions: Int? = none,  // Unix mode bits, such as 0o755
   link_count: Int? = none,
   owner: Text? = none,
   group: Text? = none,
 }
+
+pub type Style = unix | windows
 
 pub type Kind = file | directory | link | block_device | char_device | pipe | socket | other
 
@@ -38,7 +41,8 @@ pub data Modified {
 // The smallest unit that the listing showed.
 pub type Precision = day | minute | second | subsecond
 
-pub type YearSource = printed | restored
+// The year is :restored if the listing had none, and :century_restored if it had two digits.
+pub type YearSource = printed | century_restored | restored
 
 pub type Problem = unknown_format | no_date | impossible_date | bad_size | no_name | ambiguous_link
 

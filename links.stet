@@ -13,12 +13,41 @@ pub fn split_at_arrow(text: Str, link_size: Int?) -> Named {
   if text.cut_last_text(arrow).0.size == name.size { return Named { name, target } }
 
   // A guess would give the name of a file that isn't there.
-  split_by_size(text, link_size else fail Problem.ambiguous_link) else fail Problem.ambiguous_link
+  size = link_size else fail Problem.ambiguous_link
+  split_at(text, text.size - size, arrow) else fail Problem.ambiguous_link
 }
 
-fn split_by_size(text: Str, target_size: Int) -> Named? {
-  if not 0 < target_size <= text.size { return none }
-  start = text.size - target_size
+// Splits Windows's "name [target]". Either side may have brackets of its own. A name can't have a
+// backslash or a colon, so the target has begun by the first of those. If that leaves several
+// places to split, the target is taken to be the part whose brackets pair up.
+pub fn split_at_bracket(text: Str) -> Named {
+  inner = text.strip_suffix("]") else return Named { name: text }
+  (head, _) = inner.cut_in(never_in_windows_name)
+  (first, after_first) = head.cut_text(" [")
+  if after_first is none { return Named { name: text } }
+  start = if head.count(" [") == 1 { first.size + 2 } else { after_unclosed_bracket(inner) }
+  if start > head.size { fail Problem.ambiguous_link }
+  split_at(inner, start, " [") else fail Problem.ambiguous_link
+}
+
+const never_in_windows_name = ascii_set("\\:")
+
+// Returns the position after the last [ that nothing closes.
+fn after_unclosed_bracket(text: Str) -> Size {
+  var depth = 0
+  for at, byte in reverse text.bytes {
+    if byte == ']' { depth += 1 }
+    if byte == '[' {
+      if depth == 0 { return at + 1 }
+      depth -= 1
+    }
+  }
+
+  fail Problem.ambiguous_link
+}
+
+// Splits where the target starts, if the separator comes just before that.
+fn split_at(text: Str, start: Int, separator: Str) -> Named? {
   before = try text.slice(0, start)
-  Named { name: try before.strip_suffix(arrow), target: try text.slice(start, text.size) }
+  Named { name: try before.strip_suffix(separator), target: try text.slice(start, text.size) }
 }

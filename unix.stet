@@ -39,6 +39,7 @@ pub fn parse_line(line: Str, listed: ListingDay) -> Entry {
     size,
     modified,
     link_target: named.target,
+    style: :unix,
     permissions: mode.permissions,
     link_count: details.link_count,
     owner: details.owner,

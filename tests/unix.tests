@@ -13,6 +13,7 @@ test "every column of a recent entry is read" {
       precision: :minute,
       year_source: :restored,
     },
+    style: :unix,
     permissions: 0o644,
     link_count: 2,
     owner: "ann",
