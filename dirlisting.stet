@@ -5,9 +5,13 @@ pub module
 import time { Date }
 import ./dates { ListingDay }
 import ./entries
+import ./listings
 import ./unix
 import ./windows
 
+pub type Listing = listings.Listing
+pub type Section = listings.Section
+pub type BadLine = listings.BadLine
 pub type Entry = entries.Entry
 pub type Kind = entries.Kind
 pub type FileSize = entries.FileSize
@@ -21,8 +25,39 @@ pub type DateOrder = windows.DateOrder
 // One day covers a server whose time zone is ahead of the caller's.
 pub const default_slack_days = 1
 
-// Parses one entry, given without its line ending. A date with no year gets the latest one that
-// puts it no more than `slack_days` after `listed_on`, the day on which the listing was made.
+// Parses a whole listing, and fails at the first line that can't be read. A date with no year gets
+// the latest one that puts it no more than `slack_days` after `listed_on`, the day on which the
+// listing was made. `date_order` is for Windows dates such as 01/05/2027.
+pub fn parse(
+  text: Str,
+  listed_on: Date,
+  slack_days: Size = default_slack_days,
+  date_order: DateOrder = :month_first,
+) -> Listing fails BadLine {
+  listings.read_listing(
+    text,
+    line => parse_line(line, listed_on, slack_days, date_order),
+    bad => { fail bad },
+  )
+}
+
+// Like `parse`, but it carries on past the lines that can't be read, and returns those too.
+pub fn parse_lossy(
+  text: Str,
+  listed_on: Date,
+  slack_days: Size = default_slack_days,
+  date_order: DateOrder = :month_first,
+) -> (Listing, List<BadLine>) {
+  var skipped = List<BadLine>()
+  listing = listings.read_listing(
+    text,
+    line => parse_line(line, listed_on, slack_days, date_order),
+    bad => skipped.push(bad),
+  )
+  (listing, skipped)
+}
+
+// Parses one entry, given without its line ending. A total or a heading isn't an entry.
 pub fn parse_line(
   line: Str,
   listed_on: Date,

@@ -18,6 +18,12 @@ data Columns { details: List<Str>, size: Str, date: PrintedDate, name: Str }
 
 data Details { link_count: Int?, owner: Text?, group: Text? }
 
+// Says whether the line begins as an entry does, even if the rest of it can't be read.
+pub fn has_style(line: Str) -> Bool {
+  var cursor = Cursor(line)
+  find_mode(edit cursor) is not none
+}
+
 pub fn parse_line(line: Str, listed: ListingDay) -> Entry {
   var cursor = Cursor(line)
   mode = find_mode(edit cursor) else fail Problem.unknown_format

@@ -1,0 +1,80 @@
+import dirlisting { BadLine }
+import ./helpers { on, today }
+
+// Returns each section's heading and the names under it.
+fn outline(text: Str) -> List<(Text?, List<Text>)> {
+  listing = dirlisting.parse(text, today)
+  listing.sections.map(section => (section.path, section.entries.map(entry => entry.name)))
+}
+
+fn file(name: Str) -> Text { "-rw-r--r-- 1 ann staff 1 Jan  5 12:00 {name}" }
+
+test "a plain listing is one section, whatever its line endings" {
+  lines: List<Text> = ["total {each("8", "4.0K")}", file("a "), file("b:")]
+  ending = each("\n", "\r\n")
+  text = each("", "\u{feff}") + lines.join(ending) + if each(true, false) { ending } else { "" }
+  expect outline(text) == [(none, ["a ", "b:"])]
+}
+
+test "an empty directory has no entries" {
+  expect outline(each("", "\r\n", "total 0\n")) == [(none, [])]
+}
+
+test "a name keeps its own carriage return" {
+  expect outline("total 0\n{file("Icon\r")}\n") == [(none, ["Icon\r"])]
+  expect outline("total 0\r\n{file("Icon\r")}\r\n") == [(none, ["Icon\r"])]
+  expect outline("total 0\n{file("a")}\r\n{file("b")}\r\n") == [(none, ["a", "b"])]
+}
+
+test "each heading begins a section" {
+  text = ".:\ntotal 4\n{file("a")}\n\n./x: y:\ntotal 0\n\n2020-01-05 trip:\n{file("b")}\n./z:\n"
+  expect outline(text) == [(".", ["a"]), ("./x: y", []), ("2020-01-05 trip", ["b"]), ("./z", [])]
+  expect dirlisting.parse(text, today).entries().map(entry => entry.name) == ["a", "b"]
+}
+
+test "an entry that ends in a colon isn't a heading" {
+  expect outline("{file("a:")}\n\n{file("b:")}") == [(none, ["a:", "b:"])]
+  expect outline("-rw-r--r-- 1 ann staff 1 Okt  5 12:00 a:") fails BadLine { problem: :no_date, .. }
+  expect outline(file("two\nlines:")) fails BadLine { number: 2, .. }
+}
+
+test "dir's banners and totals are passed over" {
+  lines: List<Str> = [
+    " Volume in drive C has no label.",
+    " Volume Serial Number is 1A2B-3C4D",
+    "",
+    ` Directory of C:\My Work`,
+    "",
+    "01/05/2027  03:26 PM    <DIR>          .",
+    "01/05/2027  03:26 PM             1,024 a.txt",
+    "               1 File(s)          1,024 bytes",
+    "",
+    "     Total Files Listed:",
+    "               1 File(s)          1,024 bytes",
+    "               1 Dir(s)  80,123,456,789 bytes free",
+  ]
+
+  expect outline(lines.join("\r\n")) == [(`C:\My Work`, [".", "a.txt"])]
+}
+
+test "a bad line fails the listing, unless the caller chooses to carry on" {
+  denied = "ls: cannot open directory 'x': Permission denied"
+  text = "total 8\n{file("a")}\n{denied}\n{file("")}\n{file("b")}\n"
+  expect dirlisting.parse(text, today) fails BadLine { number: 3, problem: :unknown_format, .. }
+
+  (listing, skipped) = dirlisting.parse_lossy(text, today)
+  expect listing.entries().map(entry => entry.name) == ["a", "b"]
+  expect skipped == [
+    BadLine { number: 3, line: denied, problem: :unknown_format },
+    BadLine { number: 4, line: file(""), problem: :no_name },
+  ]
+
+  expect "{skipped[1]}" == "line 4 of the listing can't be read: it has no name"
+}
+
+test "the slack and the date order reach every line" {
+  text = "-rw-r--r-- 1 ann staff 1 Jan 15 12:00 a\n02/03/2020  15:26  1 b"
+  listing = dirlisting.parse(text, today, 7, :day_first)
+  expect listing.entries().map(entry => entry.modified.date) == [on("2027-01-15"), on("2020-03-02")]
+  expect dirlisting.parse_lossy(text, today, 7, :day_first) == (listing, [])
+}
