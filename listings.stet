@@ -34,11 +34,12 @@ pub fn read_listing<E>(
       continue
     }
 
-    if read_heading(bare, follows_blank) is some(path) {
-      finished = replace(edit current, Section { path })
-      if finished.path is not none or not finished.entries.is_empty() { sections.push(finished) }
-    } else {
-      current.entries.push(parse_entry(line)) catch problem {
+    // An entry may look like a heading, so it's tried first.
+    current.entries.push(parse_entry(line)) catch problem {
+      if read_heading(bare, follows_blank) is some(path) {
+        finished = replace(edit current, Section { path })
+        if finished.path is not none or not finished.entries.is_empty() { sections.push(finished) }
+      } else {
         on_bad_line(BadLine { number: index + 1, line, problem })
       }
     }

@@ -34,6 +34,7 @@ test "each heading begins a section" {
 
 test "an entry that ends in a colon isn't a heading" {
   expect outline("{file("a:")}\n\n{file("b:")}") == [(none, ["a:", "b:"])]
+  expect outline("01-05-27  03:26PM  1 a:") == [(none, ["a:"])]
   expect outline("-rw-r--r-- 1 ann staff 1 Okt  5 12:00 a:") fails BadLine { problem: :no_date, .. }
   expect outline(file("two\nlines:")) fails BadLine { number: 2, .. }
 }
