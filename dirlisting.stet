@@ -6,6 +6,7 @@ import time { Date }
 import ./dates { ListingDay }
 import ./entries
 import ./listings
+import ./trees
 import ./unix
 import ./windows
 
@@ -21,6 +22,9 @@ pub type YearSource = entries.YearSource
 pub type Style = entries.Style
 pub type Problem = entries.Problem
 pub type DateOrder = windows.DateOrder
+pub type Tree = trees.Tree
+pub type Node = trees.Node
+pub type TreeError = trees.TreeError
 
 // One day covers a server whose time zone is ahead of the caller's.
 pub const default_slack_days = 1

@@ -1,0 +1,56 @@
+// Takes apart the paths in a listing's headings, and finds the directory that they're all under.
+
+import ./entries { Style }
+import ./listings { Listing }
+
+// `anchor` is where an absolute path starts, such as / or C:\, and is empty for a relative one.
+pub data Route { anchor: Str = "", names: List<Str> = [] }
+
+const slashes = ascii_set("/\\")
+
+// A backslash is an ordinary character in a Unix name.
+fn separators(style: Style) -> AsciiSet {
+  if style == :windows { slashes } else { ascii_set("/") }
+}
+
+pub fn Route.new(path: Str, style: Style) -> Route {
+  has_drive = style == :windows and path.get(1) == ':'
+  after_drive = if has_drive { path.cut(':').1 else path } else { path }
+  rest = after_drive.trim_start_chars(separators(style))
+  names = rest.split_in(separators(style)).filter(name => name != "" and name != ".")
+  Route { anchor: path.first_bytes(path.size - rest.size), names }
+}
+
+pub fn Route.to_path(self, style: Style) -> Text {
+  path = "{@anchor}{@names.join(if style == :windows { `\` } else { "/" })}"
+  if path.is_empty() { "." } else { path }
+}
+
+// Returns the names that lead from `root` down to here, or none if this isn't under it.
+pub fn Route.below(self, root: Route) -> [Str]? {
+  from self
+
+  if @anchor != root.anchor or @names.first_items(root.names.size) != root.names { return none }
+  @names[root.names.size..]
+}
+
+pub fn find_root(listing: Listing, style: Style) -> Route {
+  routes = listing.sections.filter_map(section => Route(try section.path, style))
+  var root = routes.first() else return Route {}
+
+  // BSD's ls and most FTP servers give the top directory no heading. The first heading is then one
+  // of its subdirectories, unless ls was given both files and directories to list.
+  if listing.sections.first() is some(top) and top.path is none {
+    name = root.names.pop() else return Route {}
+    is_subdirectory = top.entries.any(entry => entry.name == name and entry.kind != :file)
+    return if is_subdirectory { root } else { Route {} }
+  }
+
+  for route in routes {
+    var shared = 0
+    while shared < root.names.size and route.names.get(shared) == root.names[shared] { shared += 1 }
+    root.names.truncate(shared)
+  }
+
+  root
+}

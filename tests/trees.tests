@@ -1,0 +1,101 @@
+import dirlisting { Tree }
+import ./helpers { today }
+
+fn line(kind: Str, name: Str) -> Text { "{kind}rwxr-xr-x 1 ann staff 1 Jan  5 12:00 {name}\n" }
+fn file(name: Str) -> Text { line("-", name) }
+fn folder(name: Str) -> Text { line("d", name) }
+
+fn tree(parts: [Text], through_links: Bool = false) -> Tree {
+  Tree(dirlisting.parse(parts.join(""), today), through_links)
+}
+
+fn paths(built: Tree) -> List<Text> {
+  var found = List<Text>()
+  built.walk((path, _) => found.push(path))
+  found
+}
+
+test "entries go under their headings, however the top directory is named" {
+  (heading, prefix, root_path) = each(
+    (".:\n", "./", "."),
+    ("/:\n", "/", "/"),
+    ("/srv/pub/:\n", "/srv/pub/", "/srv/pub"),
+    ("../up:\n", "../up/", "../up"),
+    ("", "./", "."),
+    ("", "", "."),
+    ("", "/srv/pub/", "/srv/pub"),
+  )
+
+  built = tree([
+    "{heading}{folder(".")}{folder("..")}{folder("a é")}{file(`b\c`)}",
+    "\n{prefix}a é:\n{folder("x")}{file("y")}",
+    "\n{prefix}a é/x:\n{file("y")}",
+  ])
+
+  expect built.root_path == root_path
+  expect paths(built) == ["a é", "a é/x", "a é/x/y", "a é/y", `b\c`]
+  expect built.get("")?.names() == ["a é", `b\c`]
+  expect built.get("a é/x/y")?.entry?.kind == :file
+  expect built.get("a é/z") is none and built.get("..") is none
+}
+
+test "an empty directory differs from one that wasn't listed" {
+  built = tree([folder("empty"), folder("locked"), "\n./empty:\ntotal 0\n"])
+  expect built.get("empty")?.is_listed == true and built.get("locked")?.is_listed == false
+}
+
+test "several top directories share a root" {
+  built = tree(["/srv/a/x:\n", file("1"), "\n/srv/b:\n", file("2")])
+  expect built.root_path == "/srv" and paths(built) == ["a", "a/x", "a/x/1", "b", "b/2"]
+  expect built.get("a") is some(node) and node.entry is none and not node.is_listed
+}
+
+test "a file that's listed beside a directory doesn't go inside its parent" {
+  expect paths(tree([file("1"), "\na/b:\n", file("2")])) == ["1", "a", "a/b", "a/b/2"]
+}
+
+test "a section may come before its directory's entry" {
+  built = tree(["./a:\n", file("1"), "\n.:\n", folder("a")])
+  expect paths(built) == ["a", "a/1"] and built.get("a")?.entry?.kind == :directory
+}
+
+fn windows(tag: Str, name: Str) -> Text { "01/05/2027  03:26 PM    {tag.pad_end(15)}{name}\n" }
+
+test "Windows headings have drives and backslashes" {
+  (top, below, root_path) = each(
+    (` Directory of C:\`, ` Directory of C:\a`, `C:\`),
+    (` Directory of \\host\share`, ` Directory of \\host\share\a`, `\\host\share`),
+    ("", `.\a:`, "."),
+  )
+
+  built = tree(["{top}\n", windows("<DIR>", "a"), "\n{below}\n", windows("<DIR>", "b")])
+  expect built.root_path == root_path and paths(built) == ["a", "a/b"]
+}
+
+test "nothing can lead out of the root" {
+  expect tree([file(each("../x", "/etc/passwd", "a/b"))]) fails :unsafe_name(_)
+  expect tree([windows("<DIR>", each(`..\x`, "C:"))]) fails :unsafe_name(_)
+  expect tree([".:\n\n{each("..", "./a/../..")}:\n", file("x")]) fails :unsafe_name(_)
+  expect tree([".:\n\n/etc:\n", file("x")]) fails :outside_root("/etc")
+  expect tree([folder("a"), "\n/pub/a:\n\n/etc:\n"]) fails :outside_root("/etc")
+}
+
+test "nothing is listed twice" {
+  expect tree([line("l", "a -> /"), folder("a")]) fails :duplicate("./a")
+  expect tree([folder("a"), "\n./a:\n\na/:\n"]) fails :duplicate("a/")
+}
+
+test "nothing goes under a file, or under a link unless the caller allows it" {
+  parent = ".:\n{line(each("-", "l"), "a")}\n"
+  child = "./{each("a", "a/b")}:\n{file("x")}\n"
+  expect tree([parent, child]) fails :not_a_directory(_)
+  expect tree([child, parent]) fails :not_a_directory("./a")
+  expect tree([file("a"), "\n./a:\n"], through_links: true) fails :not_a_directory("./a")
+  expect paths(tree([line("l", "a"), "\n./a:\n", file("x")], through_links: true)) == ["a", "a/x"]
+}
+
+test "a very deep tree is built and walked" {
+  var count = 0
+  tree([".:\n\n.{"/a".repeat(50_000)}:\n", file("x")]).walk((_, _) => count += 1)
+  expect count == 50_001
+}

@@ -1,0 +1,158 @@
+// Builds a tree from a recursive listing.
+//
+// Callers will join its paths to a local folder, and the listing may come from a hostile server. So
+// whatever could lead them out of that folder is refused: a name with a slash, a heading that goes
+// through .., and a name that's both a link and a directory.
+
+import ./entries { Entry, Style }
+import ./listings { Listing, Section }
+import ./routes { Route }
+
+// The nodes are in one list, with the root first, so that no depth can overflow the stack.
+pub type Tree { pub readonly root_path: Text, nodes: List<Node> }
+
+pub type Node {
+  // This is none for the root, and for a directory that only a heading mentions.
+  pub readonly entry: Entry? = none,
+
+  // Whether the listing shows what's inside. That tells an empty directory from an unread one.
+  pub readonly is_listed: Bool = false,
+
+  children: Map<Text, NodeId> = Map(),
+}
+
+type NodeId = Size
+
+const root: NodeId = 0
+
+// Each case has the path at fault, as the listing spells it.
+pub type TreeError =
+  | unsafe_name(Text)
+  | outside_root(Text)
+  | duplicate(Text)
+  | not_a_directory(Text)
+
+TreeError is Shown {
+  fn text(self) -> LogLine {
+    match self {
+      :unsafe_name(path) => "{path} could lead out of its directory"
+      :outside_root(path) => "{path} isn't under the listing's top directory"
+      :duplicate(path) => "{path} is listed twice"
+      :not_a_directory(path) => "{path} is a file or a link, but has entries under it"
+    }
+  }
+}
+
+// Puts each entry under its section's directory, leaving out "." and "..". The root is the deepest
+// directory that holds every section. `through_links` allows a section under a link, as dir /s
+// prints for a junction. Don't create the links of such a tree and then write files through them.
+pub fn Tree.new(listing: Listing, through_links: Bool = false) -> Tree fails TreeError {
+  is_windows =
+    listing.sections.any(section => section.entries.any(entry => entry.style == :windows))
+  style: Style = if is_windows { :windows } else { :unix }
+  top = routes.find_root(listing, style)
+  var tree = Tree { root_path: top.to_path(style), nodes: [Node {}] }
+  for section in listing.sections {
+    tree.add_section(section, top, Rules { style, through_links })
+  }
+
+  tree
+}
+
+data Rules { style: Style, through_links: Bool }
+
+fn Rules.is_safe(self, name: Str) -> Bool {
+  if name is "" | "." | ".." or name.has('/') { return false }
+  @style == :unix or not (name.has('\\') or name.has(':'))
+}
+
+fn Rules.can_have_children(self, entry: Entry) -> Bool {
+  entry.kind == :directory or (entry.kind == :link and @through_links)
+}
+
+fn Tree.add_section(edit self, section: Section, top: Route, rules: Rules) {
+  heading: Text = section.path else @root_path
+  route = Route(heading, rules.style)
+  var directory = root
+  for name in route.below(top) else fail TreeError.outside_root(heading) {
+    if not rules.is_safe(name) { fail TreeError.unsafe_name(heading) }
+    directory = @child(directory, name)
+    if @node(directory).entry is some(entry) and not rules.can_have_children(entry) {
+      fail TreeError.not_a_directory(heading)
+    }
+  }
+
+  if @node(directory).is_listed { fail TreeError.duplicate(heading) }
+  @node(directory).is_listed = true
+  for entry in section.entries {
+    if entry.name is not "." | ".." { @add_entry(directory, heading, entry, rules) }
+  }
+}
+
+fn Tree.add_entry(edit self, directory: NodeId, heading: Str, entry: Entry, rules: Rules) {
+  if not rules.is_safe(entry.name) { fail TreeError.unsafe_name("{heading}/{entry.name}") }
+  id = @child(directory, entry.name)
+  edit node = @node(id)
+  if node.entry is not none { fail TreeError.duplicate("{heading}/{entry.name}") }
+
+  // A directory's section may have come before its entry.
+  if (node.is_listed or not node.children.is_empty()) and not rules.can_have_children(entry) {
+    fail TreeError.not_a_directory("{heading}/{entry.name}")
+  }
+
+  node.entry = entry
+}
+
+// Returns the child with this name, adding it if it's new.
+fn Tree.child(edit self, parent: NodeId, name: Str) -> NodeId {
+  next = @nodes.size
+  id = copy @node(parent).children.get_or_insert(name, next)
+  if id == next { @nodes.push(Node {}) }
+  id
+}
+
+fn Tree.node(self, id: NodeId) -> edit Node {
+  @nodes.get(id) else panic("ids come from Tree.child")
+}
+
+// Finds a node by its path from the root, such as "docs/a.txt". The root's own path is "".
+pub fn Tree.get(self, path: Str) -> read Node? {
+  from self
+
+  var id = root
+  for name in path.split('/') {
+    if not name.is_empty() { id = try @node(id).children.get(name) }
+  }
+
+  @node(id)
+}
+
+// Returns the names of what's directly inside, in the order that the listing first mentions them.
+pub fn Node.names(self) -> List<Text> { @children.keys() }
+
+data Pending { name: Str, id: NodeId, parent_path_size: Size }
+
+// Visits every node but the root with its path, each directory just before what's inside it.
+pub fn Tree.walk<E>(self, visit: fn(Str, Node) fails E) fails E {
+  var path = "", pending = List<Pending>()
+  @node(root).push_children(edit pending, 0)
+  while pending.pop() is some(next) {
+    path.truncate(next.parent_path_size)
+    path.add(next.name)
+    visit(path, @node(next.id))
+    path.push('/')
+    @node(next.id).push_children(edit pending, path.size)
+  }
+}
+
+fn Node.push_children(self, edit pending: List<Pending>, parent_path_size: Size) {
+  from self
+
+  for at in reverse 0..@children.size {
+    pending.push(Pending {
+      name: @children.key_at(at),
+      id: @children.value_at(at),
+      parent_path_size,
+    })
+  }
+}
