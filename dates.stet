@@ -11,7 +11,7 @@ import ./years
 pub data ListingDay { date: Date, slack_days: Size }
 
 pub data PrintedDate { year: PrintedYear, month: Int, day: Int, time: PrintedTime? = none }
-pub type PrintedYear = omitted | two_digits(Int) | full(Int)
+pub type PrintedYear = omitted | two_digits(years.TwoDigits) | full(Int)
 
 pub data PrintedTime {
   hour: Int,

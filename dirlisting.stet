@@ -2,6 +2,9 @@
 
 pub module
 
+// A listing comes from outside, so no index or sum may depend on its being well formed.
+must only panic explicitly
+
 import time { Date }
 import ./dates { ListingDay }
 import ./entries

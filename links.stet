@@ -8,7 +8,7 @@ pub data Named { name: Str, target: Str? = none }
 
 // Splits "name -> target". Either side may have arrows of its own, and then the link's size says
 // where to split, since that's the length of its target in bytes.
-pub fn split_at_arrow(text: Str, link_size: Int?) -> Named {
+pub fn split_at_arrow(text: Str, link_size: Size?) -> Named {
   (name, target) = text.cut_text(arrow)
   if text.cut_last_text(arrow).0.size == name.size { return Named { name, target } }
 

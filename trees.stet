@@ -137,6 +137,7 @@ pub fn Tree.walk<E>(self, visit: fn(Str, Node) fails E) fails E {
   var path = "", pending = List<Pending>()
   @node(root).push_children(edit pending, 0)
   while pending.pop() is some(next) {
+    if not path.is_boundary(next.parent_path_size) { panic("the path begins with its parent's") }
     path.truncate(next.parent_path_size)
     path.add(next.name)
     visit(path, @node(next.id))

@@ -32,7 +32,10 @@ pub fn parse_line(line: Str, listed: ListingDay) -> Entry {
   modified = columns.date.resolve(listed) else fail Problem.impossible_date
   size = size_of(mode.kind, columns.size)
   named = if mode.kind == :link {
-    links.split_at_arrow(columns.name, if size is some(:exact(bytes)) { bytes } else { none })
+    links.split_at_arrow(
+      columns.name,
+      if size is some(:exact(bytes)) { Size.of(bytes) } else { none },
+    )
   } else {
     Named { name: columns.name }
   }

@@ -8,6 +8,7 @@ import ./entries { Entry, FileSize, Kind, Problem }
 import ./links { Named }
 import ./sizes
 import ./words { Cursor, digits }
+import ./years { TwoDigits }
 
 // How to read 01/05/2027. A date with dots always has its day first.
 pub type DateOrder = month_first | day_first
@@ -61,7 +62,11 @@ fn read_date(word: Str, order: DateOrder) -> PrintedDate? {
 }
 
 fn read_year(word: Str) -> PrintedYear? {
-  if digits(word, 4, 4) is some(year) { :full(year) } else { :two_digits(try digits(word, 2, 2)) }
+  if digits(word, 4, 4) is some(year) {
+    :full(year)
+  } else {
+    :two_digits(try TwoDigits.of(try digits(word, 2, 2)))
+  }
 }
 
 // Reads 15:26, 03:26PM or 03:26 PM.

@@ -43,10 +43,11 @@ pub fn restore_year(month: Int, day: Int, listed_on: Date, slack_days: Size) -> 
   none
 }
 
+pub type TwoDigits = Int where 0 <= it <= 99
+
 // Returns the year that ends in these two digits, from 80 years before the listing to 19 after it.
 // The slack plays no part, or a file that's dated next week would be taken for a century old.
-pub fn restore_century(two_digits: Int, listed_on: Date) -> Int {
-  require 0 <= two_digits <= 99
+pub fn restore_century(two_digits: TwoDigits, listed_on: Date) -> Int {
   claim result.floor_mod(100) == two_digits
   claim listed_on.year - 80 <= result <= listed_on.year + 19
 
