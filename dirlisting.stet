@@ -12,6 +12,7 @@ import ./listings
 import ./trees
 import ./unix
 import ./windows
+import ./years
 
 pub type Listing = listings.Listing
 pub type Section = listings.Section
@@ -71,6 +72,20 @@ pub fn parse_line(
   slack_days: Size = default_slack_days,
   date_order: DateOrder = :month_first,
 ) -> Entry fails Problem {
+  claim if succeeds { result.keeps_end_of(line) }
+  claim if succeeds and result.kind != :link { result.link_target is none }
+  claim if succeeds
+      and result.kind == :link
+      and result.style == :unix
+      and result.link_target is none {
+    not result.name.contains(" -> ")
+  }
+
+  claim if succeeds { result.modified.is_consistent() }
+  claim if succeeds and result.modified.year_source == :restored {
+    years.is_latest(result.modified.date, listed_on, slack_days)
+  }
+
   listed = ListingDay { date: listed_on, slack_days }
   if windows.has_style(line) {
     windows.parse_line(line, listed, date_order)

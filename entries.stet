@@ -15,6 +15,16 @@ pub data Entry {
   group: Text? = none,
 }
 
+// Says whether the name, with any link target, is the end of the line byte for byte.
+pub spec fn Entry.keeps_end_of(self, line: Str) -> Bool {
+  name = @name.bytes
+  name.size > 0 and match (@link_target, @style) {
+    (none, _) => line.bytes.ends_with(name)
+    (some(target), :unix) => line.bytes.ends_with(name + " -> ".bytes + target.bytes)
+    (some(target), :windows) => line.bytes.ends_with(name + " [".bytes + target.bytes + "]".bytes)
+  }
+}
+
 pub type Style = unix | windows
 
 pub type Kind = file | directory | link | block_device | char_device | pipe | socket | other
@@ -36,6 +46,17 @@ pub data Modified {
   utc_offset: Offset? = none,  // in minutes east of UTC, if the listing showed it
   precision: Precision,
   year_source: YearSource = :printed,
+}
+
+// Says whether nothing finer than the precision has been filled in.
+pub spec fn Modified.is_consistent(self) -> Bool {
+  time = @time else return @precision == :day and @nanosecond == 0
+  match @precision {
+    :day => false
+    :minute => time.second == 0 and time.ms == 0 and @nanosecond == 0
+    :second => time.ms == 0 and @nanosecond == 0
+    :subsecond => true
+  }
 }
 
 // The smallest unit that the listing showed.

@@ -9,6 +9,13 @@ pub data Named { name: Str, target: Str? = none }
 // Splits "name -> target". Either side may have arrows of its own, and then the link's size says
 // where to split, since that's the length of its target in bytes.
 pub fn split_at_arrow(text: Str, link_size: Size?) -> Named {
+  claim if succeeds {
+    match result.target {
+      some(target) => text.bytes == result.name.bytes + arrow.bytes + target.bytes
+      none => text == result.name and not text.contains(arrow)
+    }
+  }
+
   (name, target) = text.cut_text(arrow)
   if text.cut_last_text(arrow).0.size == name.size { return Named { name, target } }
 
@@ -21,6 +28,13 @@ pub fn split_at_arrow(text: Str, link_size: Size?) -> Named {
 // backslash or a colon, so the target has begun by the first of those. If that leaves several
 // places to split, the target is taken to be the part whose brackets pair up.
 pub fn split_at_bracket(text: Str) -> Named {
+  claim if succeeds {
+    match result.target {
+      some(target) => text.bytes == result.name.bytes + " [".bytes + target.bytes + "]".bytes
+      none => text == result.name
+    }
+  }
+
   inner = text.strip_suffix("]") else return Named { name: text }
   (head, _) = inner.cut_in(never_in_windows_name)
   (first, after_first) = head.cut_text(" [")

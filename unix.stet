@@ -25,6 +25,8 @@ pub fn has_style(line: Str) -> Bool {
 }
 
 pub fn parse_line(line: Str, listed: ListingDay) -> Entry {
+  claim if succeeds { result.keeps_end_of(line) }
+
   var cursor = Cursor(line)
   mode = find_mode(edit cursor) else fail Problem.unknown_format
   columns = find_columns(cursor, mode) else fail Problem.no_date
@@ -58,6 +60,8 @@ pub fn parse_line(line: Str, listed: ListingDay) -> Entry {
 
 // An inode number and a block count may come first, as in ls -lis.
 fn find_mode(edit cursor: Cursor) -> Mode? {
+  claim cursor.line == old cursor.line
+
   for _ in 0..3 {
     word = cursor.word()
     if read_size(word) is none { return modes.read_mode(word) }
@@ -68,9 +72,13 @@ fn find_mode(edit cursor: Cursor) -> Mode? {
 
 // Anchors on the first date in the line, since any later one is part of the name.
 fn find_columns(after_mode: Cursor, mode: Mode) -> Columns? {
+  claim if result is some(columns) { after_mode.line.bytes.ends_with(columns.name.bytes) }
+
   var cursor = after_mode, details = List<Str>()
   if not mode.link_count.is_empty() { details.push(mode.link_count) }
   loop {
+    invariant cursor.line == after_mode.line
+
     word = cursor.word()
     if word.is_empty() { return none }
     if read_date(cursor) is some((date, name)) {

@@ -6,6 +6,8 @@ import ./words { Cursor, digits }
 
 // Reads a date if one comes next, and returns it with a cursor at the start of the name.
 pub fn read_date(start: Cursor) -> (PrintedDate, Cursor)? {
+  claim if result is some((_, name)) { name.line == start.line }
+
   var cursor = start
   first = cursor.word()
   date = if month_number(first) is some(month) {

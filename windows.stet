@@ -25,6 +25,8 @@ pub fn has_style(line: Str) -> Bool {
 }
 
 pub fn parse_line(line: Str, listed: ListingDay, order: DateOrder) -> Entry {
+  claim if succeeds { result.keeps_end_of(line) }
+
   var cursor = Cursor(line)
   var date = read_date(cursor.word(), order) else fail Problem.no_date
   date.time = read_clock(edit cursor)

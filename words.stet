@@ -5,13 +5,19 @@ pub type Cursor { pub readonly line: Str, at: Size } where line.is_boundary(at)
 pub fn Cursor.new(line: Str) -> Cursor { Cursor { line, at: 0 } }
 
 // Returns all that hasn't been read yet.
-pub fn Cursor.rest(self) -> Str { @line[@at..] }
+pub fn Cursor.rest(self) -> Str {
+  claim @line.bytes.ends_with(result.bytes)
+
+  @line[@at..]
+}
 
 // Returns the number of spaces before the next word.
 pub fn Cursor.gap(self) -> Size { @line.bytes.skip(@at, " ") - @at }
 
 // Reads the next word, and stops right after it. The word is empty at the end of the line.
 pub fn Cursor.word(edit self) -> Str {
+  claim @line == old @line
+
   start = @at + @gap()
   (word, _) = @line[start..].cut(' ')
   @at = start + word.size

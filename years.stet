@@ -20,6 +20,13 @@ pub spec fn is_candidate(
     and date.day_number() <= listed_on.day_number() + slack_days
 }
 
+// Says whether `date` is within the slack, and no later year would put its month and day there too.
+pub spec fn is_latest(date: Date, listed_on: Date, slack_days: Int) -> Bool {
+  is_candidate(date, date.month, date.day, listed_on, slack_days) and every other: Date {
+    if is_candidate(other, date.month, date.day, listed_on, slack_days) { other.year <= date.year }
+  }
+}
+
 // Returns the latest real date with this month and day that's no later than `listed_on` plus the
 // slack, or none if there isn't one, as for February 30.
 pub fn restore_year(month: Int, day: Int, listed_on: Date, slack_days: Size) -> Date? {
