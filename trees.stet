@@ -20,6 +20,11 @@ pub type Node {
 
   children: Map<Text, NodeId> = Map(),
 }
+  claim every name, _ in @children { stays_inside(name) }
+
+spec fn stays_inside(name: Str) -> Bool {
+  name != "" and name != "." and name != ".." and not name.has('/')
+}
 
 type NodeId = Size
 
@@ -105,6 +110,8 @@ fn Tree.add_entry(edit self, directory: NodeId, heading: Str, entry: Entry, rule
 
 // Returns the child with this name, adding it if it's new.
 fn Tree.child(edit self, parent: NodeId, name: Str) -> NodeId {
+  proved require stays_inside(name)
+
   next = @nodes.size
   id = copy @node(parent).children.get_or_insert(name, next)
   if id == next { @nodes.push(Node {}) }

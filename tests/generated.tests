@@ -1,0 +1,140 @@
+// Prints generated files as listings, and expects to read the same files back.
+
+import dirlisting { Tree }
+import time { Date, TimeOfDay }
+import ./helpers { entry, on, today }
+
+// Names are made of the pieces that are likeliest to be taken for another column.
+table Piece | text: Str {
+  space     | " "
+  arrow     | " -> "
+  month     | "Jan "
+  day       | "5 "
+  clock     | "12:00 "
+  year      | "2020 "
+  iso_date  | "2020-01-05 "
+  offset    | "+0100 "
+  bracket   | " [x]"
+  colon     | ":"
+  accent    | "é"
+}
+
+type Name = List<Piece> where not it.is_empty()
+
+fn spell(pieces: [Piece]) -> Text { pieces.map(piece => piece.text).join("") }
+
+type DateStyle = month_first | day_first | old | iso | long_iso | full_iso | bsd_full
+
+// Returns the date as ls would print it, and the time that this shows.
+fn print_date(style: DateStyle, date: Date, clock: TimeOfDay) -> (Text, TimeOfDay?) {
+  month = time.month_names[date.month - 1].first_bytes(3)
+  day = "{date.day}".pad_start(2)
+  minutes = "{clock.hour.zero_pad(2)}:{clock.minute.zero_pad(2)}"
+  seconds = "{minutes}:{clock.second.zero_pad(2)}"
+  to_minute = TimeOfDay.of(clock.hour, clock.minute, 0)
+  match style {
+    :month_first => ("{month} {day} {minutes}", to_minute)
+    :day_first => ("{day} {month} {minutes}", to_minute)
+    :old => ("{month} {day}  {date.year}", none)
+    :iso => ("{date.month.zero_pad(2)}-{date.day.zero_pad(2)} {minutes}", to_minute)
+    :long_iso => ("{date} {minutes}", to_minute)
+    :full_iso => ("{date} {seconds}.{clock.ms.zero_pad(3)}000000 +0000", clock)
+    :bsd_full => ("{month} {day} {seconds} {date.year}", TimeOfDay { ..clock, ms: 0 })
+  }
+}
+
+table Owners | text: Str {
+  both       | "1 ann staff"
+  numeric    | "1 501 20"
+  month_name | "1 may 20"
+  one        | "1 ann"
+  links_only | "1"
+  no_links   | "ann staff"
+}
+
+type Age = Int where -1 <= it <= 360
+
+test "a Unix entry reads back" (
+  name: Name,
+  target: Name?,
+  owners: Owners,
+  style: DateStyle,
+  age: Age,
+  clock: TimeOfDay,
+  file_size: u16,
+) {
+  date = try today.plus_days(-age)
+  (printed, shown_time) = print_date(style, date, clock)
+  link_target = target.map(pieces => spell(pieces))
+  (mode, size, suffix) = match link_target {
+    some(text) => ("lrwxrwxrwx", text.size, " -> {text}")
+    none => ("-rw-r--r--", Int(file_size), "")
+  }
+
+  found = entry("{mode} {owners.text} {size} {printed} {spell(name)}{suffix}")
+  expect found.name == spell(name) and found.link_target == link_target
+  expect found.size == :exact(size)
+  expect found.modified.date == date and found.modified.time == shown_time
+}
+
+test "a Windows entry reads back" (name: Name, date: Date, clock: TimeOfDay, size: Size?) {
+  day = "{date.month.zero_pad(2)}/{date.day.zero_pad(2)}/{date.year.zero_pad(4)}"
+  hour = if clock.hour is 0 | 12 { 12 } else { clock.hour % 12 }
+  half = if clock.hour < 12 { "AM" } else { "PM" }
+  column = if size is some(bytes) { bytes.with_commas().pad_start(14) } else { "<DIR>".pad_end(14) }
+  found =
+    entry("{day}  {hour.zero_pad(2)}:{clock.minute.zero_pad(2)} {half}    {column} {spell(name)}")
+  expect found.name == spell(name) and found.size?.bytes() == size
+  expect found.modified.date == date
+  expect found.modified.time == TimeOfDay.of(clock.hour, clock.minute, 0)
+}
+
+test "the restored date is the first one met when counting back" (day_of_year: Date, slack: u8) {
+  listed_on = on(each("2027-01-08", "2028-02-28", "2026-12-31", "2104-01-01"))
+  var expected = try listed_on.plus_days(slack)
+  while (expected.month, expected.day) != (day_of_year.month, day_of_year.day) {
+    expected = try expected.plus_days(-1)
+  }
+
+  (printed, _) = print_date(:month_first, day_of_year, try TimeOfDay.of(23, 59, 0))
+  found = dirlisting.parse_line("-rw-r--r-- 1 a b 1 {printed} a", listed_on, slack)
+  expect found.modified.date == expected
+}
+
+// Each step adds a directory under one of those that came before it.
+test "a tree reads back" (steps: List<(u8, Name)>, has_top_heading: Bool) {
+  var folders: List<(Text, List<Text>)> = [(".", [])]
+  for (pick, pieces) in steps {
+    name = spell(pieces)
+    parent = Int(pick) % folders.size
+    if folders[parent].1.has(name) { continue }
+    folders[parent].1.push(name)
+    folders.push(("{folders[parent].0}/{name}", []))
+  }
+
+  var text = ""
+  for (path, names) in folders {
+    if path != "." or has_top_heading { text.add("\n{path}:\n") }
+    for name in names {
+      text.add("drwxr-xr-x 2 ann staff 4096 Jan  5 12:00 {name}\n")
+    }
+  }
+
+  tree = Tree(dirlisting.parse(text, today))
+  var walked = List<Text>()
+  tree.walk((path, _) => walked.push("./{path}"))
+  expect walked.sorted() == folders[1..].map(folder => folder.0).sorted()
+  for (path, names) in folders { expect tree.get(path[1..])?.names() == names }
+}
+
+test "a damaged entry is read or reported, and never dropped" (at: u8, cut: u8, piece: Piece) {
+  good = each(
+    "lrwxrwxrwx 1 ann staff 1 Jan  5 12:00 a -> b",
+    "01/05/2027  03:26 PM    <JUNCTION>     a [b]",
+  )
+
+  start = Int(at) % good.size
+  line = "{good[..start]}{piece.text}{good[min(start + cut % 8, good.size)..]}"
+  (listing, skipped) = dirlisting.parse_lossy("total 1\n{line}\n", today)
+  expect listing.entries().size + skipped.size == 1
+}
