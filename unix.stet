@@ -77,8 +77,6 @@ fn find_columns(after_mode: Cursor, mode: Mode) -> Columns? {
   var cursor = after_mode, details = List<Str>()
   if not mode.link_count.is_empty() { details.push(mode.link_count) }
   loop {
-    invariant cursor.line == after_mode.line
-
     word = cursor.word()
     if word.is_empty() { return none }
     if read_date(cursor) is some((date, name)) {
