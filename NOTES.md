@@ -3,6 +3,9 @@
 ## Open questions about the spec
 - Which column styles? It names none. This package reads the Unix family (`ls -l`, FTP servers that copy it, rsync) and the Windows family (IIS and `dir`), in English.
 - How large is the clock slack? The caller gives a day, so the slack is in whole days too. It defaults to 1, which covers a server in a time zone ahead of the caller's.
+- What about a year of two digits? It isn't omitted, so the spec's rule isn't applied: that would make a file dated next week a century old. It's the year from 80 before the listing to 19 after it.
+- Which arrow splits a link that has several? The one that leaves a target as long as the link's size. If none does, the line is refused.
+- Which reading wins when a line has two? In `-rw-r--r-- 1 jan 20 2048 Mar 5 12:00 a`, "jan 20 2048" is read as the owner, the group and the size. So an old file whose name begins with a date is misread if its listing has no link count, owner or group at all.
 
 ## Rules that must always hold
 1. A date printed without a year gets the latest year that makes it a real date no later than the listing day plus the slack.
@@ -12,3 +15,17 @@
 5. No file goes missing silently. A line that can't be read is reported, with its number.
 6. In a tree, every file is in the directory that listed it, and no path leads out of the tree's root.
 7. No listing, however damaged, crashes my program.
+
+## Other rules
+- The input is text, so a caller decodes a listing that isn't UTF-8. Quotes, escapes and the marks of `ls -F` stay in the name.
+- Lines end in CR LF if most of them do. Otherwise a final CR belongs to the name.
+- One space ends a Unix date, and any more begin the name. A year or an ISO date with no time may be followed by one space of padding too.
+- A lone owner column is reported as the owner, though `ls -g` puts the group there. All the words after the owner are the group.
+- A device has no size, and its numbers aren't kept. Nor does a Windows directory or link have one.
+- Size units are powers of 1024, apart from a small `k`. A size that doesn't fit in an Int is refused.
+- A printed year is kept even if it's in the future. A date or time that doesn't exist is refused.
+- A Windows date with dots has its day first. The extra columns of `dir /q` and `dir /x` can't be told from the name, and become part of it.
+- Blank lines, totals and `dir`'s banners are passed over. A heading ends in a colon, and comes first, follows a blank line or begins with `./` or `/`. `dir`'s " Directory of" is a heading too.
+- A listing keeps `.` and `..`, and a tree leaves them out.
+- A tree's root is the deepest directory that holds every section. If the top section has no heading, the root is the parent of the first heading, provided that the top section lists that directory. Otherwise it's `.`.
+- A tree refuses a name or a directory that's listed twice, a section outside the root or under a file, and a Windows name with `\` or `:`. It refuses a section under a link unless the caller passes `through_links: true`.
