@@ -1,6 +1,6 @@
 // Prints generated files as listings, and expects to read the same files back.
 
-import dirlisting { Tree }
+import dirlisting { Entry, Tree }
 import time { Date, TimeOfDay }
 import ./helpers { entry, on, today }
 
@@ -75,6 +75,46 @@ test "a Unix entry reads back" (
   expect found.name == spell(name) and found.link_target == link_target
   expect found.size == :exact(size)
   expect found.modified.date == date and found.modified.time == shown_time
+}
+
+// Words that may come between the link count and the size.
+table Detail | text: Str {
+  name       | "ann"
+  number     | "20"
+  month      | "jan"
+  unknown    | "?"
+  major      | "8,"
+}
+
+type Details = List<Detail> where it.size <= 4
+
+// A size and a date, of which some can't be read.
+table SizeAndDate | text: Str {
+  recent          | "2048 Mar  5 12:00"
+  old             | "4 Mar  5  2019"
+  rounded         | "4.0K 2019-03-05 12:00"
+  unknown_size    | "? Mar  5 12:00"
+  no_size         | "staff 5 Mar 12:00"
+  impossible      | "12 Feb 30 12:00"
+  foreign         | "12 Okt  5 12:00"
+}
+
+test "a link count shown as ? changes nothing but the link count" (
+  details: Details,
+  name: List<Piece>,
+  link_count: u16,
+) {
+  mode = each("-rw-r--r--", "drwxr-xr-x+", "lrwxrwxrwx", "crw-rw----", "131 4.0K -rw-r--r--")
+  words = details.map(detail => detail.text).join(" ")
+  rest = "{words} {each(SizeAndDate.all).text} {spell(name)}"
+  unknown = "{mode}    ? {rest}"
+  counted = entry("{mode} {link_count} {rest}") catch problem {
+    expect entry(unknown) fails problem
+    return
+  }
+
+  expect counted.link_count == Int(link_count)
+  expect entry(unknown) == Entry { ..counted, link_count: none }
 }
 
 test "a Windows entry reads back" (name: Name, date: Date, clock: TimeOfDay, size: Size?) {
