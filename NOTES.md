@@ -6,6 +6,7 @@
 - What about a year of two digits? It isn't omitted, so the spec's rule isn't applied: that would make a file dated next week a century old. It's the year from 80 before the listing to 19 after it.
 - Which arrow splits a link that has several? The one that leaves a target as long as the link's size. If none does, the line is refused.
 - Which reading wins when a line has two? In `-rw-r--r-- 1 jan 20 2048 Mar 5 12:00 a`, "jan 20 2048" is read as the owner, the group and the size. So an old file whose name begins with a date is misread if its listing has no link count, owner or group at all.
+- What if the date comes straight after a link count of `?`? A number there would be the size, and `?` gives none, so the line is refused for its size.
 
 ## Rules that must always hold
 1. A date printed without a year gets the latest year that makes it a real date no later than the listing day plus the slack.
@@ -15,11 +16,13 @@
 5. No file goes missing silently. A line that can't be read is reported, with its number.
 6. In a tree, every file is in the directory that listed it, and no path leads out of the tree's root.
 7. No listing, however damaged, crashes my program.
+8. A link count shown as `?` changes nothing about an entry but its link count.
 
 ## Other rules
 - The input is text, so a caller decodes a listing that isn't UTF-8. Quotes, escapes and the marks of `ls -F` stay in the name.
 - Lines end in CR LF if most of them do. Otherwise a final CR belongs to the name.
 - One space ends a Unix date, and any more begin the name. A year or an ISO date with no time may be followed by one space of padding too.
+- Only a lone `?` right after the mode is an unknown link count. Anywhere else it's an ordinary character.
 - A lone owner column is reported as the owner, though `ls -g` puts the group there. All the words after the owner are the group.
 - A device has no size, and its numbers aren't kept. Nor does a Windows directory or link have one.
 - Size units are powers of 1024, apart from a small `k`. A size that doesn't fit in an Int is refused.

@@ -10,7 +10,7 @@ pub data Entry {
   link_target: Text? = none,  // none unless it's a link whose target was shown
   style: Style,
   permissions: Int? = none,  // Unix mode bits, such as 0o755
-  link_count: Int? = none,
+  link_count: Int? = none,   // none if it was left out, or shown as ?
   owner: Text? = none,
   group: Text? = none,
 }

@@ -30,7 +30,8 @@ pub fn parse_line(line: Str, listed: ListingDay) -> Entry {
   var cursor = Cursor(line)
   mode = find_mode(edit cursor) else fail Problem.unknown_format
   columns = find_columns(cursor, mode) else fail Problem.no_date
-  details = read_details(columns.details) else fail Problem.no_date
+  is_count_unknown = has_unknown_link_count(cursor, mode)
+  details = read_details(columns.details, is_count_unknown) else fail Problem.no_date
   modified = columns.date.resolve(listed) else fail Problem.impossible_date
   size = size_of(mode.kind, columns.size)
   named = if mode.kind == :link {
@@ -100,11 +101,18 @@ fn size_of(kind: Kind, word: Str) -> FileSize? {
   read_size(word) else fail Problem.bad_size
 }
 
+// OpenSSH's sftp prints a lone ? right after the mode, in place of the link count.
+fn has_unknown_link_count(after_mode: Cursor, mode: Mode) -> Bool {
+  var cursor = after_mode
+  mode.link_count.is_empty() and cursor.word() == "?"
+}
+
 // A group may have spaces, as in "domain users", but a number among its later words means that the
 // real size and date weren't recognized, and that the date that was found is in the name.
-fn read_details(details: [Str]) -> Details? {
-  link_count = if details.first() is some(first) { first.parse_digits(10) } else { none }
-  names = if link_count is none { details } else { details[1..] }
+fn read_details(details: [Str], is_count_unknown: Bool) -> Details? {
+  first = details.first() else return Details { link_count: none, owner: none, group: none }
+  link_count = first.parse_digits(10)
+  names = if link_count is not none or is_count_unknown { details[1..] } else { details }
   if names.size > 2 and names[2..].any(starts_with_digit) { return none }
   Details {
     link_count,
