@@ -26,6 +26,32 @@ test "a name keeps its own carriage return" {
   expect outline("total 0\n{file("a")}\r\n{file("b")}\r\n") == [(none, ["a", "b"])]
 }
 
+test "a link's target has no carriage return when the second line has no ending" {
+  link = "lrwxrwxrwx 1 ann staff 5 Jan  5 12:00 new -> b.txt"
+  listing = dirlisting.parse("{link}\r\n-rw-r--r-- 1 ann staff 12 Jan  5 12:00 b.txt", today)
+  expect listing.entries().map(entry => (entry.kind, entry.name, entry.link_target))
+    == [(:link, "new", "b.txt"), (:file, "b.txt", none)]
+}
+
+test "a name has no carriage return when the second line has no ending" {
+  text =
+    "01-05-27  03:26PM                 2048 a.txt\r\n01-05-27  03:26PM       <DIR>          docs"
+  expect outline(text) == [(none, ["a.txt", "docs"])]
+}
+
+test "a last line with no ending doesn't count toward CR LF" {
+  expect outline("total 0\n{file("Icon")}\r\n") == [(none, ["Icon\r"])]
+  expect outline("total 0\n{file("a\r")}\n{file("b\r")}") == [(none, ["a\r", "b\r"])]
+}
+
+test "empty lines don't count against CR LF" {
+  expect outline("{file("a")}\r\n\n\n") == [(none, ["a"])]
+}
+
+test "a CR LF that has lost its LF stays out of the last name" {
+  expect outline("{each("", "total 0\r\n")}{file("a")}\r") == [(none, ["a"])]
+}
+
 test "each heading begins a section" {
   text = ".:\ntotal 4\n{file("a")}\n\n./x: y:\ntotal 0\n\n2020-01-05 trip:\n{file("b")}\n./z:\n"
   expect outline(text) == [(".", ["a"]), ("./x: y", []), ("2020-01-05 trip", ["b"]), ("./z", [])]
