@@ -54,6 +54,14 @@ pub fn read_listing<E>(
 // A name can end in a carriage return, as the "Icon\r" in a Mac's folders does. So a CR only counts
 // as part of the line ending if most lines have one.
 fn split_lines(text: Str) -> List<Str> {
+  // Where every ending is CR LF, each line that has one is just what comes before it.
+  spec parts = text.trim_prefix("\u{feff}").split('\n').list()
+
+  claim result.size == parts.size
+  claim if every at in 0..parts.size - 1 { parts[at].ends_with("\r") } {
+    every at in 0..parts.size - 1 { result[at].bytes + "\r".bytes == parts[at].bytes }
+  }
+
   lines = text.trim_prefix("\u{feff}").split('\n').list()
   uses_crlf =
     lines.count(line => line.ends_with("\r")) > lines.count(line => not line.is_empty()) / 2
