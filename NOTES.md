@@ -7,6 +7,7 @@
 - Which arrow splits a link that has several? The one that leaves a target as long as the link's size. If none does, the line is refused.
 - Which reading wins when a line has two? In `-rw-r--r-- 1 jan 20 2048 Mar 5 12:00 a`, "jan 20 2048" is read as the owner, the group and the size. So an old file whose name begins with a date is misread if its listing has no link count, owner or group at all.
 - What if the date comes straight after a link count of `?`? A number there would be the size, and `?` gives none, so the line is refused for its size.
+- Does an empty line that ends in a bare LF count against CR LF? No, so a line feed that's added after a CR LF listing puts no CR in a name.
 
 ## Rules that must always hold
 1. A date printed without a year gets the latest year that makes it a real date no later than the listing day plus the slack.
@@ -17,10 +18,11 @@
 6. In a tree, every file is in the directory that listed it, and no path leads out of the tree's root.
 7. No listing, however damaged, crashes my program.
 8. A link count shown as `?` changes nothing about an entry but its link count.
+9. When every line ending in my listing is CR LF, no part of a line ending gets into a name or a link's target, whether or not the last line has one.
 
 ## Other rules
 - The input is text, so a caller decodes a listing that isn't UTF-8. Quotes, escapes and the marks of `ls -F` stay in the name.
-- Lines end in CR LF if most of them do. Otherwise a final CR belongs to the name.
+- Lines end in CR LF if most of those that have an ending do. Otherwise a final CR belongs to the name. A last line with no ending doesn't count either way. It loses a final CR if the others end in CR LF, or if it's the only line.
 - One space ends a Unix date, and any more begin the name. A year or an ISO date with no time may be followed by one space of padding too.
 - Only a lone `?` right after the mode is an unknown link count. Anywhere else it's an ordinary character.
 - A lone owner column is reported as the owner, though `ls -g` puts the group there. All the words after the owner are the group.

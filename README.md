@@ -67,11 +67,12 @@ For every line that `parse_line` accepts:
 - A date has nothing filled in that's finer than its precision.
 
 Also:
+- If every line ending is CR LF, splitting a listing takes the whole ending off each line that has one, and nothing more. Getting from those lines to the listing's entries is only tested.
 - Restoring a year only fails if no year would do.
 - No directory in a tree holds a name that's empty, is `.` or `..`, or has a slash. Joining those names into paths is only tested.
 - No index or sum in the package can fail, whatever the input.
 
 ## What's only tested
-Finding the columns and reading their values, choosing among several arrows, splitting a listing into lines and sections, reporting every bad line, and where a tree puts each entry. The tests use examples and generated listings, and test/real_ls.py compares what's read from GNU `ls` with the files themselves. The samples of the other programs' styles were written by hand.
+Finding the columns and reading their values, that a link count of `?` changes nothing else, choosing among several arrows, splitting other listings into lines, grouping lines into sections, reporting every bad line, and where a tree puts each entry. The tests use examples and generated listings, and test/real_ls.py compares what's read from GNU `ls` with the files themselves. The samples of the other programs' styles were written by hand.
 
 The tree checks two facts about its own bookkeeping at run time, and would panic if one were false.

@@ -52,7 +52,8 @@ pub fn read_listing<E>(
 }
 
 // A name can end in a carriage return, as the "Icon\r" in a Mac's folders does. So a CR only counts
-// as part of the line ending if most lines have one.
+// as part of the line ending if most of the lines that end have one. With no LF to judge by, a
+// final CR is taken for what's left of a CR LF.
 fn split_lines(text: Str) -> List<Str> {
   // Where every ending is CR LF, each line that has one is just what comes before it.
   spec parts = text.trim_prefix("\u{feff}").split('\n').list()
@@ -63,8 +64,9 @@ fn split_lines(text: Str) -> List<Str> {
   }
 
   lines = text.trim_prefix("\u{feff}").split('\n').list()
-  uses_crlf =
-    lines.count(line => line.ends_with("\r")) > lines.count(line => not line.is_empty()) / 2
+  ended = lines[..lines.size - 1]
+  uses_crlf = ended.is_empty()
+    or ended.count(line => line.ends_with("\r")) > ended.count(line => not line.is_empty()) / 2
   if uses_crlf { lines.map(line => line.trim_suffix("\r")) } else { lines }
 }
 
