@@ -41,6 +41,10 @@ pub fn read_listing<E>(
         if finished.path is not none or not finished.entries.is_empty() { sections.push(finished) }
       } else {
         on_bad_line(BadLine { number: index + 1, line, problem })
+
+        // If a message hid the heading after it, that heading's files would go in the section
+        // before.
+        if is_message(bare) { continue }
       }
     }
 
@@ -85,6 +89,9 @@ fn is_summary(line: Str) -> Bool {
     or (line.starts_with(" ") and line.trim() == "Total Files Listed:")
     or (line.starts_with(" ") and starts_with_digit(first) and second is "File(s)" | "Dir(s)")
 }
+
+// Recognizes what a program prints on standard error, as in "ls: cannot access 'a'".
+fn is_message(line: Str) -> Bool { line.cut(' ').0.ends_with(":") }
 
 fn read_heading(line: Str, follows_blank: Bool) -> Str? {
   path = line.strip_suffix(":") else return line.strip_prefix(" Directory of ")

@@ -105,3 +105,11 @@ test "the slack and the date order reach every line" {
   expect listing.entries().map(entry => entry.modified.date) == [on("2027-01-15"), on("2020-03-02")]
   expect dirlisting.parse_lossy(text, today, 7, :day_first) == (listing, [])
 }
+
+test "only a message can come between a blank line and a heading" {
+  (listing, skipped) = dirlisting.parse_lossy("{file("a")}\n\nls: b: gone\nc:\n", today)
+  expect listing.sections.map(section => section.path) == [none, "c"] and skipped.size == 1
+
+  before = each("{file("a")}\nls: b: gone", "\nhalf of a name")
+  expect dirlisting.parse_lossy("{before}\nc:\n", today).1.last()?.line == "c:"
+}

@@ -72,6 +72,15 @@ test "Windows headings have drives and backslashes" {
   expect built.root_path == root_path and paths(built) == ["a", "a/b"]
 }
 
+// This is what ls -lR nope a b 2>&1 prints.
+test "a message before a heading doesn't move the heading's files" {
+  message = "{each("ls", "/bin/ls")}: cannot access 'nope': No such file or directory"
+  text = "{message}\na:\ntotal 0\n{file("1")}\nb:\ntotal 0\n{file("2")}"
+  (listing, skipped) = dirlisting.parse_lossy(text, today)
+  expect paths(Tree(listing)) == ["a", "a/1", "b", "b/2"]
+  expect skipped.map(bad => bad.line) == [message]
+}
+
 test "nothing can lead out of the root" {
   expect tree([file(each("../x", "/etc/passwd", "a/b"))]) fails :unsafe_name(_)
   expect tree([windows("<DIR>", each(`..\x`, "C:"))]) fails :unsafe_name(_)
