@@ -34,6 +34,21 @@ pub fn Route.below(self, root: Route) -> [Str]? {
   @names[root.names.size..]
 }
 
+// Returns the style of the listing's paths. Its entries decide that, if any of them could be read.
+pub fn find_style(listing: Listing) -> Style {
+  is_windows = if listing.sections.all(section => section.entries.is_empty()) {
+    listing.sections.any(section => section.path is some(path) and starts_as_windows_path(path))
+  } else {
+    listing.sections.any(section => section.entries.any(entry => entry.style == :windows))
+  }
+
+  if is_windows { :windows } else { :unix }
+}
+
+fn starts_as_windows_path(path: Str) -> Bool {
+  path.slice(1, 3) == `:\` or path.starts_with(`\\`) or path.starts_with(`.\`)
+}
+
 pub fn find_root(listing: Listing, style: Style) -> Route {
   routes = listing.sections.filter_map(section => Route(try section.path, style))
   var root = routes.first() else return Route {}

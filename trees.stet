@@ -52,9 +52,7 @@ TreeError is Shown {
 // directory that holds every section. `through_links` allows a section under a link, as dir /s
 // prints for a junction. Don't create the links of such a tree and then write files through them.
 pub fn Tree.new(listing: Listing, through_links: Bool = false) -> Tree fails TreeError {
-  is_windows =
-    listing.sections.any(section => section.entries.any(entry => entry.style == :windows))
-  style: Style = if is_windows { :windows } else { :unix }
+  style = routes.find_style(listing)
   top = routes.find_root(listing, style)
   var tree = Tree { root_path: top.to_path(style), nodes: [Node {}] }
   for section in listing.sections {

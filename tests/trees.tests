@@ -81,6 +81,19 @@ test "a message before a heading doesn't move the heading's files" {
   expect skipped.map(bad => bad.line) == [message]
 }
 
+test "Windows headings aren't taken for names when no entry could be read" {
+  top = each(`C:\work`, `\\host\share`, ".")
+  unreadable = "31/01/2027  15:26    <DIR>          a"
+  text = " Directory of {top}\n\n{unreadable}\n\n Directory of {top}\\a\n"
+  built = Tree(dirlisting.parse_lossy(text, today).0)
+  expect built.root_path == top and paths(built) == ["a"]
+}
+
+test "a backslash in a Unix heading is part of a name" {
+  expect paths(tree([`a\b:`, "\n\nc:\n"])) == [`a\b`, "c"]
+  expect paths(tree([`.\a:`, "\n", file("1"), "\nc:\n"])) == [`.\a`, `.\a/1`, "c"]
+}
+
 test "nothing can lead out of the root" {
   expect tree([file(each("../x", "/etc/passwd", "a/b"))]) fails :unsafe_name(_)
   expect tree([windows("<DIR>", each(`..\x`, "C:"))]) fails :unsafe_name(_)
