@@ -30,6 +30,9 @@ pub type Tree = trees.Tree
 pub type Node = trees.Node
 pub type TreeError = trees.TreeError
 
+// Only claims use this.
+pub type Role = listings.Role
+
 // One day covers a server whose time zone is ahead of the caller's.
 pub const default_slack_days = 1
 
@@ -42,11 +45,23 @@ pub fn parse(
   slack_days: Size = default_slack_days,
   date_order: DateOrder = :month_first,
 ) -> Listing fails BadLine {
-  listings.read_listing(
+  spec roles = listings.roles(text, line => parse_line(line, listed_on, slack_days, date_order))
+
+  claim succeeds == listings.bad_lines(roles).is_empty()
+  claim if fails bad { listings.bad_lines(roles).first() == bad }
+  claim if succeeds { result.holds(roles) }
+  claim if succeeds { result.entries() == listings.entries_in(roles) } by {
+    listings.entries_are_kept(roles)
+  }
+
+  (listing, bad_lines) = listings.read_listing(
     text,
     line => parse_line(line, listed_on, slack_days, date_order),
-    bad => { fail bad },
+    is_strict: true,
   )
+
+  if bad_lines.first() is some(bad) { fail bad }
+  listing
 }
 
 // Like `parse`, but it carries on past the lines that can't be read, and returns those too.
@@ -56,13 +71,17 @@ pub fn parse_lossy(
   slack_days: Size = default_slack_days,
   date_order: DateOrder = :month_first,
 ) -> (Listing, List<BadLine>) {
-  var skipped = List<BadLine>()
-  listing = listings.read_listing(
+  spec roles = listings.roles(text, line => parse_line(line, listed_on, slack_days, date_order))
+
+  claim result.1 == listings.bad_lines(roles)
+  claim result.0.holds(roles)
+  claim result.0.entries() == listings.entries_in(roles) by { listings.entries_are_kept(roles) }
+
+  listings.read_listing(
     text,
     line => parse_line(line, listed_on, slack_days, date_order),
-    bad => skipped.push(bad),
+    is_strict: false,
   )
-  (listing, skipped)
 }
 
 // Parses one entry, given without its line ending. A total or a heading isn't an entry.

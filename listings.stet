@@ -1,5 +1,7 @@
 // Splits a whole listing into lines, and groups its entries under their headings.
 
+part accounts
+
 import ./entries { Entry, Problem }
 import ./sizes { read_size }
 import ./unix
@@ -12,7 +14,11 @@ pub data Listing { sections: List<Section> }
 pub data Section { path: Text?, entries: List<Entry> = [] }
 
 // Returns the entries of every section. Use `sections` to tell which directory each is in.
-pub fn Listing.entries(self) -> List<Entry> { @sections.flat_map(section => section.entries) }
+pub fn Listing.entries(self) -> List<Entry> {
+  claim result == entries_in(outline(@sections)) by { entries_of_outline(@sections) }
+
+  @sections.flat_map(section => section.entries)
+}
 
 // Lines are numbered from 1.
 pub data BadLine { number: Int, line: Text, problem: Problem }
@@ -21,48 +27,64 @@ BadLine is Shown {
   fn text(self) -> LogLine { "line {@number} of the listing can't be read: {@problem}" }
 }
 
-pub fn read_listing<E>(
+// Returns the listing and its bad lines. With `is_strict`, it gives up at the first of those.
+pub fn read_listing(
   text: Str,
   parse_entry: fn(Str) -> Entry fails Problem,
-  on_bad_line: fn(BadLine) fails E,
-) -> Listing fails E {
-  var sections = List<Section>(), current = Section { path: none }, follows_blank = true
-  for index, line in split_lines(text) {
-    bare = line.trim_suffix("\r")
-    if is_summary(bare) or bare.is_blank() {
-      follows_blank = bare.is_blank()
-      continue
-    }
+  is_strict: Bool,
+) -> (Listing, List<BadLine>) {
+  spec all = roles(text, parse_entry)
 
-    // An entry may look like a heading, so it's tried first.
+  claim result.1 == if is_strict { bad_lines(all).first_items(1) } else { bad_lines(all) }
+  claim if not is_strict or result.1.is_empty() { result.0.holds(all) }
+
+  var sections = List<Section>(), current = Section { path: none }, skipped = List<BadLine>()
+  var follows_blank = true
+  lines = split_lines(text)
+  for index, line in lines {
+    invariant follows_blank == is_after_break(lines, index)
+    invariant skipped == bad_lines(all[..index])
+    invariant every at in 1..sections.size { sections[at].path is not none }
+    invariant sections.is_empty() or current.path is not none
+    invariant not is_strict or skipped.is_empty()
+    invariant outline(sections) + current.outline() == headings_and_entries(all[..index])
+
+    // An entry may look like another kind of line, so it's tried first.
     current.entries.push(parse_entry(line)) catch problem {
-      if read_heading(bare, follows_blank) is some(path) {
-        finished = replace(edit current, Section { path })
-        if finished.path is not none or not finished.entries.is_empty() { sections.push(finished) }
-      } else {
-        on_bad_line(BadLine { number: index + 1, line, problem })
-
-        // If a message hid the heading after it, that heading's files would go in the section
-        // before.
-        if is_message(bare) { continue }
+      if not is_passed_over(line) {
+        if read_heading(line, follows_blank) is some(path) {
+          finished = replace(edit current, Section { path })
+          if finished.path is not none or not finished.entries.is_empty() {
+            sections.push(finished)
+          }
+        } else {
+          skipped.push(BadLine { number: index + 1, line, problem })
+          if is_strict { break }
+        }
       }
     }
 
-    follows_blank = false
+    // If a message hid the heading after it, that heading's files would go in the section before.
+    follows_blank = line.is_blank() or (follows_blank and is_message(line))
   }
 
   sections.push(current)
-  Listing { sections }
+  (Listing { sections }, skipped)
 }
 
 // A name can end in a carriage return, as the "Icon\r" in a Mac's folders does. So a CR only counts
 // as part of the line ending if most of the lines that end have one. With no LF to judge by, a
 // final CR is taken for what's left of a CR LF.
 fn split_lines(text: Str) -> List<Str> {
-  // Where every ending is CR LF, each line that has one is just what comes before it.
   spec parts = text.trim_prefix("\u{feff}").split('\n').list()
 
+  // No line is lost or moved, and none loses more than a final CR.
   claim result.size == parts.size
+  claim every at in 0..parts.size {
+    result[at] == parts[at] or result[at].bytes + "\r".bytes == parts[at].bytes
+  }
+
+  // Where every ending is CR LF, each line that has one is just what comes before it.
   claim if every at in 0..parts.size - 1 { parts[at].ends_with("\r") } {
     every at in 0..parts.size - 1 { result[at].bytes + "\r".bytes == parts[at].bytes }
   }
@@ -73,6 +95,8 @@ fn split_lines(text: Str) -> List<Str> {
     or ended.count(line => line.ends_with("\r")) > ended.count(line => not line.is_empty()) / 2
   if uses_crlf { lines.map(line => line.trim_suffix("\r")) } else { lines }
 }
+
+fn is_passed_over(line: Str) -> Bool { line.is_blank() or is_summary(line.trim_suffix("\r")) }
 
 // Recognizes the totals and the banners that are printed around the entries.
 fn is_summary(line: Str) -> Bool {
@@ -91,12 +115,30 @@ fn is_summary(line: Str) -> Bool {
 }
 
 // Recognizes what a program prints on standard error, as in "ls: cannot access 'a'".
-fn is_message(line: Str) -> Bool { line.cut(' ').0.ends_with(":") }
+fn is_message(line: Str) -> Bool {
+  line.cut(' ').0.ends_with(":") and not line.trim_suffix("\r").ends_with(":")
+}
 
 fn read_heading(line: Str, follows_blank: Bool) -> Str? {
-  path = line.strip_suffix(":") else return line.strip_prefix(" Directory of ")
+  spec printed = line.trim_suffix("\r").bytes
+
+  // The path is kept whole, and a line that's marked as a heading is read as one.
+  claim if result is some(path) {
+    printed == path.bytes + ":".bytes or printed == " Directory of ".bytes + path.bytes
+  }
+
+  claim if printed.starts_with(" Directory of ") and not printed.ends_with(":") {
+    result is not none
+  }
+
+  claim if printed.ends_with(":") and not unix.has_style(line.trim_suffix("\r")) {
+    (result is not none) == (follows_blank or printed.starts_with("./") or printed.starts_with("/"))
+  }
+
+  bare = line.trim_suffix("\r")
+  path = bare.strip_suffix(":") else return bare.strip_prefix(" Directory of ")
 
   // Without a blank line or a slash, this could be the end of a name that has a line break in it.
   is_set_apart = follows_blank or path.starts_with("./") or path.starts_with("/")
-  if is_set_apart and not unix.has_style(line) { path } else { none }
+  if is_set_apart and not unix.has_style(bare) { path } else { none }
 }

@@ -1,0 +1,73 @@
+// Says, for claims, what each line of a listing is and what has to become of it.
+
+part of listings
+
+// A line is one of these four things.
+pub spec type Role = entry(Entry) | heading(Text) | passed_over | bad(BadLine)
+
+// Returns the role of each line of a listing, in order.
+pub spec fn roles(text: Str, parse_entry: fn(Str) -> Entry fails Problem) -> List<Role> {
+  lines = split_lines(text)
+  range_list(0, lines.size).map(at => role(lines, at, parse_entry))
+}
+
+spec fn role(lines: [Str], at: Int, parse_entry: fn(Str) -> Entry fails Problem) -> Role {
+  require 0 <= at < lines.size
+
+  line = lines[at]
+  :entry(parse_entry(line)) catch problem {
+    if is_passed_over(line) { return :passed_over }
+    if read_heading(line, is_after_break(lines, at)) is some(path) { return :heading(path) }
+
+    :bad(BadLine { number: at + 1, line, problem })
+  }
+}
+
+// Says whether a line comes first or follows a blank line, leaving messages aside.
+spec fn is_after_break(lines: [Str], at: Int) -> Bool {
+  require 0 <= at <= lines.size
+
+  at == 0
+    or lines[at - 1].is_blank()
+    or (is_message(lines[at - 1]) and is_after_break(lines, at - 1))
+}
+
+// Writes a listing out again, with each heading before its entries.
+pub spec fn outline(sections: [Section]) -> List<Role> {
+  sections.flat_map(section => section.outline())
+}
+
+spec fn Section.outline(self) -> List<Role> {
+  heading: List<Role> = if @path is some(path) { [:heading(path)] } else { [] }
+  heading + @entries.map(entry => Role.entry(entry))
+}
+
+pub spec fn headings_and_entries(roles: [Role]) -> List<Role> {
+  roles.filter(role => role is :heading(_) | :entry(_))
+}
+
+pub spec fn bad_lines(roles: [Role]) -> List<BadLine> {
+  roles.flat_map(role => if role is :bad(bad) { [bad] } else { [] })
+}
+
+pub spec fn entries_in(roles: [Role]) -> List<Entry> {
+  roles.flat_map(role => if role is :entry(entry) { [entry] } else { [] })
+}
+
+// Says whether there's a section, and all but the first have a heading.
+pub spec fn Listing.has_headings(self) -> Bool {
+  @sections.size > 0 and every at in 1..@sections.size { @sections[at].path is not none }
+}
+
+// Says whether the listing has just these lines' headings and entries, in their order.
+pub spec fn Listing.holds(self, roles: [Role]) -> Bool {
+  @has_headings() and outline(@sections) == headings_and_entries(roles)
+}
+
+proof fn entries_of_outline(sections: [Section]) {
+  claim entries_in(outline(sections)) == sections.flat_map(section => section.entries)
+}
+
+pub proof fn entries_are_kept(roles: [Role]) {
+  claim entries_in(headings_and_entries(roles)) == entries_in(roles)
+}
