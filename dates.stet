@@ -5,6 +5,7 @@
 
 import time { Date, Offset, TimeOfDay }
 import ./entries { Modified, Precision }
+import ./printing
 import ./words { digits }
 import ./years
 
@@ -23,23 +24,70 @@ pub data PrintedTime {
 
 // Reads H:MM or HH:MM, which may go on with :SS and then a fraction.
 pub fn read_time(word: Str) -> PrintedTime? {
+  claim if result is some(time) {
+    printing.shows_time(word.bytes, time) and time.utc_offset is none
+  }
+
   (hour, after_hour) = word.cut(':')
   (minute, after_minute) = (try after_hour).cut(':')
   var printed = PrintedTime { hour: try digits(hour, 1, 2), minute: try digits(minute, 2, 2) }
   (second, after_second) = (after_minute else return printed).cut('.')
   printed.second = try digits(second, 2, 2)
   fraction = after_second else return printed
-  if fraction.is_empty() { return none }
-  printed.nanosecond = try digits(fraction.pad_end(9, '0'), 9, 9)
+  printed.nanosecond = try read_nanoseconds(fraction)
   printed
+}
+
+fn read_nanoseconds(fraction: Str) -> Int? {
+  claim if result is some(nanosecond) { printing.shows_fraction(fraction.bytes, nanosecond) }
+
+  if fraction.is_empty() { return none }
+  padded = fraction.pad_end(9, '0')
+  nanosecond = try digits(padded, 9, 9)
+  prove padded.bytes == fraction.bytes + repeated_byte('0', 9 - fraction.size)
+  proof zeros_scale(fraction.bytes, 9 - fraction.size)
+  proof below_power(padded.bytes)
+  proof valued_on(padded.bytes, 10, fraction.size)
+  prove padded.bytes[..fraction.size] == fraction.bytes
+  nanosecond
 }
 
 fn PrintedTime.precision(self) -> Precision {
   if @nanosecond is not none { :subsecond } else if @second is not none { :second } else { :minute }
 }
 
+// A fraction only comes after the seconds, and is less than one.
+pub spec fn PrintedDate.is_well_formed(self) -> Bool {
+  time = @time else return true
+  nanosecond = time.nanosecond else return true
+  time.second is not none and 0 <= nanosecond < 1_000_000_000
+}
+
+// Returns what a listing must have printed, by the date's own account of its precision and year.
+pub spec fn as_printed(modified: Modified) -> PrintedDate {
+  date = modified.date
+  year: PrintedYear = match modified.year_source {
+    :printed => :full(date.year)
+    :century_restored => :two_digits(date.year % 100)
+    :restored => :omitted
+  }
+
+  clock = modified.time else return PrintedDate { year, month: date.month, day: date.day }
+  time = PrintedTime {
+    hour: clock.hour,
+    minute: clock.minute,
+    second: if modified.precision is :second | :subsecond { clock.second } else { none },
+    nanosecond: if modified.precision == :subsecond { modified.nanosecond } else { none },
+    utc_offset: modified.utc_offset,
+  }
+
+  PrintedDate { year, month: date.month, day: date.day, time }
+}
+
 // Returns none if there's no such date or time.
 pub fn PrintedDate.resolve(self, listed: ListingDay) -> Modified? {
+  claim if result is some(modified) and @is_well_formed() { as_printed(modified) == self }
+
   var modified = match @year {
     :full(year) => Modified { date: try Date.of(year, @month, @day), precision: :day }
     :two_digits(year) => Modified {
@@ -63,4 +111,21 @@ pub fn PrintedDate.resolve(self, listed: ListingDay) -> Modified? {
   }
 
   modified
+}
+
+proof fn zeros_scale(number: [u8], count: Int) {
+  require count >= 0
+  decreases count
+  claim value_of_digits(number + repeated_byte('0', count), 10)
+    == value_of_digits(number, 10) * 10.power(count)
+
+  if count > 0 {
+    zeros_scale(number, count - 1)
+    prove number + repeated_byte('0', count) == number + repeated_byte('0', count - 1) + ['0']
+  }
+}
+
+proof fn below_power(number: [u8]) {
+  require every byte in number { byte.is_digit() }
+  claim value_of_digits(number, 10) < 10.power(number.size)
 }

@@ -50,12 +50,12 @@ pub data Modified {
 
 // Says whether nothing finer than the precision has been filled in.
 pub spec fn Modified.is_consistent(self) -> Bool {
-  time = @time else return @precision == :day and @nanosecond == 0
+  time = @time else return @precision == :day and @nanosecond == 0 and @utc_offset is none
   match @precision {
     :day => false
     :minute => time.second == 0 and time.ms == 0 and @nanosecond == 0
     :second => time.ms == 0 and @nanosecond == 0
-    :subsecond => true
+    :subsecond => time.ms == @nanosecond / 1_000_000
   }
 }
 
