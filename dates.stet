@@ -28,6 +28,8 @@ pub fn read_time(word: Str) -> PrintedTime? {
     printing.shows_time(word.bytes, time) and time.utc_offset is none
   }
 
+  claim if result is some(time) { time.is_well_formed() and word.size > 0 }
+
   (hour, after_hour) = word.cut(':')
   (minute, after_minute) = (try after_hour).cut(':')
   var printed = PrintedTime { hour: try digits(hour, 1, 2), minute: try digits(minute, 2, 2) }
@@ -57,10 +59,13 @@ fn PrintedTime.precision(self) -> Precision {
 }
 
 // A fraction only comes after the seconds, and is less than one.
+pub spec fn PrintedTime.is_well_formed(self) -> Bool {
+  nanosecond = @nanosecond else return true
+  @second is not none and 0 <= nanosecond < 1_000_000_000
+}
+
 pub spec fn PrintedDate.is_well_formed(self) -> Bool {
-  time = @time else return true
-  nanosecond = time.nanosecond else return true
-  time.second is not none and 0 <= nanosecond < 1_000_000_000
+  if @time is some(time) { time.is_well_formed() } else { true }
 }
 
 // Returns what a listing must have printed, by the date's own account of its precision and year.
@@ -86,7 +91,9 @@ pub spec fn as_printed(modified: Modified) -> PrintedDate {
 
 // Returns none if there's no such date or time.
 pub fn PrintedDate.resolve(self, listed: ListingDay) -> Modified? {
-  claim if result is some(modified) and @is_well_formed() { as_printed(modified) == self }
+  claim if result is some(modified) and @is_well_formed() {
+    as_printed(modified) == self and modified.is_consistent()
+  }
 
   var modified = match @year {
     :full(year) => Modified { date: try Date.of(year, @month, @day), precision: :day }

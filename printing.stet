@@ -32,3 +32,82 @@ pub spec fn shows_fraction(word: [u8], nanosecond: Int) -> Bool {
     and nanosecond == number * 10.power(9 - word.size)
     and 0 <= nanosecond < 1_000_000_000
 }
+
+// Says whether these words, and no fewer, are this date in one of the Unix styles.
+pub spec fn shows_unix_date(words: [[u8]], date: PrintedDate) -> Bool {
+  shows_named_date(words, date) or shows_numeric_date(words, date)
+}
+
+// "Jan 5" or "5 Jan", and then a year or a time.
+pub spec fn shows_named_date(words: [[u8]], date: PrintedDate) -> Bool {
+  opaque
+  [first, second, ..] = words else return false
+  is_month_first = shows_month(first, date.month) and shows_number(second, date.day)
+  is_day_first = shows_number(first, date.day) and shows_month(second, date.month)
+  (is_month_first or is_day_first) and shows_year_or_time(words[2..], date)
+}
+
+const months: [Str; 12] = [
+  "jan", "feb", "mar", "apr", "may", "jun", "jul", "aug", "sep", "oct", "nov", "dec",
+]
+
+pub spec fn shows_month(word: [u8], month: Int) -> Bool {
+  opaque
+  1 <= month <= 12 and word.equals_no_case_ascii(months[month - 1].bytes)
+}
+
+pub spec fn shows_year_or_time(words: [[u8]], date: PrintedDate) -> Bool {
+  opaque
+  match (words, date.year, date.time) {
+    ([word], :full(year), none) => shows_year(word, year)
+    ([clock], :omitted, some(time)) => shows_local_time(clock, time)
+    ([clock, word], :full(year), some(time)) =>
+      shows_local_time(clock, time) and shows_year(word, year)
+    else => false
+  }
+}
+
+spec fn shows_year(word: [u8], year: Int) -> Bool { word.size == 4 and shows_number(word, year) }
+
+spec fn shows_local_time(word: [u8], time: PrintedTime) -> Bool {
+  shows_time(word, time) and time.utc_offset is none
+}
+
+// YYYY-MM-DD or MM-DD, and then perhaps a time and an offset.
+pub spec fn shows_numeric_date(words: [[u8]], date: PrintedDate) -> Bool {
+  opaque
+  word = words.first() else return false
+  shows_calendar_day(word, date) and match (words[1..], date.time) {
+    ([], none) => true
+    ([clock], some(time)) => shows_local_time(clock, time)
+    ([clock, zone], some(time)) =>
+      shows_time(clock, time) and time.utc_offset is some(offset) and shows_offset(zone, offset)
+    else => false
+  }
+}
+
+pub spec fn shows_calendar_day(word: [u8], date: PrintedDate) -> Bool {
+  opaque
+  match date.year {
+    :full(year) => word.size == 10
+      and shows_number(word[..4], year)
+      and shows_number(word[5..7], date.month)
+      and shows_number(word[8..], date.day)
+    :omitted =>
+      word.size == 5 and shows_number(word[..2], date.month) and shows_number(word[3..], date.day)
+    :two_digits(_) => false
+  }
+}
+
+// +HHMM or -HHMM.
+pub spec fn shows_offset(word: [u8], offset: Int) -> Bool {
+  opaque
+  word.size == 5
+    and word[1..3].parse_digits(10) is some(hours)
+    and word[3..].parse_digits(10) is some(minutes)
+    and match word[0] {
+      '+' => offset == hours * 60 + minutes
+      '-' => offset == -(hours * 60 + minutes)
+      else => false
+    }
+}

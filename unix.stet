@@ -26,6 +26,7 @@ pub fn has_style(line: Str) -> Bool {
 
 pub fn parse_line(line: Str, listed: ListingDay) -> Entry {
   claim if succeeds { result.keeps_end_of(line) }
+  claim if succeeds { result.modified.is_consistent() }
 
   var cursor = Cursor(line)
   mode = find_mode(edit cursor) else fail Problem.unknown_format
@@ -74,6 +75,7 @@ fn find_mode(edit cursor: Cursor) -> Mode? {
 // Anchors on the first date in the line, since any later one is part of the name.
 fn find_columns(after_mode: Cursor, mode: Mode) -> Columns? {
   claim if result is some(columns) { after_mode.line.bytes.ends_with(columns.name.bytes) }
+  claim if result is some(columns) { columns.date.is_well_formed() }
 
   var cursor = after_mode, details = List<Str>()
   if not mode.link_count.is_empty() { details.push(mode.link_count) }

@@ -2,11 +2,17 @@
 
 import time { Offset }
 import ./dates { PrintedDate, read_time }
+import ./printing
 import ./words { Cursor, digits }
 
 // Reads a date if one comes next, and returns it with a cursor at the start of the name.
 pub fn read_date(start: Cursor) -> (PrintedDate, Cursor)? {
   claim if result is some((_, name)) { name.line == start.line }
+  claim if result is some((date, name)) {
+    name.follows(start)
+      and printing.shows_unix_date(name.since(start), date)
+      and date.is_well_formed()
+  }
 
   var cursor = start
   first = cursor.word()
@@ -25,12 +31,24 @@ pub fn read_date(start: Cursor) -> (PrintedDate, Cursor)? {
 }
 
 fn month_number(word: Str) -> Int? {
+  claim if result is some(month) { printing.shows_month(word.bytes, month) and word.size > 0 }
+
   if word.size != 3 { return none }
-  1 + try time.month_names.find_where(name => word.equals_no_case_ascii(name.first_bytes(3)))
+  at = try time.month_names.find_where(name => word.equals_no_case_ascii(name.first_bytes(3)))
+  prove printing.shows_month(word.bytes, at + 1) by { cases at }
+  at + 1
 }
 
 // Reads what follows "Jan 5" or "5 Jan".
 fn read_year_or_time(edit cursor: Cursor, month: Int, day: Int) -> PrintedDate? {
+  claim if result is some(date) {
+    cursor.follows(old cursor)
+      and printing.shows_year_or_time(cursor.since(old cursor), date)
+      and date.month == month
+      and date.day == day
+      and date.is_well_formed()
+  }
+
   gap = cursor.gap()
   word = cursor.word()
   if digits(word, 4, 4) is some(year) {
@@ -52,6 +70,13 @@ fn read_year_or_time(edit cursor: Cursor, month: Int, day: Int) -> PrintedDate? 
 
 // Reads YYYY-MM-DD or rsync's YYYY/MM/DD, with or without a time, or MM-DD with one.
 fn read_numeric_date(edit cursor: Cursor, word: Str) -> PrintedDate? {
+  claim if result is some(date) {
+    cursor.follows(old cursor)
+      and printing.shows_numeric_date([word.bytes] + cursor.since(old cursor), date)
+      and word.size > 0
+      and date.is_well_formed()
+  }
+
   (first, after_first) = word.cut_in(date_separators)
   (second, after_second) = (try after_first).cut_in(date_separators)
   third = after_second else return PrintedDate {
@@ -85,6 +110,8 @@ const date_separators = ascii_set("-/")
 
 // Reads +HHMM or -HHMM.
 fn read_offset(word: Str) -> Offset? {
+  claim if result is some(offset) { printing.shows_offset(word.bytes, offset) and word.size > 0 }
+
   unsigned = try (word.strip_prefix("+") else word.strip_prefix("-"))
   number = try digits(unsigned, 4, 4)
   if number % 100 >= 60 { return none }

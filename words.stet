@@ -15,6 +15,16 @@ pub spec fn Cursor.passed(self) -> List<List<u8>> {
   words_of(@line.bytes[..@at])
 }
 
+// Says whether this is `start` after it has read some more of its line.
+pub spec fn Cursor.follows(self, start: Cursor) -> Bool {
+  @line == start.line and start.passed().is_prefix_of(@passed())
+}
+
+// Returns the words that have been read since `start`.
+pub spec fn Cursor.since(self, start: Cursor) -> List<List<u8>> {
+  @passed()[min(start.passed().size, @passed().size)..]
+}
+
 pub fn Cursor.new(line: Str) -> Cursor {
   claim result.line == line and result.passed().is_empty()
 
