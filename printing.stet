@@ -1,6 +1,7 @@
 // Says, for claims, how a listing prints each value. Nothing here calls the code that reads them.
 
 import ./dates { PrintedDate, PrintedTime, PrintedYear }
+import ./entries { FileSize }
 
 pub spec fn shows_number(word: [u8], number: Int) -> Bool { word.parse_digits(10) == number }
 
@@ -110,4 +111,53 @@ pub spec fn shows_offset(word: [u8], offset: Int) -> Bool {
       '-' => offset == -(hours * 60 + minutes)
       else => false
     }
+}
+
+pub spec fn shows_size(word: [u8], size: FileSize) -> Bool {
+  opaque
+  match size {
+    :exact(bytes) => exact_size(word) == bytes
+      or (word.last() == 'B' and exact_size(word[..word.size - 1]) == bytes)
+    :rounded(bytes) => shows_rounded_size(word, bytes)
+  }
+}
+
+// 1234567, 1,234,567 or 1.234.567.
+pub spec fn exact_size(word: [u8]) -> Int? {
+  at = word.size - 4
+  if at < 0 or word[at] is not ',' | '.' { return word.parse_digits(10) }
+  thousands = exact_size(word[..at]) else return none
+  units = word[at + 1..].parse_digits(10) else return none
+  thousands * 1000 + units
+}
+
+// 20M or 1.5K, to the nearest byte.
+pub spec fn shows_rounded_size(word: [u8], bytes: Int) -> Bool {
+  opaque
+  letter = word.last() else return false
+  unit = unit_of(letter) else return false
+  tenths = tenths_in(word[..word.size - 1]) else return false
+  -5 <= bytes * 10 - tenths * unit <= 5
+}
+
+pub spec fn tenths_in(number: [u8]) -> Int? {
+  at = number.size - 2
+  has_point = at >= 0 and number[at] is ',' | '.'
+  whole = (if has_point { number[..at] } else { number }).parse_digits(10) else return none
+  if not has_point { return whole * 10 }
+  tenth = number[at + 1..].parse_digits(10) else return none
+  whole * 10 + tenth
+}
+
+pub spec fn unit_of(letter: u8) -> Int? {
+  match letter {
+    'k' => 1000
+    'K' => 1 << 10
+    'M' => 1 << 20
+    'G' => 1 << 30
+    'T' => 1 << 40
+    'P' => 1 << 50
+    'E' => 1 << 60
+    else => none
+  }
 }

@@ -1,6 +1,7 @@
 // Reads the size column.
 
 import ./entries { FileSize }
+import ./printing
 import ./words { digits }
 
 const separators = ascii_set(",.")
@@ -8,27 +9,43 @@ const units = "KMGTPE"
 
 // Reads 2048, 2,048, 512B or 1.5K. Returns none if it's anything else, or doesn't fit in an Int.
 pub fn read_size(word: Str) -> FileSize? {
+  claim if result is some(size) { printing.shows_size(word.bytes, size) }
+
   if read_exact(word.trim_suffix("B")) is some(bytes) { return :exact(bytes) }
   :rounded(try read_rounded(word))
 }
 
 // Reads digits, which may be grouped in thousands.
 pub fn read_exact(word: Str) -> Int? {
+  claim if result is some(bytes) { printing.exact_size(word.bytes) == bytes }
+
   (first, rest) = word.cut_in(separators)
-  groups = rest else return word.parse_digits(10)
-  var total = try digits(first, 1, 3)
-  for group in groups.split_in(separators) {
-    total = try (try total.checked_mul(1000)).checked_add(try digits(group, 3, 3))
+  if rest is none { return word.parse_digits(10) }
+  var total = try digits(first, 1, 3), at = first.size
+  while at < word.size {
+    invariant 0 <= at <= word.size and printing.exact_size(word.bytes[..at]) == total
+
+    if not separators.has(word.bytes[at]) { return none }
+    group = try (try word.bytes.slice(at + 1, at + 4)).parse_digits(10)
+    total = try (try total.checked_mul(1000)).checked_add(group)
+    at += 4
   }
 
   total
 }
 
-// The units are powers of 1024, apart from the small k of GNU's --si.
 fn read_rounded(word: Str) -> Int? {
-  letter = try word.bytes.last()
-  unit = if letter == 'k' { 1000 } else { try 1024.checked_pow(1 + try units.bytes.find(letter)) }
+  claim if result is some(bytes) { printing.shows_rounded_size(word.bytes, bytes) }
+
+  unit = try read_unit(try word.bytes.last())
   (whole, tenths) = (try word.slice(0, word.size - 1)).cut_in(separators)
   fraction = try unit.mul_div(try digits(tenths else "0", 1, 1), 10, :half_even)
   (try unit.checked_mul(try whole.parse_digits(10))).checked_add(fraction)
+}
+
+// The units are powers of 1024, apart from the small k of GNU's --si.
+fn read_unit(letter: u8) -> Int? {
+  claim result == printing.unit_of(letter)
+
+  if letter == 'k' { 1000 } else { 1024.checked_pow(1 + try units.bytes.find(letter)) }
 }

@@ -21,6 +21,24 @@ test "a size that's malformed or too large is refused" {
   expect size(each("8E", "9,223,372,036,854,775,808")) fails :bad_size
 }
 
+test "any size reads back, grouped or not" (bytes: Size) {
+  grouped = bytes.with_commas()
+  expect size(each("{bytes}", "{bytes}B", grouped, grouped.replace(",", "."))) == :exact(bytes)
+}
+
+test "every group after the first has three digits" {
+  word = each("1,", ",123", "1,234,", "1,234,56", "1,2345", "1,2345678", "1,,234", "1,23é", "1,+23")
+  expect size(word) fails :bad_size
+}
+
+test "each unit is 1024 of the one before" {
+  for index, letter in "KMGTPE".char_list() {
+    expect size("1{letter}") == :rounded(1024.pow(index + 1))
+  }
+
+  expect size("1.1K") == :rounded(1126) and size("1.2K") == :rounded(1229)
+}
+
 test "a device's numbers are neither its size nor its group" {
   (letter, kind) = each(("b", dirlisting.Kind.block_device), ("c", dirlisting.Kind.char_device))
   numbers = each("8,   1", "8,100", "0x1000005")
