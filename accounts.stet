@@ -71,3 +71,16 @@ proof fn entries_of_outline(sections: [Section]) {
 pub proof fn entries_are_kept(roles: [Role]) {
   claim entries_in(headings_and_entries(roles)) == entries_in(roles)
 }
+
+proof fn one_more_role(roles: [Role], at: Int) {
+  require 0 <= at < roles.size
+
+  spec before = roles[..at]
+  spec after = roles[..at + 1]
+
+  claim bad_lines(after) == bad_lines(before) + if roles[at] is :bad(bad) { [bad] } else { [] }
+  claim headings_and_entries(after)
+    == headings_and_entries(before)
+      + if roles[at] is :heading(_) | :entry(_) { [roles[at]] } else { [] }
+  claim bad_lines(roles) == bad_lines(after) + bad_lines(roles[at + 1..])
+}

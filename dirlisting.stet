@@ -9,6 +9,7 @@ import time { Date }
 import ./dates { ListingDay }
 import ./entries
 import ./listings
+import ./printing
 import ./trees
 import ./unix
 import ./windows
@@ -103,6 +104,19 @@ pub fn parse_line(
   claim if succeeds { result.modified.is_consistent() }
   claim if succeeds and result.modified.year_source == :restored {
     years.is_latest(result.modified.date, listed_on, slack_days)
+  }
+
+  claim if succeeds and result.modified.year_source == :century_restored {
+    listed_on.year - 80 <= result.modified.date.year <= listed_on.year + 19
+  }
+
+  // The date, the time and the size are the words that come just before the name.
+  claim if succeeds {
+    match result.style {
+      :unix => printing.shows_unix_entry(result.columns(line), result)
+      :windows =>
+        printing.shows_windows_entry(result.columns(line), result, date_order == :day_first)
+    }
   }
 
   listed = ListingDay { date: listed_on, slack_days }

@@ -1,6 +1,7 @@
 // What one line of a listing says about a file, and why a line may be refused.
 
 import time { Date, Offset, TimeOfDay }
+import ./words { words_of }
 
 pub data Entry {
   name: Text,
@@ -23,6 +24,17 @@ pub spec fn Entry.keeps_end_of(self, line: Str) -> Bool {
     (some(target), :unix) => line.bytes.ends_with(name + " -> ".bytes + target.bytes)
     (some(target), :windows) => line.bytes.ends_with(name + " [".bytes + target.bytes + "]".bytes)
   }
+}
+
+// Returns the words of the line that come before the name.
+pub spec fn Entry.columns(self, line: Str) -> List<List<u8>> {
+  target_size = match (@link_target, @style) {
+    (none, _) => 0
+    (some(target), :unix) => " -> ".size + target.size
+    (some(target), :windows) => " [".size + target.size + "]".size
+  }
+
+  words_of(line.bytes[..max(0, line.size - @name.size - target_size)])
 }
 
 pub type Style = unix | windows

@@ -49,6 +49,8 @@ pub fn read_listing(
     invariant not is_strict or skipped.is_empty()
     invariant outline(sections) + current.outline() == headings_and_entries(all[..index])
 
+    proof one_more_role(all, index)
+
     // An entry may look like another kind of line, so it's tried first.
     current.entries.push(parse_entry(line)) catch problem {
       if not is_passed_over(line) {

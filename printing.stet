@@ -1,7 +1,7 @@
 // Says, for claims, how a listing prints each value. Nothing here calls the code that reads them.
 
-import ./dates { PrintedDate, PrintedTime, PrintedYear }
-import ./entries { FileSize }
+import ./dates { PrintedDate, PrintedTime, PrintedYear, as_printed }
+import ./entries { Entry, FileSize, Kind }
 
 pub spec fn shows_number(word: [u8], number: Int) -> Bool { word.parse_digits(10) == number }
 
@@ -159,5 +159,89 @@ pub spec fn unit_of(letter: u8) -> Int? {
     'P' => 1 << 50
     'E' => 1 << 60
     else => none
+  }
+}
+
+// Says whether the words before the name end with the entry's size and then its date.
+pub spec fn shows_unix_entry(columns: [[u8]], entry: Entry) -> Bool {
+  opaque
+  any start in 1..columns.size {
+    shows_unix_size(columns[start - 1], entry)
+      and shows_unix_date(columns[start..], as_printed(entry.modified))
+  }
+}
+
+spec fn shows_unix_size(word: [u8], entry: Entry) -> Bool {
+  size = entry.size else return entry.kind is :block_device | :char_device
+  shows_size(word, size)
+}
+
+// Says whether the words before the name are the entry's date, its time, and its size or its tag.
+pub spec fn shows_windows_entry(columns: [[u8]], entry: Entry, is_day_first: Bool) -> Bool {
+  opaque
+  date = as_printed(entry.modified)
+  time = date.time else return false
+  columns.size >= 3
+    and shows_windows_day(columns[0], date.year, date.month, date.day, is_day_first)
+    and shows_windows_time(columns[1..columns.size - 1], time)
+    and shows_tag_or_size(columns[columns.size - 1], entry.kind, entry.size)
+}
+
+pub spec fn shows_windows_day(
+  word: [u8],
+  year: PrintedYear,
+  month: Int,
+  day: Int,
+  is_day_first: Bool,
+) -> Bool {
+  opaque
+  [first, second, third] = fields_of(word) else return false
+  (year_field, month_field, day_field) = if first.size == 4 {
+    (first, second, third)
+  } else if is_day_first or word.has('.') {
+    (third, second, first)
+  } else {
+    (third, first, second)
+  }
+
+  shows_number(month_field, month) and shows_number(day_field, day) and match year {
+    :full(number) => shows_year(year_field, number)
+    :two_digits(number) => year_field.size == 2 and shows_number(year_field, number)
+    :omitted => false
+  }
+}
+
+pub spec fn fields_of(word: [u8]) -> List<List<u8>> {
+  word.split_where(byte => byte is '-' | '/' | '.')
+}
+
+// 15:26, 03:26PM or 03:26 PM.
+pub spec fn shows_windows_time(words: [[u8]], time: PrintedTime) -> Bool {
+  opaque
+  match words {
+    [clock, half] => shows_twelve_hours(clock, half, time)
+    [word] => shows_local_time(word, time)
+      or (word.size >= 2 and shows_twelve_hours(word[..word.size - 2], word[word.size - 2..], time))
+    else => false
+  }
+}
+
+pub spec fn shows_twelve_hours(clock: [u8], half: [u8], time: PrintedTime) -> Bool {
+  hour = hour_in(clock) else return false
+  hour <= 12
+    and hour % 12 == time.hour % 12
+    and half.equals_no_case_ascii(if time.hour < 12 { "am".bytes } else { "pm".bytes })
+    and shows_past_hour(clock, time)
+    and time.utc_offset is none
+}
+
+pub spec fn shows_tag_or_size(word: [u8], kind: Kind, size: FileSize?) -> Bool {
+  opaque
+  match (kind, size) {
+    (:file, some(:exact(bytes))) => exact_size(word) == bytes
+    (:directory, none) => word == "<DIR>".bytes
+    (:link, none) =>
+      word == "<SYMLINK>".bytes or word == "<SYMLINKD>".bytes or word == "<JUNCTION>".bytes
+    else => false
   }
 }

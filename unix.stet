@@ -9,9 +9,10 @@ import ./dates { ListingDay, PrintedDate }
 import ./entries { Entry, FileSize, Kind, Problem }
 import ./links { Named }
 import ./modes { Mode }
+import ./printing
 import ./sizes { read_size }
 import ./unix_dates { read_date }
-import ./words { Cursor, starts_with_digit }
+import ./words { Cursor, words_of, starts_with_digit }
 
 // `details` has the words between the mode and the size.
 data Columns { details: List<Str>, size: Str, date: PrintedDate, name: Str }
@@ -27,6 +28,7 @@ pub fn has_style(line: Str) -> Bool {
 pub fn parse_line(line: Str, listed: ListingDay) -> Entry {
   claim if succeeds { result.keeps_end_of(line) }
   claim if succeeds { result.modified.is_consistent() }
+  claim if succeeds { printing.shows_unix_entry(result.columns(line), result) }
 
   var cursor = Cursor(line)
   mode = find_mode(edit cursor) else fail Problem.unknown_format
@@ -76,6 +78,13 @@ fn find_mode(edit cursor: Cursor) -> Mode? {
 fn find_columns(after_mode: Cursor, mode: Mode) -> Columns? {
   claim if result is some(columns) { after_mode.line.bytes.ends_with(columns.name.bytes) }
   claim if result is some(columns) { columns.date.is_well_formed() }
+  claim if result is some(columns) {
+    words = words_of(after_mode.line.bytes[..after_mode.line.size - columns.name.size])
+    any start in 1..words.size {
+      words[start - 1] == columns.size.bytes
+        and printing.shows_unix_date(words[start..], columns.date)
+    }
+  }
 
   var cursor = after_mode, details = List<Str>()
   if not mode.link_count.is_empty() { details.push(mode.link_count) }
@@ -86,6 +95,9 @@ fn find_columns(after_mode: Cursor, mode: Mode) -> Columns? {
       // In "1 jan 20 2048 Mar 5 12:00", the first date is really an owner, a group and a size.
       is_lookalike = details.is_empty() and date.time is none and read_date(name) is not none
       if not is_lookalike {
+        spec start = cursor.passed().size
+        prove name.passed()[start - 1] == word.bytes and name.passed().size > start
+        prove printing.shows_unix_date(name.passed()[start..], date)
         return Columns { details, size: word, date, name: name.rest() }
       }
     }

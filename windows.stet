@@ -6,6 +6,7 @@
 import ./dates { ListingDay, PrintedDate, PrintedTime, PrintedYear, read_time }
 import ./entries { Entry, FileSize, Kind, Problem }
 import ./links { Named }
+import ./printing
 import ./sizes
 import ./words { Cursor, digits }
 import ./years { TwoDigits }
@@ -26,6 +27,10 @@ pub fn has_style(line: Str) -> Bool {
 
 pub fn parse_line(line: Str, listed: ListingDay, order: DateOrder) -> Entry {
   claim if succeeds { result.keeps_end_of(line) }
+  claim if succeeds { result.modified.is_consistent() }
+  claim if succeeds {
+    printing.shows_windows_entry(result.columns(line), result, order == :day_first)
+  }
 
   var cursor = Cursor(line)
   var date = read_date(cursor.word(), order) else fail Problem.no_date
@@ -39,9 +44,21 @@ pub fn parse_line(line: Str, listed: ListingDay, order: DateOrder) -> Entry {
 }
 
 fn read_date(word: Str, order: DateOrder) -> PrintedDate? {
+  claim if result is some(date) {
+    printing.shows_windows_day(word.bytes, date.year, date.month, date.day, order == :day_first)
+      and word.size > 0
+  }
+
   (first, after_first) = word.cut_in(date_separators)
   (second, after_second) = (try after_first).cut_in(date_separators)
   third = try after_second
+  proof first_field(word.bytes, first.size)
+  proof first_field(word.bytes[first.size + 1..], second.size)
+  proof first_field(third.bytes, third.size)
+  prove if third.parse_digits(10) is not none {
+    printing.fields_of(word.bytes) == [first.bytes, second.bytes, third.bytes]
+  }
+
   if digits(first, 4, 4) is some(year) {
     return PrintedDate {
       year: :full(year),
@@ -73,6 +90,12 @@ fn read_year(word: Str) -> PrintedYear? {
 
 // Reads 15:26, 03:26PM or 03:26 PM.
 fn read_clock(edit cursor: Cursor) -> PrintedTime {
+  claim if succeeds {
+    cursor.follows(old cursor)
+      and printing.shows_windows_time(cursor.since(old cursor), result)
+      and result.is_well_formed()
+  }
+
   word = cursor.word()
   var ahead = copy cursor
   (clock, half) = if is_half_of_day(ahead.word()) {
@@ -95,6 +118,12 @@ fn is_half_of_day(word: Str) -> Bool {
 
 // Leaves the cursor at the start of the name.
 fn read_tag_or_size(edit cursor: Cursor) -> (Kind, FileSize?) {
+  claim if succeeds {
+    cursor.follows(old cursor)
+      and cursor.since(old cursor) is [word]
+      and printing.shows_tag_or_size(word, result.0, result.1)
+  }
+
   word = cursor.word()
   if tagged_kind(word) is some(kind) {
     cursor.skip_padding(tag_width - word.size)
@@ -110,5 +139,18 @@ fn tagged_kind(word: Str) -> Kind? {
     "<DIR>" => :directory
     "<SYMLINK>" | "<SYMLINKD>" | "<JUNCTION>" => :link
     else => none
+  }
+}
+
+proof fn first_field(word: [u8], end: Int) {
+  require 0 <= end <= word.size
+  claim if every at in 0..end { word[at] is not '-' | '/' | '.' } {
+    if end == word.size {
+      printing.fields_of(word) == [word]
+    } else if word[end] is '-' | '/' | '.' {
+      printing.fields_of(word) == [word[..end]] + printing.fields_of(word[end + 1..])
+    } else {
+      true
+    }
   }
 }

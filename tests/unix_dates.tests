@@ -49,6 +49,18 @@ test "a name isn't taken for more of the date" {
   expect dated("2019-03-05 12:34:56.0 +0100 +0200 a").name == "+0200 a"
 }
 
+test "a time or an offset that's malformed isn't read as one" {
+  expect dated("Mar  5 12:34:56.{each("", "1234567890", "5é")} a") fails :no_date
+  found = dated("2019-03-05 12:34:56.0 {each("+0160", "+2400", "0100", " +0100")} a")
+  expect found.modified.utc_offset is none and found.name.ends_with("0 a")
+}
+
+test "each month is known by its name" {
+  for index, month in "Jan Feb Mar Apr May Jun Jul Aug Sep Oct Nov Dec".split(' ').list() {
+    expect dated("{month} 28  2019 a").modified.date == on("2019-{(index + 1).zero_pad(2)}-28")
+  }
+}
+
 test "a group that's named like a month isn't the date" {
   found = entry("-rw-r--r-- 1 12 may 2048 Mar  5 12:00 a")
   expect found.owner == "12" and found.group == "may" and found.name == "a"
