@@ -64,6 +64,17 @@ pub spec fn Listing.holds(self, roles: [Role]) -> Bool {
   @has_headings() and outline(@sections) == headings_and_entries(roles)
 }
 
+// Says whether each entry was read from one of the lines.
+pub spec fn Section.comes_from(
+  self,
+  lines: [Str],
+  parse_entry: fn(Str) -> Entry fails Problem,
+) -> Bool {
+  every entry in @entries {
+    any line in lines { parse_entry(line) returns _ and parse_entry(line) == entry }
+  }
+}
+
 proof fn entries_of_outline(sections: [Section]) {
   claim entries_in(outline(sections)) == sections.flat_map(section => section.entries)
 }

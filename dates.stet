@@ -11,6 +11,16 @@ import ./years
 
 pub data ListingDay { date: Date, slack_days: Size }
 
+// Says whether a year or a century that was restored is the one that the listing day calls for.
+pub spec fn ListingDay.explains_year(self, modified: Modified) -> Bool {
+  opaque
+  match modified.year_source {
+    :printed => true
+    :century_restored => @date.year - 80 <= modified.date.year <= @date.year + 19
+    :restored => years.is_latest(modified.date, @date, @slack_days)
+  }
+}
+
 pub data PrintedDate { year: PrintedYear, month: Int, day: Int, time: PrintedTime? = none }
 pub type PrintedYear = omitted | two_digits(years.TwoDigits) | full(Int)
 
@@ -91,6 +101,7 @@ pub spec fn as_printed(modified: Modified) -> PrintedDate {
 
 // Returns none if there's no such date or time.
 pub fn PrintedDate.resolve(self, listed: ListingDay) -> Modified? {
+  claim if result is some(modified) { listed.explains_year(modified) }
   claim if result is some(modified) and @is_well_formed() {
     as_printed(modified) == self and modified.is_consistent()
   }

@@ -6,14 +6,15 @@ pub module
 must only panic explicitly
 
 import time { Date }
-import ./dates { ListingDay }
+import ./dates
 import ./entries
 import ./listings
 import ./printing
 import ./trees
 import ./unix
 import ./windows
-import ./years
+
+pub type ListingDay = dates.ListingDay
 
 pub type Listing = listings.Listing
 pub type Section = listings.Section
@@ -46,6 +47,7 @@ pub fn parse(
   slack_days: Size = default_slack_days,
   date_order: DateOrder = :month_first,
 ) -> Listing fails BadLine {
+  spec listed = ListingDay { date: listed_on, slack_days }
   spec roles = listings.roles(text, line => parse_line(line, listed_on, slack_days, date_order))
 
   claim succeeds == listings.bad_lines(roles).is_empty()
@@ -53,6 +55,10 @@ pub fn parse(
   claim if succeeds { result.holds(roles) }
   claim if succeeds { result.entries() == listings.entries_in(roles) } by {
     listings.entries_are_kept(roles)
+  }
+
+  claim if succeeds {
+    are_true_to(result, listings.split_lines(text), listed, date_order)
   }
 
   (listing, bad_lines) = listings.read_listing(
@@ -72,11 +78,13 @@ pub fn parse_lossy(
   slack_days: Size = default_slack_days,
   date_order: DateOrder = :month_first,
 ) -> (Listing, List<BadLine>) {
+  spec listed = ListingDay { date: listed_on, slack_days }
   spec roles = listings.roles(text, line => parse_line(line, listed_on, slack_days, date_order))
 
   claim result.1 == listings.bad_lines(roles)
   claim result.0.holds(roles)
   claim result.0.entries() == listings.entries_in(roles) by { listings.entries_are_kept(roles) }
+  claim are_true_to(result.0, listings.split_lines(text), listed, date_order)
 
   listings.read_listing(
     text,
@@ -92,31 +100,8 @@ pub fn parse_line(
   slack_days: Size = default_slack_days,
   date_order: DateOrder = :month_first,
 ) -> Entry fails Problem {
-  claim if succeeds { result.keeps_end_of(line) }
-  claim if succeeds and result.kind != :link { result.link_target is none }
-  claim if succeeds
-      and result.kind == :link
-      and result.style == :unix
-      and result.link_target is none {
-    not result.name.contains(" -> ")
-  }
-
-  claim if succeeds { result.modified.is_consistent() }
-  claim if succeeds and result.modified.year_source == :restored {
-    years.is_latest(result.modified.date, listed_on, slack_days)
-  }
-
-  claim if succeeds and result.modified.year_source == :century_restored {
-    listed_on.year - 80 <= result.modified.date.year <= listed_on.year + 19
-  }
-
-  // The date, the time and the size are the words that come just before the name.
   claim if succeeds {
-    match result.style {
-      :unix => printing.shows_unix_entry(result.columns(line), result)
-      :windows =>
-        printing.shows_windows_entry(result.columns(line), result, date_order == :day_first)
-    }
+    is_true_to(result, line, ListingDay { date: listed_on, slack_days }, date_order)
   }
 
   listed = ListingDay { date: listed_on, slack_days }
@@ -124,5 +109,32 @@ pub fn parse_line(
     windows.parse_line(line, listed, date_order)
   } else {
     unix.parse_line(line, listed)
+  }
+}
+
+// Says whether an entry has the name, the target, the date and the size that its line shows.
+pub spec fn is_true_to(entry: Entry, line: Str, listed: ListingDay, date_order: DateOrder) -> Bool {
+  opaque
+  entry.keeps_end_of(line)
+    and entry.has_target_only_as_link()
+    and entry.modified.is_consistent()
+    and listed.explains_year(entry.modified)
+    and match entry.style {
+      :unix => printing.shows_unix_entry(entry.columns(line), entry)
+      :windows => printing.shows_windows_entry(entry.columns(line), entry, date_order == :day_first)
+    }
+}
+
+// Says whether each entry of a listing is true to one of these lines.
+pub spec fn are_true_to(
+  listing: Listing,
+  lines: [Str],
+  listed: ListingDay,
+  date_order: DateOrder,
+) -> Bool {
+  every section in listing.sections {
+    every entry in section.entries {
+      any line in lines { is_true_to(entry, line, listed, date_order) }
+    }
   }
 }

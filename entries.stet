@@ -26,6 +26,12 @@ pub spec fn Entry.keeps_end_of(self, line: Str) -> Bool {
   }
 }
 
+// Says whether only a link has a target, and a Unix link with an arrow has one.
+pub spec fn Entry.has_target_only_as_link(self) -> Bool {
+  if @kind != :link { return @link_target is none }
+  @style != :unix or @link_target is not none or not @name.contains(" -> ")
+}
+
 // Returns the words of the line that come before the name.
 pub spec fn Entry.columns(self, line: Str) -> List<List<u8>> {
   target_size = match (@link_target, @style) {

@@ -37,6 +37,7 @@ pub fn read_listing(
 
   claim result.1 == if is_strict { bad_lines(all).first_items(1) } else { bad_lines(all) }
   claim if not is_strict or result.1.is_empty() { result.0.holds(all) }
+  claim every section in result.0.sections { section.comes_from(split_lines(text), parse_entry) }
 
   var sections = List<Section>(), current = Section { path: none }, skipped = List<BadLine>()
   var follows_blank = true
@@ -46,6 +47,8 @@ pub fn read_listing(
     invariant skipped == bad_lines(all[..index])
     invariant every at in 1..sections.size { sections[at].path is not none }
     invariant sections.is_empty() or current.path is not none
+    invariant every section in sections { section.comes_from(lines, parse_entry) }
+    invariant current.comes_from(lines, parse_entry)
     invariant not is_strict or skipped.is_empty()
     invariant outline(sections) + current.outline() == headings_and_entries(all[..index])
 
@@ -77,7 +80,7 @@ pub fn read_listing(
 // A name can end in a carriage return, as the "Icon\r" in a Mac's folders does. So a CR only counts
 // as part of the line ending if most of the lines that end have one. With no LF to judge by, a
 // final CR is taken for what's left of a CR LF.
-fn split_lines(text: Str) -> List<Str> {
+pub fn split_lines(text: Str) -> List<Str> {
   spec parts = text.trim_prefix("\u{feff}").split('\n').list()
 
   // No line is lost or moved, and none loses more than a final CR.

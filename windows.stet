@@ -27,7 +27,14 @@ pub fn has_style(line: Str) -> Bool {
 
 pub fn parse_line(line: Str, listed: ListingDay, order: DateOrder) -> Entry {
   claim if succeeds { result.keeps_end_of(line) }
-  claim if succeeds { result.modified.is_consistent() }
+  claim if succeeds {
+    result.style == :windows and result.has_target_only_as_link()
+  }
+
+  claim if succeeds {
+    result.modified.is_consistent() and listed.explains_year(result.modified)
+  }
+
   claim if succeeds {
     printing.shows_windows_entry(result.columns(line), result, order == :day_first)
   }
