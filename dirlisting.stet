@@ -121,6 +121,7 @@ pub spec fn is_true_to(entry: Entry, line: Str, listed: ListingDay, date_order: 
     and listed.explains_year(entry.modified)
     and match entry.style {
       :unix => printing.shows_unix_entry(entry.columns(line), entry)
+        and printing.shows_link_mark(entry.columns(line), entry.kind)
       :windows => printing.shows_windows_entry(entry.columns(line), entry, date_order == :day_first)
     }
 }

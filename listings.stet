@@ -3,6 +3,7 @@
 part accounts
 
 import ./entries { Entry, Problem }
+import ./printing
 import ./sizes { read_size }
 import ./unix
 import ./words { Cursor, starts_with_digit }
@@ -105,9 +106,25 @@ fn is_passed_over(line: Str) -> Bool { line.is_blank() or is_summary(line.trim_s
 
 // Recognizes the totals and the banners that are printed around the entries.
 fn is_summary(line: Str) -> Bool {
+  // A line that's passed over isn't reported, so nothing else may be taken for one.
+  claim if result {
+    printing.is_banner(line) or any end in 0..=line.size { printing.is_total(line, end) }
+  }
+
   var cursor = Cursor(line)
   first = cursor.word()
   second = cursor.word()
+  spec end = line.size - cursor.rest().size
+  prove if first.equals_no_case_ascii("total")
+      and cursor.rest().is_blank()
+      and read_size(second) is not none {
+    printing.is_total(line, end)
+  }
+
+  prove if starts_with_digit(first) and second is "File(s)" | "Dir(s)" {
+    printing.is_total(line, end)
+  }
+
   if first.equals_no_case_ascii("total") and cursor.rest().is_blank() {
     return read_size(second) is not none
   }

@@ -9,6 +9,12 @@ pub data Mode { kind: Kind, permissions: Int, link_count: Str }
 const markers = ascii_set("+@.")
 
 pub fn read_mode(word: Str) -> Mode? {
+  claim if result is some(mode) {
+    word.size >= 10
+      and (mode.kind == :link) == (word.bytes[0] == 'l')
+      and not word.bytes[0].is_digit()
+  }
+
   letters = (try word.slice(0, 10)).bytes
   link_count = (try word.slice(10, word.size)).trim_start_chars(markers)
   if not link_count.bytes.all(byte => byte.is_digit()) { return none }

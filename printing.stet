@@ -2,6 +2,7 @@
 
 import ./dates { PrintedDate, PrintedTime, PrintedYear, as_printed }
 import ./entries { Entry, FileSize, Kind }
+import ./words { words_of }
 
 pub spec fn shows_number(word: [u8], number: Int) -> Bool { word.parse_digits(10) == number }
 
@@ -171,6 +172,18 @@ pub spec fn shows_unix_entry(columns: [[u8]], entry: Entry) -> Bool {
   }
 }
 
+// Says whether the entry is a link just if its mode begins with an l. Only counts come before a
+// mode.
+pub spec fn shows_link_mark(columns: [[u8]], kind: Kind) -> Bool {
+  any at in 0..columns.size {
+    columns[..at].all(is_count)
+      and not is_count(columns[at])
+      and (kind == :link) == (columns[at].first() == 'l')
+  }
+}
+
+pub spec fn is_count(word: [u8]) -> Bool { word.first() is some(byte) and byte.is_digit() }
+
 spec fn shows_unix_size(word: [u8], entry: Entry) -> Bool {
   size = entry.size else return entry.kind is :block_device | :char_device
   shows_size(word, size)
@@ -244,4 +257,19 @@ pub spec fn shows_tag_or_size(word: [u8], kind: Kind, size: FileSize?) -> Bool {
       word == "<SYMLINK>".bytes or word == "<SYMLINKD>".bytes or word == "<JUNCTION>".bytes
     else => false
   }
+}
+
+// Says whether the line is "total 8" or begins with "2 File(s)", where those words stop at `end`.
+pub spec fn is_total(line: Str, end: Int) -> Bool {
+  opaque
+  rest = line.slice(end, line.size) else return false
+  [first, second] = words_of(line.bytes[..end]) else return false
+  (first.equals_no_case_ascii("total".bytes) and is_count(second) and rest.is_blank())
+    or (is_count(first) and (second == "File(s)".bytes or second == "Dir(s)".bytes))
+}
+
+pub spec fn is_banner(line: Str) -> Bool {
+  line.starts_with(" Volume in drive ")
+    or line.starts_with(" Volume Serial Number is ")
+    or line.trim() == "Total Files Listed:"
 }

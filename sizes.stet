@@ -10,6 +10,7 @@ const units = "KMGTPE"
 // Reads 2048, 2,048, 512B or 1.5K. Returns none if it's anything else, or doesn't fit in an Int.
 pub fn read_size(word: Str) -> FileSize? {
   claim if result is some(size) { printing.shows_size(word.bytes, size) }
+  claim if result is not none { word.size > 0 and word.bytes[0].is_digit() }
 
   if read_exact(word.trim_suffix("B")) is some(bytes) { return :exact(bytes) }
   :rounded(try read_rounded(word))

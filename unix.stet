@@ -27,6 +27,7 @@ pub fn has_style(line: Str) -> Bool {
 
 pub fn parse_line(line: Str, listed: ListingDay) -> Entry {
   claim if succeeds { result.keeps_end_of(line) }
+  claim if succeeds { printing.shows_link_mark(result.columns(line), result.kind) }
   claim if succeeds { result.style == :unix and result.has_target_only_as_link() }
   claim if succeeds {
     result.modified.is_consistent() and listed.explains_year(result.modified)
@@ -69,8 +70,15 @@ pub fn parse_line(line: Str, listed: ListingDay) -> Entry {
 // An inode number and a block count may come first, as in ls -lis.
 fn find_mode(edit cursor: Cursor) -> Mode? {
   claim cursor.line == old cursor.line
+  claim if result is some(mode) and (old cursor).passed().is_empty() {
+    printing.shows_link_mark(cursor.passed(), mode.kind)
+  }
 
   for _ in 0..3 {
+    invariant if (old cursor).passed().is_empty() {
+      every word in cursor.passed() { printing.is_count(word) }
+    }
+
     word = cursor.word()
     if read_size(word) is none { return modes.read_mode(word) }
   }
@@ -84,7 +92,7 @@ fn find_columns(after_mode: Cursor, mode: Mode) -> Columns? {
   claim if result is some(columns) { columns.date.is_well_formed() }
   claim if result is some(columns) {
     words = words_of(after_mode.line.bytes[..after_mode.line.size - columns.name.size])
-    any start in 1..words.size {
+    after_mode.passed().is_prefix_of(words) and any start in 1..words.size {
       words[start - 1] == columns.size.bytes
         and printing.shows_unix_date(words[start..], columns.date)
     }
@@ -93,6 +101,8 @@ fn find_columns(after_mode: Cursor, mode: Mode) -> Columns? {
   var cursor = after_mode, details = List<Str>()
   if not mode.link_count.is_empty() { details.push(mode.link_count) }
   loop {
+    invariant cursor.follows(after_mode)
+
     word = cursor.word()
     if word.is_empty() { return none }
     if read_date(cursor) is some((date, name)) {
