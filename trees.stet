@@ -4,12 +4,15 @@
 // whatever could lead them out of that folder is refused: a name with a slash, a heading that goes
 // through .., and a name that's both a link and a directory.
 
+part places
+
 import ./entries { Entry, Style }
 import ./listings { Listing, Section }
 import ./routes { Route }
 
 // The nodes are in one list, with the root first, so that no depth can overflow the stack.
 pub type Tree { pub readonly root_path: Text, nodes: List<Node> }
+  claim are_linked(@nodes)
 
 pub type Node {
   // This is none for the root, and for a directory that only a heading mentions.
@@ -19,6 +22,7 @@ pub type Node {
   pub readonly is_listed: Bool = false,
 
   children: Map<Text, NodeId> = Map(),
+  place: ProofOnly<Place> = proof_only(Place {}),
 }
   claim every name, _ in @children { stays_inside(name) }
 
@@ -80,22 +84,25 @@ fn Tree.add_section(edit self, section: Section, top: Route, rules: Rules) {
   for name in route.below(top) else fail TreeError.outside_root(heading) {
     if not rules.is_safe(name) { fail TreeError.unsafe_name(heading) }
     directory = @child(directory, name)
-    if @node(directory).entry is some(entry) and not rules.can_have_children(entry) {
+    if @nodes[directory].entry is some(entry) and not rules.can_have_children(entry) {
       fail TreeError.not_a_directory(heading)
     }
   }
 
-  if @node(directory).is_listed { fail TreeError.duplicate(heading) }
-  @node(directory).is_listed = true
+  if @nodes[directory].is_listed { fail TreeError.duplicate(heading) }
+  @nodes[directory].is_listed = true
   for entry in section.entries {
     if entry.name is not "." | ".." { @add_entry(directory, heading, entry, rules) }
   }
 }
 
 fn Tree.add_entry(edit self, directory: NodeId, heading: Str, entry: Entry, rules: Rules) {
+  proved require directory < @nodes.size
+  claim @nodes.size >= old @nodes.size
+
   if not rules.is_safe(entry.name) { fail TreeError.unsafe_name("{heading}/{entry.name}") }
   id = @child(directory, entry.name)
-  edit node = @node(id)
+  edit node = @nodes[id]
   if node.entry is not none { fail TreeError.duplicate("{heading}/{entry.name}") }
 
   // A directory's section may have come before its entry.
@@ -108,28 +115,53 @@ fn Tree.add_entry(edit self, directory: NodeId, heading: Str, entry: Entry, rule
 
 // Returns the child with this name, adding it if it's new.
 fn Tree.child(edit self, parent: NodeId, name: Str) -> NodeId {
-  proved require stays_inside(name)
+  proved require parent < @nodes.size and stays_inside(name)
+  claim result < @nodes.size and @nodes[result].route() == @nodes[parent].route() + [name.bytes]
+  claim @extends(old self)
 
   next = @nodes.size
-  id = copy @node(parent).children.get_or_insert(name, next)
-  if id == next { @nodes.push(Node {}) }
-  id
-}
+  id = copy @nodes[parent].children.get_or_insert(name, next)
+  if id == next {
+    @nodes.push(Node {
+      place: proof_only(Place { names: @nodes[parent].route() + [name.bytes], parent }),
+    })
+  }
 
-fn Tree.node(self, id: NodeId) -> edit Node {
-  @nodes.get(id) else panic("ids come from Tree.child")
+  id
 }
 
 // Finds a node by its path from the root, such as "docs/a.txt". The root's own path is "".
 pub fn Tree.get(self, path: Str) -> read Node? {
   from self
+  spec route = without_empty(path.bytes.parts('/'))
+
+  claim if result is some(found) { found.route() == route and @has_node(found) }
+  claim every node in @nodes {
+    if node.route() == route { result is some(found) and identical(found, node) }
+  }
 
   var id = root
   for name in path.split('/') {
-    if not name.is_empty() { id = try @node(id).children.get(name) }
+    invariant id < @nodes.size and @nodes[id].route() + without_empty(_rest.remaining()) == route
+
+    prove every other in 0..@nodes.size {
+      if (@nodes[id].route() + [name.bytes]).is_prefix_of(@nodes[other].route()) {
+        @nodes[id].children.has(name)
+      }
+    } by {
+      leads_through(@nodes, id, name, other)
+    }
+
+    if not name.is_empty() { id = try @nodes[id].children.get(name) }
   }
 
-  @node(id)
+  prove every other in 0..@nodes.size {
+    if @nodes[other].route() == route { other == id }
+  } by {
+    routes_differ(@nodes, id, other)
+  }
+
+  @nodes[id]
 }
 
 // Returns the names of what's directly inside, in the order that the listing first mentions them.
@@ -140,18 +172,24 @@ data Pending { name: Str, id: NodeId, parent_path_size: Size }
 // Visits every node but the root with its path, each directory just before what's inside it.
 pub fn Tree.walk<E>(self, visit: fn(Str, Node) fails E) fails E {
   var path = "", pending = List<Pending>()
-  @node(root).push_children(edit pending, 0)
+  @nodes[root].push_children(edit pending, 0)
   while pending.pop() is some(next) {
+    invariant every item in pending { item.id < @nodes.size }
+
     if not path.is_boundary(next.parent_path_size) { panic("the path begins with its parent's") }
     path.truncate(next.parent_path_size)
     path.add(next.name)
-    visit(path, @node(next.id))
+    visit(path, @nodes[next.id])
     path.push('/')
-    @node(next.id).push_children(edit pending, path.size)
+    @nodes[next.id].push_children(edit pending, path.size)
   }
 }
 
 fn Node.push_children(self, edit pending: List<Pending>, parent_path_size: Size) {
+  claim every item in pending {
+    (old pending).has(item) or any _, child in @children { child == item.id }
+  }
+
   from self
 
   for at in reverse 0..@children.size {
