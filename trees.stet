@@ -171,28 +171,81 @@ data Pending { name: Str, id: NodeId, parent_path_size: Size }
 
 // Visits every node but the root with its path, each directory just before what's inside it.
 pub fn Tree.walk<E>(self, visit: fn(Str, Node) fails E) fails E {
+  claim before visit_node(_, path, node, _) { path.bytes == joined(node.route()) } except [visit]
+  claim before visit_node(id, _, node, _) {
+    root < id < @nodes.size and identical(node, @nodes[id])
+  } except [visit]
+
+  claim if succeeds {
+    every id in 1..@nodes.size { visit_node(id).calls.size == 1 }
+  } except [visit]
+
   var path = "", pending = List<Pending>()
-  @nodes[root].push_children(edit pending, 0)
+  spec var visited: List<Int> = []
+  @node(root).push_children(edit pending, 0)
+  proof children_once(@nodes, root, [], pending)
   while pending.pop() is some(next) {
-    invariant every item in pending { item.id < @nodes.size }
+    invariant every item in pending { item.is_waiting(@nodes, path.bytes) }
+    invariant every j in 0..pending.size {
+      every i in 0..j { pending[i].parent_path_size <= pending[j].parent_path_size }
+    }
+
+    invariant every id in 1..@nodes.size { visit_node(id).calls.size == visited.count_of(id) }
+    invariant are_met_once(@nodes, visited, pending)
 
     if not path.is_boundary(next.parent_path_size) { panic("the path begins with its parent's") }
+    spec parent = @nodes[@nodes[next.id].place.parent]
+    spec before = path.bytes
+    spec others = pending
     path.truncate(next.parent_path_size)
+    prove path.bytes == before[..next.parent_path_size]
     path.add(next.name)
-    visit(path, @nodes[next.id])
+    proof one_more_name(parent.route(), next.name.bytes)
+    prove path.bytes == joined(@nodes[next.id].route())
+    visit_node(next.id, path, @node(next.id), visit)
     path.push('/')
-    @nodes[next.id].push_children(edit pending, path.size)
+    prove path.bytes == as_prefix(@nodes[next.id].route())
+    prove every item in pending { item.is_waiting(@nodes, path.bytes) }
+    @node(next.id).push_children(edit pending, path.size)
+    proof children_once(@nodes, next.id, others, pending)
+    proof one_more_visit(@nodes, visited, others, next, pending)
+    spec visited = visited + [next.id]
+  }
+
+  prove every id in 1..@nodes.size { visited.count_of(id) == 1 } by {
+    all_are_visited(@nodes, visited, id)
   }
 }
 
+// Claims can name this function's calls, though not a closure's.
+fn visit_node<E>(_id: NodeId, path: Str, node: Node, visit: fn(Str, Node) fails E) fails E {
+  visit(path, node)
+}
+
+// `walk` is generic, so claims can't take the place of this check there.
+fn Tree.node(self, id: NodeId) -> read Node {
+  @nodes.get(id) else panic("ids come from Tree.child")
+}
+
 fn Node.push_children(self, edit pending: List<Pending>, parent_path_size: Size) {
-  claim every item in pending {
-    (old pending).has(item) or any _, child in @children { child == item.id }
+  from self
+  spec kept = (old pending).size
+
+  claim pending.size == kept + @children.size and pending[..kept] == old pending
+  claim every at in kept..pending.size {
+    pending[at].name == @children.key_at(pending.size - 1 - at)
+      and pending[at].id == @children.value_at(pending.size - 1 - at)
+      and pending[at].parent_path_size == parent_path_size
   }
 
-  from self
-
   for at in reverse 0..@children.size {
+    invariant pending.size == kept + @children.size - at and pending[..kept] == old pending
+    invariant every done in kept..pending.size {
+      pending[done].name == @children.key_at(kept + @children.size - 1 - done)
+        and pending[done].id == @children.value_at(kept + @children.size - 1 - done)
+        and pending[done].parent_path_size == parent_path_size
+    }
+
     pending.push(Pending {
       name: @children.key_at(at),
       id: @children.value_at(at),
