@@ -13,12 +13,55 @@ fn separators(style: Style) -> AsciiSet {
   if style == :windows { slashes } else { ascii_set("/") }
 }
 
+spec fn is_separator(byte: u8, style: Style) -> Bool {
+  byte == '/' or (style == :windows and byte == '\\')
+}
+
+// Returns any drive that a path begins with, and the separators after it.
+pub spec fn anchor_of(path: [u8], style: Style) -> [u8] {
+  opaque
+  start = if style == :windows and path.get(1) == ':' { path.find_or_end(':') + 1 } else { 0 }
+  path[
+    ..start
+      + (path[start..].find_where(byte => not is_separator(byte, style)) else path.size - start)
+  ]
+}
+
+// Returns the directories that a path goes through after its anchor.
+pub spec fn names_of(path: [u8], style: Style) -> List<List<u8>> {
+  opaque
+  names_between_separators(path[min(anchor_of(path, style).size, path.size)..], style)
+}
+
+spec fn names_between_separators(path: [u8], style: Style) -> List<List<u8>> {
+  parts = path.split_where(byte => is_separator(byte, style))
+  parts.filter(name => name.size > 0 and name != ".".bytes)
+}
+
 pub fn Route.new(path: Str, style: Style) -> Route {
+  claim result.anchor.bytes == anchor_of(path.bytes, style)
+  claim result.names.map(name => name.bytes) == names_of(path.bytes, style)
+
   has_drive = style == :windows and path.get(1) == ':'
   after_drive = if has_drive { path.cut(':').1 else path } else { path }
   rest = after_drive.trim_start_chars(separators(style))
-  names = rest.split_in(separators(style)).filter(name => name != "" and name != ".")
-  Route { anchor: path.first_bytes(path.size - rest.size), names }
+  Route { anchor: path.first_bytes(path.size - rest.size), names: split_names(rest, style) }
+}
+
+fn split_names(path: Str, style: Style) -> List<Str> {
+  claim result.map(name => name.bytes) == names_between_separators(path.bytes, style)
+
+  var names = List<Str>(), rest = path
+  loop {
+    invariant names.map(name => name.bytes) + names_between_separators(rest.bytes, style)
+      == names_between_separators(path.bytes, style)
+
+    (name, after) = rest.cut_in(separators(style))
+    prove rest.bytes.find_where(byte => is_separator(byte, style))
+      == rest.find_in(separators(style))
+    if name is not "" | "." { names.push(name) }
+    rest = after else return names
+  }
 }
 
 pub fn Route.to_path(self, style: Style) -> Text {
