@@ -13,6 +13,11 @@ import ./printing
 import ./trees
 import ./unix
 import ./windows
+import ./routes
+
+pub type Route = routes.Route
+
+pub type Layout = trees.Layout
 
 pub type ListingDay = dates.ListingDay
 

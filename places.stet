@@ -25,6 +25,105 @@ spec fn are_linked(nodes: [Node]) -> Bool {
 // Returns the names that lead down to this node from the root.
 pub spec fn Node.route(self) -> List<List<u8>> { @place.names }
 
+// How a listing's headings are spelled, and the heading of its top directory.
+pub spec data Layout { style: Style, anchor: List<u8>, top: List<List<u8>> }
+
+pub spec fn Layout.of(top: Route, style: Style) -> Layout {
+  Layout { style, anchor: top.anchor.bytes, top: top.names.map(name => name.bytes) }
+}
+
+// Says whether a heading is the top directory's, followed by this route.
+spec fn Layout.leads_to(self, heading: [u8], route: [[u8]]) -> Bool {
+  routes.anchor_of(heading, @style) == @anchor and routes.names_of(heading, @style) == @top + route
+}
+
+// Returns the route of a section's directory. A section with no heading is the root's.
+spec fn Layout.directory(self, section: Section) -> List<List<u8>> {
+  heading = section.path else return []
+  names = routes.names_of(heading.bytes, @style)
+  names[min(@top.size, names.size)..]
+}
+
+// Says whether every section's directory is marked as listed, and has all of its entries.
+pub spec fn Tree.holds_all(self, sections: [Section], layout: Layout) -> Bool {
+  every section in sections { @holds(section, layout) }
+}
+
+spec fn Tree.holds(self, section: Section, layout: Layout) -> Bool {
+  route = layout.directory(section)
+  (if section.path is some(heading) { layout.leads_to(heading.bytes, route) } else { true })
+    and (any node in @nodes { node.route() == route and node.is_listed })
+    and @has_entries(route, section.entries)
+}
+
+spec fn Tree.has_entries(self, directory: [[u8]], entries: [Entry]) -> Bool {
+  every entry in entries {
+    entry.name == "." or entry.name == ".." or @has_entry(directory, entry)
+  }
+}
+
+spec fn Tree.has_entry(self, directory: [[u8]], entry: Entry) -> Bool {
+  any node in @nodes {
+    node.route() == directory + [entry.name.bytes] and node.entry == entry
+  }
+}
+
+// Says whether every entry is in a directory that listed it, and only those are marked as listed.
+pub spec fn Tree.holds_only(self, sections: [Section], layout: Layout) -> Bool {
+  every node in @nodes {
+    (not node.is_listed or any section in sections { node.route() == layout.directory(section) })
+      and (node.entry is none
+        or any section in sections { node.is_among(layout.directory(section), section.entries) })
+  }
+}
+
+spec fn Node.is_among(self, directory: [[u8]], entries: [Entry]) -> Bool {
+  @entry is some(entry) and entries.has(entry) and @route() == directory + [entry.name.bytes]
+}
+
+// Says whether no route has a step that could lead out of the root, by its name or through a link.
+pub spec fn Tree.is_safe(self, style: Style, through_links: Bool) -> Bool {
+  @nodes[root].entry is none and every node in @nodes {
+    (every name in node.route() { is_plain(name, style) })
+      and (node.can_hold(through_links) or (node.children.is_empty() and not node.is_listed))
+  }
+}
+
+spec fn is_plain(name: [u8], style: Style) -> Bool {
+  name.size > 0
+    and name != ".".bytes
+    and name != "..".bytes
+    and not name.has('/')
+    and (style != :windows or not (name.has('\\') or name.has(':')))
+}
+
+spec fn Node.can_hold(self, through_links: Bool) -> Bool {
+  entry = @entry else return true
+  entry.kind == :directory or (through_links and entry.kind == :link)
+}
+
+// Says whether no node has moved, or lost its entry or its mark.
+spec fn Tree.keeps(self, before: Tree) -> Bool {
+  @root_path == before.root_path
+    and @nodes.size >= before.nodes.size
+    and every id, node in before.nodes {
+      @nodes[id].route() == node.route()
+        and (node.entry is none or @nodes[id].entry == node.entry)
+        and (not node.is_listed or @nodes[id].is_listed)
+    }
+}
+
+// Says whether the only new mark is this directory's, and the only new entries are these, in it.
+spec fn Tree.adds_only(self, before: Tree, directory: [[u8]], entries: [Entry]) -> Bool {
+  every id, node in @nodes {
+    is_old = id < before.nodes.size
+    (not node.is_listed or (is_old and before.nodes[id].is_listed) or node.route() == directory)
+      and (node.entry is none
+        or (is_old and before.nodes[id].entry == node.entry)
+        or node.is_among(directory, entries))
+  }
+}
+
 // Says whether nothing has changed but that there may be new nodes, which have no entry.
 spec fn Tree.extends(self, before: Tree) -> Bool {
   @root_path == before.root_path
@@ -35,7 +134,7 @@ spec fn Tree.extends(self, before: Tree) -> Bool {
           and @nodes[id].entry == before.nodes[id].entry
           and @nodes[id].is_listed == before.nodes[id].is_listed
       } else {
-        @nodes[id].entry is none and not @nodes[id].is_listed and @nodes[id].children.is_empty()
+        @nodes[id].entry is none and not @nodes[id].is_listed
       }
     }
 }

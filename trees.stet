@@ -56,10 +56,21 @@ TreeError is Shown {
 // directory that holds every section. `through_links` allows a section under a link, as dir /s
 // prints for a junction. Don't create the links of such a tree and then write files through them.
 pub fn Tree.new(listing: Listing, through_links: Bool = false) -> Tree fails TreeError {
+  spec layout =
+    Layout.of(routes.find_root(listing, routes.find_style(listing)), routes.find_style(listing))
+
+  claim if succeeds { result.holds_all(listing.sections, layout) }
+  claim if succeeds { result.holds_only(listing.sections, layout) }
+  claim if succeeds { result.is_safe(layout.style, through_links) }
+
   style = routes.find_style(listing)
   top = routes.find_root(listing, style)
   var tree = Tree { root_path: top.to_path(style), nodes: [Node {}] }
-  for section in listing.sections {
+  for at, section in listing.sections {
+    invariant tree.holds_all(listing.sections[..at], layout)
+    invariant tree.holds_only(listing.sections[..at], layout)
+    invariant tree.is_safe(style, through_links)
+
     tree.add_section(section, top, Rules { style, through_links })
   }
 
@@ -78,10 +89,56 @@ fn Rules.can_have_children(self, entry: Entry) -> Bool {
 }
 
 fn Tree.add_section(edit self, section: Section, top: Route, rules: Rules) {
+  spec layout = Layout.of(top, rules.style)
+  spec route = layout.directory(section)
+
+  proved require @is_safe(rules.style, rules.through_links)
+  claim if succeeds {
+    @is_safe(rules.style, rules.through_links) and @keeps(old self)
+  }
+
+  claim if succeeds { @holds(section, layout) }
+  claim if succeeds { @adds_only(old self, route, section.entries) }
+
   heading: Text = section.path else @root_path
+  directory = if section.path is none { root } else { @add_directory(heading, top, rules) }
+  if @nodes[directory].is_listed { fail TreeError.duplicate(heading) }
+  @nodes[directory].is_listed = true
+  for at, entry in section.entries {
+    invariant directory < @nodes.size
+      and @nodes[directory].route() == route
+      and @nodes[directory].is_listed
+    invariant @is_safe(rules.style, rules.through_links) and @keeps(old self)
+    invariant @has_entries(route, section.entries[..at])
+    invariant @adds_only(old self, route, section.entries)
+
+    if entry.name is not "." | ".." { @add_entry(directory, heading, entry, rules) }
+  }
+}
+
+// Returns the directory that a heading names, adding any that are missing on the way to it.
+fn Tree.add_directory(edit self, heading: Str, top: Route, rules: Rules) -> NodeId {
+  spec layout = Layout.of(top, rules.style)
+
+  proved require @is_safe(rules.style, rules.through_links)
+  claim if succeeds {
+    @is_safe(rules.style, rules.through_links) and @extends(old self)
+  }
+
+  claim if succeeds {
+    result < @nodes.size and @nodes[result].can_hold(rules.through_links)
+  }
+
+  claim if succeeds { layout.leads_to(heading.bytes, @nodes[result].route()) }
+
   route = Route(heading, rules.style)
+  names = route.below(top) else fail TreeError.outside_root(heading)
   var directory = root
-  for name in route.below(top) else fail TreeError.outside_root(heading) {
+  for at, name in names {
+    invariant @is_safe(rules.style, rules.through_links) and @extends(old self)
+    invariant directory < @nodes.size and @nodes[directory].can_hold(rules.through_links)
+    invariant @nodes[directory].route() == names[..at].map(each => each.bytes)
+
     if not rules.is_safe(name) { fail TreeError.unsafe_name(heading) }
     directory = @child(directory, name)
     if @nodes[directory].entry is some(entry) and not rules.can_have_children(entry) {
@@ -89,16 +146,21 @@ fn Tree.add_section(edit self, section: Section, top: Route, rules: Rules) {
     }
   }
 
-  if @nodes[directory].is_listed { fail TreeError.duplicate(heading) }
-  @nodes[directory].is_listed = true
-  for entry in section.entries {
-    if entry.name is not "." | ".." { @add_entry(directory, heading, entry, rules) }
-  }
+  prove route.names == top.names + names
+  directory
 }
 
 fn Tree.add_entry(edit self, directory: NodeId, heading: Str, entry: Entry, rules: Rules) {
-  proved require directory < @nodes.size
-  claim @nodes.size >= old @nodes.size
+  proved require directory < @nodes.size and @nodes[directory].is_listed
+  proved require @is_safe(rules.style, rules.through_links)
+  claim if succeeds {
+    @is_safe(rules.style, rules.through_links) and @keeps(old self)
+  }
+
+  claim if succeeds { @has_entry((old @nodes)[directory].route(), entry) }
+  claim if succeeds {
+    @adds_only(old self, (old @nodes)[directory].route(), [entry])
+  }
 
   if not rules.is_safe(entry.name) { fail TreeError.unsafe_name("{heading}/{entry.name}") }
   id = @child(directory, entry.name)
@@ -118,6 +180,14 @@ fn Tree.child(edit self, parent: NodeId, name: Str) -> NodeId {
   proved require parent < @nodes.size and stays_inside(name)
   claim result < @nodes.size and @nodes[result].route() == @nodes[parent].route() + [name.bytes]
   claim @extends(old self)
+  claim @nodes[parent].children.has(name)
+  claim every id in 0..@nodes.size {
+    if id >= old @nodes.size {
+      id == result and @nodes[id].children.is_empty()
+    } else {
+      id == parent or identical(@nodes[id], (old @nodes)[id])
+    }
+  }
 
   next = @nodes.size
   id = copy @nodes[parent].children.get_or_insert(name, next)
