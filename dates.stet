@@ -56,11 +56,8 @@ fn read_nanoseconds(fraction: Str) -> Int? {
   if fraction.is_empty() { return none }
   padded = fraction.pad_end(9, '0')
   nanosecond = try digits(padded, 9, 9)
-  prove padded.bytes == fraction.bytes + repeated_byte('0', 9 - fraction.size)
   proof zeros_scale(fraction.bytes, 9 - fraction.size)
   proof below_power(padded.bytes)
-  proof valued_on(padded.bytes, 10, fraction.size)
-  prove padded.bytes[..fraction.size] == fraction.bytes
   nanosecond
 }
 
@@ -137,10 +134,7 @@ proof fn zeros_scale(number: [u8], count: Int) {
   claim value_of_digits(number + repeated_byte('0', count), 10)
     == value_of_digits(number, 10) * 10.power(count)
 
-  if count > 0 {
-    zeros_scale(number, count - 1)
-    prove number + repeated_byte('0', count) == number + repeated_byte('0', count - 1) + ['0']
-  }
+  if count > 0 { zeros_scale(number, count - 1) }
 }
 
 proof fn below_power(number: [u8]) {

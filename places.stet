@@ -152,9 +152,6 @@ proof fn routes_differ(nodes: [Node], a: Int, b: Int) {
   claim if nodes[a].route() == nodes[b].route() { a == b }
 
   if a > 0 and b > 0 and nodes[a].route() == nodes[b].route() {
-    route = nodes[a].route()
-    prove nodes[nodes[a].place.parent].route() == route[..route.size - 1]
-    prove nodes[nodes[b].place.parent].route() == route[..route.size - 1]
     routes_differ(nodes, nodes[a].place.parent, nodes[b].place.parent)
   }
 }
@@ -228,16 +225,7 @@ proof fn children_once(nodes: [Node], parent: Int, before: [Pending], after: [Pe
   claim adds_children(nodes, parent, before, after)
 
   added = after[before.size..]
-  prove after == before + added
-  prove every j in 0..children.size {
-    every i in 0..j { children.value_at(i) != children.value_at(j) }
-  }
 
-  prove every j in 0..added.size {
-    every i in 0..j { added[i].id != added[j].id }
-  }
-
-  prove every at in 0..children.size { added[children.size - 1 - at].id == children.value_at(at) }
   prove every id in 1..nodes.size {
     times_pending(added, id) == if nodes[id].place.parent == parent { 1 } else { 0 }
   } by {

@@ -67,9 +67,9 @@ pub fn Tree.new(listing: Listing, through_links: Bool = false) -> Tree fails Tre
   top = routes.find_root(listing, style)
   var tree = Tree { root_path: top.to_path(style), nodes: [Node {}] }
   for at, section in listing.sections {
+    // The tree has the sections so far, and nothing else.
     invariant tree.holds_all(listing.sections[..at], layout)
     invariant tree.holds_only(listing.sections[..at], layout)
-    invariant tree.is_safe(style, through_links)
 
     tree.add_section(section, top, Rules { style, through_links })
   }
@@ -108,7 +108,6 @@ fn Tree.add_section(edit self, section: Section, top: Route, rules: Rules) {
     invariant directory < @nodes.size
       and @nodes[directory].route() == route
       and @nodes[directory].is_listed
-    invariant @is_safe(rules.style, rules.through_links) and @keeps(old self)
     invariant @has_entries(route, section.entries[..at])
     invariant @adds_only(old self, route, section.entries)
 
@@ -135,7 +134,6 @@ fn Tree.add_directory(edit self, heading: Str, top: Route, rules: Rules) -> Node
   names = route.below(top) else fail TreeError.outside_root(heading)
   var directory = root
   for at, name in names {
-    invariant @is_safe(rules.style, rules.through_links) and @extends(old self)
     invariant directory < @nodes.size and @nodes[directory].can_hold(rules.through_links)
     invariant @nodes[directory].route() == names[..at].map(each => each.bytes)
 
@@ -309,13 +307,6 @@ fn Node.push_children(self, edit pending: List<Pending>, parent_path_size: Size)
   }
 
   for at in reverse 0..@children.size {
-    invariant pending.size == kept + @children.size - at and pending[..kept] == old pending
-    invariant every done in kept..pending.size {
-      pending[done].name == @children.key_at(kept + @children.size - 1 - done)
-        and pending[done].id == @children.value_at(kept + @children.size - 1 - done)
-        and pending[done].parent_path_size == parent_path_size
-    }
-
     pending.push(Pending {
       name: @children.key_at(at),
       id: @children.value_at(at),

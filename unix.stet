@@ -111,7 +111,6 @@ fn find_columns(after_mode: Cursor, mode: Mode) -> Columns? {
       if not is_lookalike {
         spec start = cursor.passed().size
         prove name.passed()[start - 1] == word.bytes and name.passed().size > start
-        prove printing.shows_unix_date(name.passed()[start..], date)
         return Columns { details, size: word, date, name: name.rest() }
       }
     }

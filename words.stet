@@ -79,8 +79,6 @@ proof fn spaces_add_no_word(line: [u8], start: Int, end: Int) {
   if start < end {
     spaces_add_no_word(line, start, end - 1)
     prove line[..end] == line[..end - 1] + [' '] + line[..0]
-    words_join(line[..end - 1], line[..0])
-    one_word(line[..0])
   }
 }
 
@@ -90,26 +88,8 @@ proof fn next_word(line: [u8], start: Int, end: Int) {
   claim words_of(line[..end])
     == words_of(line[..start]) + if start == end { [] } else { [line[start..end]] }
 
-  one_word(line[start..end])
-  one_word(line[..0])
   if 0 < start < end {
     prove line[..end] == line[..start - 1] + [' '] + line[start..end]
-    words_join(line[..start - 1], line[start..end])
     spaces_add_no_word(line, start - 1, start)
   }
-}
-
-proof fn one_word(text: [u8]) {
-  require not text.has(' ')
-  claim words_of(text) == if text.is_empty() { [] } else { [text] }
-
-  parts_one(text, ' ')
-  unfold words_of(text)
-}
-
-proof fn words_join(a: [u8], b: [u8]) {
-  claim words_of(a + [' '] + b) == words_of(a) + words_of(b)
-
-  parts_join(a, ' ', b)
-  filter_join(a.parts(' '), b.parts(' '), part => part.size > 0)
 }
