@@ -116,6 +116,36 @@ test "nothing goes under a file, or under a link unless the caller allows it" {
   expect paths(tree([line("l", "a"), "\n./a:\n", file("x")], through_links: true)) == ["a", "a/x"]
 }
 
+test "a top section with no heading is the root, and can't be listed again" {
+  expect tree([file("1"), "\n.:\n", file("2")]) fails :duplicate(".")
+}
+
+test "a heading that can't be read is reported, and its files stay in the section before" {
+  (listing, skipped) = dirlisting.parse_lossy(".:\n{folder("a")}\n./a\n{file("1")}", today)
+  expect skipped.map(bad => bad.line) == ["./a"] and paths(Tree(listing)) == ["a", "1"]
+}
+
+test "a tree's errors name the path at fault" {
+  cases: List<(dirlisting.TreeError, Str)> = [
+    (:unsafe_name("a"), "could lead out of its directory"),
+    (:outside_root("a"), "isn't under the listing's top directory"),
+    (:duplicate("a"), "is listed twice"),
+    (:not_a_directory("a"), "is a file or a link, but has entries under it"),
+  ]
+
+  for (error, reason) in cases { expect "{error}" == "\"a\" {reason}" }
+}
+
+test "a walk stops when its visitor fails" {
+  var count = 0
+  expect tree([file("a"), file("b")]).walk((path, _) => {
+    count += 1
+    fail dirlisting.TreeError.duplicate(path)
+  }) fails :duplicate("a")
+
+  expect count == 1
+}
+
 test "a very deep tree is built and walked" {
   var count = 0
   tree([".:\n\n.{"/a".repeat(50_000)}:\n", file("x")]).walk((_, _) => count += 1)

@@ -87,6 +87,7 @@ test "the mode gives the kind and the permissions" {
 
 test "a line that can't be read says why" {
   expect entry(each("", "total 8", "-rw-r--r 1 a b 1 Jan 5 12:00 a")) fails :unknown_format
+  expect entry("1 2 3 -rw-r--r-- 1 a b 1 Jan 5 12:00 a") fails :unknown_format
   expect entry("-rw-r--r-- 1 ann staff 1 a") fails :no_date
   expect entry("-rw-r--r-- 1 ann staff Jan  5 12:00 a") fails :bad_size
   expect entry("-rw-r--r-- 1 ann staff 9223372036854775808 Jan  5 12:00 a") fails :bad_size

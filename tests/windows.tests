@@ -66,6 +66,7 @@ test "a link's target is in brackets" {
   expect link("a [b [2]]") == ("a", "b [2]")
   expect link("a[1]") == ("a[1]", none)
   expect link(`a [1] [C:\b [2]`) fails :ambiguous_link
+  expect link(each("a [b] [c]]", "a [b] [c] d[e]")) fails :ambiguous_link
 }
 
 test "a line that can't be read says why" {
