@@ -102,14 +102,18 @@ pub fn split_lines(text: Str) -> List<Str> {
   if uses_crlf { lines.map(line => line.trim_suffix("\r")) } else { lines }
 }
 
-fn is_passed_over(line: Str) -> Bool { line.is_blank() or is_summary(line.trim_suffix("\r")) }
+fn is_passed_over(line: Str) -> Bool {
+  // Such a line isn't reported, so nothing else may be taken for one.
+  claim if result {
+    line.is_blank() or printing.is_total_or_banner(line.trim_suffix("\r"))
+  }
+
+  line.is_blank() or is_summary(line.trim_suffix("\r"))
+}
 
 // Recognizes the totals and the banners that are printed around the entries.
 fn is_summary(line: Str) -> Bool {
-  // A line that's passed over isn't reported, so nothing else may be taken for one.
-  claim if result {
-    printing.is_banner(line) or any end in 0..=line.size { printing.is_total(line, end) }
-  }
+  claim if result { printing.is_total_or_banner(line) }
 
   var cursor = Cursor(line)
   first = cursor.word()
@@ -156,6 +160,9 @@ fn read_heading(line: Str, follows_blank: Bool) -> Str? {
   claim if printed.ends_with(":") and not unix.has_style(line.trim_suffix("\r")) {
     (result is not none) == (follows_blank or printed.starts_with("./") or printed.starts_with("/"))
   }
+
+  // A damaged Unix entry whose name ends in a colon is reported.
+  claim if printed.ends_with(":") and unix.has_style(line.trim_suffix("\r")) { result is none }
 
   bare = line.trim_suffix("\r")
   path = bare.strip_suffix(":") else return bare.strip_prefix(" Directory of ")

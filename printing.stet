@@ -259,6 +259,10 @@ pub spec fn shows_tag_or_size(word: [u8], kind: Kind, size: FileSize?) -> Bool {
   }
 }
 
+pub spec fn is_total_or_banner(line: Str) -> Bool {
+  is_banner(line) or any end in 0..=line.size { is_total(line, end) }
+}
+
 // Says whether the line is "total 8" or begins with "2 File(s)", where those words stop at `end`.
 pub spec fn is_total(line: Str, end: Int) -> Bool {
   opaque
@@ -268,7 +272,7 @@ pub spec fn is_total(line: Str, end: Int) -> Bool {
     or (is_count(first) and (second == "File(s)".bytes or second == "Dir(s)".bytes))
 }
 
-pub spec fn is_banner(line: Str) -> Bool {
+spec fn is_banner(line: Str) -> Bool {
   line.starts_with(" Volume in drive ")
     or line.starts_with(" Volume Serial Number is ")
     or line.trim() == "Total Files Listed:"
