@@ -8,6 +8,7 @@
 - Which reading wins when a line has two? In `-rw-r--r-- 1 jan 20 2048 Mar 5 12:00 a`, "jan 20 2048" is read as the owner, the group and the size. So an old file whose name begins with a date is misread if its listing has no link count, owner or group at all.
 - What if the date comes straight after a link count of `?`? A number there would be the size, and `?` gives none, so the line is refused for its size.
 - Does an empty line that ends in a bare LF count against CR LF? No, so a line feed that's added after a CR LF listing puts no CR in a name.
+- Where do the files go when their heading isn't recognized? They stay in the section before, against rule 6, since nothing says where they belong. A damaged heading is a bad line, so `parse` fails and `parse_lossy` reports it. But a heading with no `./` or `/` in front isn't reported if it reads as an entry or as one of `dir`'s banners, as for a directory named " Volume in drive C".
 
 ## Rules that must always hold
 1. A date printed without a year gets the latest year that makes it a real date no later than the listing day plus the slack.

@@ -60,19 +60,40 @@ Each line's style is found from the line itself. Month names and banners have to
 | `dir` and `dir /s` | `01/05/2027  03:26 PM    <JUNCTION>     a [C:\b]` |
 
 ## What's proved
-For every line that `parse_line` accepts:
-- A date whose `year_source` is `:restored` is real, is no later than the listing day plus the slack, and has the latest year for which that's so.
-- The name isn't empty, and with any link target it's the end of the line, byte for byte. Finding where it starts is only tested.
-- Only a link has a target, and a Unix link with an arrow always has one.
-- A date has nothing filled in that's finer than its precision.
+These hold for every input, on the calls that return.
 
-Also:
-- If every line ending is CR LF, splitting a listing takes the whole ending off each line that has one, and nothing more. Getting from those lines to the listing's entries is only tested.
-- Restoring a year only fails if no year would do.
-- No directory in a tree holds a name that's empty, is `.` or `..`, or has a slash. Joining those names into paths is only tested.
-- No index or sum in the package can fail, whatever the input.
+**An entry,** whether it comes from `parse_line`, `parse` or `parse_lossy`:
+- Its name isn't empty, and with any link target it's the end of its line, byte for byte.
+- Its month, day and time, any year and offset that were printed, and its size are what the words just before the name say. A size with a unit is right to the nearest byte. Only a device, or a Windows directory or link, has no size.
+- Its `precision` and `year_source` say just which parts were printed, and nothing finer is filled in.
+- A `:restored` date is real, is no later than the listing day plus the slack, and has the latest year for which that's so. Restoring a year only fails if no year would do. A year of two digits is from 80 before the listing to 19 after it.
+- It's a link just if its mode or its tag says so. Only a link has a target, and a Unix link with an arrow always has one.
+
+**A listing,** from `parse` or `parse_lossy`:
+- Splitting it loses no line, and takes nothing off one but a final CR, or a byte order mark off the first. If every ending is CR LF, each is taken off whole.
+- Every line that `parse_line` accepts gives that entry, once, in order, and under the last heading before it. There are no other entries.
+- Every other line is a heading, is passed over, or is a bad line with its own number, text and problem. `parse_lossy` returns all of the bad lines. `parse` fails with the first, and succeeds if there's none.
+- Only blank lines, totals and `dir`'s banners are passed over. A heading's path is kept whole.
+
+**A tree** that `Tree(listing)` has built:
+- Every entry but `.` and `..` is under its own name, in the directory that its section's heading names. The tree has no other entries, and just those directories are `is_listed`.
+- No step of a path is empty, is `.` or `..`, or has a slash, or a `\` or a `:` if the headings are read as Windows paths. Nothing is under a file, or under a link without `through_links`.
+- `get` finds the node at a path if there is one, and never another.
+- `walk` gives each node's names from the root, joined by slashes. Unless the visitor fails, it visits every node but the root exactly once.
+
+No index or sum in the package can fail, whatever the input.
+
+The claims begin in dirlisting.stet and trees.stet. printing.stet, accounts.stet and places.stet define their terms.
 
 ## What's only tested
-Finding the columns and reading their values, that a link count of `?` changes nothing else, choosing among several arrows, splitting other listings into lines, grouping lines into sections, reporting every bad line, and where a tree puts each entry. The tests use examples and generated listings, and test/real_ls.py compares what's read from GNU `ls` with the files themselves. The samples of the other programs' styles were written by hand.
+- That a good line is accepted, and which problem a bad one gets. The proofs cover the lines that are accepted.
+- Where a name starts, and so which words are the date if a line has two readings. Also which of several arrows or brackets splits a link.
+- Permissions, link counts, owners, groups and the other Unix kinds, and that a link count of `?` changes nothing else.
+- Whether a final CR is taken off when not every ending is CR LF.
+- That totals and banners are recognized, and which lines count as a message or as a damaged Unix entry when headings are found.
+- Choosing a tree's root, its `root_path`, and whether its headings are Windows paths. The proofs place each entry relative to that root.
+- That a good listing gives a tree, which error a bad one gets, and the order of `names` and `walk`.
 
-The tree checks two facts about its own bookkeeping at run time, and would panic if one were false.
+The tests use examples, generated listings and drawn folders, which they print in the styles of `ls`, FTP servers, `dir` and IIS. test/real_ls.py compares what's read from GNU `ls` with the files themselves. The samples of the other programs' styles were written by hand.
+
+`walk` checks two facts about its own bookkeeping at run time, and would panic if one were false.
