@@ -69,7 +69,7 @@ pub fn Tree.new(listing: Listing, through_links: Bool = false) -> Tree fails Tre
   for at, section in listing.sections {
     // The tree has the sections so far, and nothing else.
     invariant tree.holds_all(listing.sections[..at], layout)
-    invariant tree.holds_only(listing.sections[..at], layout)
+      and tree.holds_only(listing.sections[..at], layout)
 
     tree.add_section(section, top, Rules { style, through_links })
   }
