@@ -81,6 +81,21 @@ test "a message before a heading doesn't move the heading's files" {
   expect skipped.map(bad => bad.line) == [message]
 }
 
+// BSD's ls -lR pub gives pub no heading.
+test "a subdirectory that can't be read doesn't move the others" {
+  top = each("pub", "/srv/pub")
+  unreadable = folder("a").replace("Jan", "Okt")
+  text = "{unreadable}{folder("b")}\n{top}/a:\n{file("1")}\n{top}/b:\n{file("2")}"
+  built = Tree(dirlisting.parse_lossy(text, today).0)
+  expect built.root_path == top and paths(built) == ["b", "b/2", "a", "a/1"]
+}
+
+test "a first heading that can't be read doesn't move the root" {
+  text = "{folder("a")}{folder("b")}\n./a\n\n./a/b:\n{file("1")}\n./b:\n{file("2")}"
+  built = Tree(dirlisting.parse_lossy(text, today).0)
+  expect built.root_path == "." and paths(built) == ["a", "a/b", "a/b/1", "b", "b/2"]
+}
+
 test "Windows headings aren't taken for names when no entry could be read" {
   top = each(`C:\work`, `\\host\share`, ".")
   unreadable = "31/01/2027  15:26    <DIR>          a"
