@@ -26,6 +26,7 @@ table Program  | top: Str?      | prefix: Str     | root_path: Str | is_windows:
   gnu_named    | "../pub"       | "../pub/"       | "../pub"       | false
   gnu_absolute | "/"            | "/"             | "/"            | false
   bsd          | none           | "./"            | "."            | false
+  bsd_named    | none           | "pub/"          | "pub"          | false
   ftp          | none           | ""              | "."            | false
   ftp_absolute | none           | "/srv/pub/"     | "/srv/pub"     | false
   dir          | `C:\My Work`   | `C:\My Work\`   | `C:\My Work`   | true
@@ -161,6 +162,37 @@ test "bad lines are reported, and move no file" (steps: Steps, places: List<u8>)
   for bad in skipped {
     expect bad.line == lines[bad.number - 1] and (bad.line == message or bad.line == damaged)
   }
+}
+
+test "entries that can't be read move no other file" (steps: Steps, picks: List<u8>) {
+  program = each(Program.all)
+  var folders = draw(steps, program)
+  files = depth_first(folders, "")
+
+  // Under a top with a name and no heading, only a subdirectory's line shows where the root is.
+  needs_subdirectory = program.top is none and program.root_path != "."
+  last = folders[0].files.last_where(file => file.is_listed)?.path
+  spared: Text? = if needs_subdirectory { last } else { none }
+  var lost = Set<Text>()
+  for pick in picks {
+    if files.get(pick % 24) is some(file) and file.path != spared { lost.add(file.path) }
+  }
+
+  for edit folder in folders {
+    for edit file in folder.files {
+      if lost.has(file.path) { file.line = program.entry_line("lost", file.kind, 60) }
+    }
+  }
+
+  (listing, skipped) = dirlisting.parse_lossy(program.lines(folders).join("\n"), today)
+  expect skipped.size == lost.size
+
+  var found = List<Text>()
+  Tree(listing).walk((path, node) => {
+    if node.entry is not none { found.push(path) }
+  })
+
+  expect found.sorted() == files.map(file => file.path).filter(path => not lost.has(path)).sorted()
 }
 
 // Parts of a heading or a name that a hostile server might send.
