@@ -34,5 +34,5 @@
 - Blank lines, totals and `dir`'s banners are passed over. A heading ends in a colon, and comes first, follows a blank line or begins with `./` or `/`. A message such as "ls: cannot access", whose first word ends in a colon, is a bad line, but doesn't count as coming before a heading. `dir`'s " Directory of" is a heading too.
 - A listing keeps `.` and `..`, and a tree leaves them out.
 - A tree reads its headings as Windows paths if any entry is in a Windows style. With no entries, it does so if a heading begins as `C:\`, `\\` or `.\` does.
-- A tree's root is the deepest directory that holds every section. If the top section has no heading, the root is the parent of the first heading, provided that the top section lists that directory. Otherwise it's `.`.
+- A tree's root is the deepest directory that holds every section. If the top section has no heading, the root is the parent of the shallowest heading that the top section lists as a directory or a link, provided that the first heading is under it. Otherwise it's `.`.
 - A tree refuses a name or a directory that's listed twice, a section outside the root or under a file, and a Windows name with `\` or `:`. It refuses a section under a link unless the caller passes `through_links: true`.

@@ -96,12 +96,20 @@ pub fn find_root(listing: Listing, style: Style) -> Route {
   routes = listing.sections.filter_map(section => Route(try section.path, style))
   var root = routes.first() else return Route {}
 
-  // BSD's ls and most FTP servers give the top directory no heading. The first heading is then one
-  // of its subdirectories, unless ls was given both files and directories to list.
+  // BSD's ls and most FTP servers give the top directory no heading. It's the parent of the
+  // shallowest heading that it lists. That needn't be the first, whose line may be unreadable.
+  // There's no such heading if ls was given both files and directories to list.
   if listing.sections.first() is some(top) and top.path is none {
-    name = root.names.pop() else return Route {}
-    is_subdirectory = top.entries.any(entry => entry.name == name and entry.kind != :file)
-    return if is_subdirectory { root } else { Route {} }
+    var subdirectories = Set<Text>()
+    for entry in top.entries {
+      if entry.kind != :file { subdirectories.add(entry.name) }
+    }
+
+    listed = routes.filter(route => route.names.last() is some(name) and subdirectories.has(name))
+    var parent = listed.min_by(route => route.names.size) else return Route {}
+    _ = parent.names.pop()
+    holds_first = root.below(parent) is some(names) and not names.is_empty()
+    return if holds_first { parent } else { Route {} }
   }
 
   for route in routes {

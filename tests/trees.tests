@@ -52,6 +52,7 @@ test "several top directories share a root" {
 
 test "a file that's listed beside a directory doesn't go inside its parent" {
   expect paths(tree([file("1"), "\na/b:\n", file("2")])) == ["1", "a", "a/b", "a/b/2"]
+  expect paths(tree([line("l", "b"), "\na:\n", folder("b"), "\na/b:\n"])) == ["b", "a", "a/b"]
 }
 
 test "a section may come before its directory's entry" {
