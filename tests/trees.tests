@@ -82,6 +82,13 @@ test "a message before a heading doesn't move the heading's files" {
   expect skipped.map(bad => bad.line) == [message]
 }
 
+// ls -lR * and many FTP servers put no ./ before a heading.
+test "a directory that's named like a Windows entry keeps its files" {
+  meeting = "2026-05-01 10:30 1 on 1"
+  built = tree(["a:\ntotal 0\n", file("1"), "\n{meeting}:\ntotal 0\n", file("2")])
+  expect paths(built) == ["a", "a/1", meeting, "{meeting}/2"]
+}
+
 // BSD's ls -lR pub gives pub no heading.
 test "a subdirectory that can't be read doesn't move the others" {
   top = each("pub", "/srv/pub")
