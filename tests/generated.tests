@@ -1,6 +1,6 @@
 // Prints generated files as listings, and expects to read the same files back.
 
-import dirlisting { Entry, Tree }
+import dirlisting { Entry, Section, Tree }
 import time { Date, TimeOfDay }
 import ./helpers { entry, on, today }
 
@@ -165,6 +165,27 @@ test "a tree reads back" (steps: List<(u8, Name)>, has_top_heading: Bool) {
   tree.walk((path, _) => walked.push("./{path}"))
   expect walked.sorted() == folders[1..].map(folder => folder.0).sorted()
   for (path, names) in folders { expect tree.get(path[1..])?.names() == names }
+}
+
+// The words of a directory's name, which might pass for the columns of a Windows entry.
+table Word | text: Str {
+  date     | "2026-05-01"
+  clock    | "10:30"
+  half     | "PM"
+  number   | "1"
+  tag      | "<DIR>"
+  plain    | "call"
+}
+
+type Words = List<Word> where it.size <= 4
+
+test "a heading made of words begins a section, whatever the words are" (words: Words) {
+  start = each("2026-05-01 10:30", "05.01.26 3:26PM", "01-05-2026", "total")
+  path = "{start}{words.map(word => " {word.text}").join("")}"
+  file = LineForm.unix_file.line("a")
+  text = "{file}\n\n{path}:\n{file}\n".replace("\n", each("\n", "\r\n"))
+  expect dirlisting.parse(text, today).sections
+    == [Section { path: none, entries: [entry(file)] }, Section { path, entries: [entry(file)] }]
 }
 
 test "a damaged entry is read or reported, and never dropped" (at: u8, cut: u8, piece: Piece) {
