@@ -30,6 +30,7 @@
 - A device has no size, and its numbers aren't kept. Nor does a Windows directory or link have one.
 - Size units are powers of 1024, apart from a small `k`. A size that doesn't fit in an Int is refused.
 - A printed year is kept even if it's in the future. A date or time that doesn't exist is refused.
+- A line that ends in a colon is only a Windows entry if it has two spaces in a row, as padded columns do.
 - A Windows date with dots has its day first. The extra columns of `dir /q` and `dir /x` can't be told from the name, and become part of it.
 - Blank lines, totals and `dir`'s banners are passed over. A heading ends in a colon, and comes first, follows a blank line or begins with `./` or `/`. A message such as "ls: cannot access", whose first word ends in a colon, is a bad line, but doesn't count as coming before a heading. `dir`'s " Directory of" is a heading too.
 - A listing keeps `.` and `..`, and a tree leaves them out.

@@ -19,10 +19,15 @@ const date_separators = ascii_set("-/.")
 // A tag such as <DIR> is padded to this width, and the name comes next.
 const tag_width = 15
 
-// Says whether the line begins with a date, which no Unix entry does.
+// Says whether the line begins with a date, which no Unix entry does, and isn't a heading.
 pub fn has_style(line: Str) -> Bool {
   var cursor = Cursor(line)
-  read_date(cursor.word(), :month_first) is not none
+  read_date(cursor.word(), :month_first) is not none and not is_like_heading(line)
+}
+
+// A directory may be named "2026-05-01 10:30 1 on 1". Unlike an entry, its heading has no padding.
+fn is_like_heading(line: Str) -> Bool {
+  line.trim_suffix("\r").ends_with(":") and not line.contains("  ")
 }
 
 pub fn parse_line(line: Str, listed: ListingDay, order: DateOrder) -> Entry {
