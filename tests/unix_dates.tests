@@ -40,6 +40,18 @@ test "the full-iso style has nanoseconds and an offset" {
   expect dated("2019-03-05 00:00:00.5 +0545 a").modified.utc_offset == 345
 }
 
+// BusyBox's ls --full-time prints this.
+test "an offset may follow whole seconds" {
+  found = dated("2019-03-05 12:34:56 +0100 a")
+  expect found.name == "a"
+  expect found.modified == Modified {
+    date: on("2019-03-05"),
+    time: TimeOfDay.of(12, 34, 56),
+    utc_offset: 60,
+    precision: :second,
+  }
+}
+
 test "a name isn't taken for more of the date" {
   expect dated("Mar  5 12:34 2019 report").name == "2019 report"
   expect dated("Mar  5  2019 12:34 call").name == "12:34 call"
