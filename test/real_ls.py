@@ -21,6 +21,8 @@ STYLES = {
     "iso": ("minute", "day"),
     "long-iso": ("minute", "minute"),
     "full-iso": ("subsecond", "subsecond"),
+    "+%F %T %z": ("second", "second"),
+    "+%Y/%m/%d %T": ("second", "second"),
     "+%e %b  %Y\n%e %b %H:%M": ("minute", "day"),
     "+%b %e %T %Y": ("second", "second"),
 }

@@ -23,7 +23,16 @@ type Name = List<Piece> where not it.is_empty()
 
 fn spell(pieces: [Piece]) -> Text { pieces.map(piece => piece.text).join("") }
 
-type DateStyle = month_first | day_first | old | iso | long_iso | full_iso | bsd_full
+type DateStyle =
+  | month_first
+  | day_first
+  | old
+  | iso
+  | long_iso
+  | full_iso
+  | busybox
+  | rsync
+  | bsd_full
 
 // Returns the date as ls would print it, and the time that this shows.
 fn print_date(style: DateStyle, date: Date, clock: TimeOfDay) -> (Text, TimeOfDay?) {
@@ -39,6 +48,8 @@ fn print_date(style: DateStyle, date: Date, clock: TimeOfDay) -> (Text, TimeOfDa
     :iso => ("{date.month.zero_pad(2)}-{date.day.zero_pad(2)} {minutes}", to_minute)
     :long_iso => ("{date} {minutes}", to_minute)
     :full_iso => ("{date} {seconds}.{clock.ms.zero_pad(3)}000000 +0000", clock)
+    :busybox => ("{date} {seconds} -0330", TimeOfDay { ..clock, ms: 0 })
+    :rsync => ("{date} {seconds}".replace("-", "/"), TimeOfDay { ..clock, ms: 0 })
     :bsd_full => ("{month} {day} {seconds} {date.year}", TimeOfDay { ..clock, ms: 0 })
   }
 }
