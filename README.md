@@ -53,7 +53,7 @@ Each line's style is found from the line itself. Month names and banners have to
 |-|-|
 | `ls -l`, with or without the link count, owner and group | `-rw-r--r-- 1 ann staff 2048 Jan  5 12:00 a` |
 | with `-i`, `-s` or `-h` | `131 4.0K -rw-r--r-- 1 ann staff 2.0K Jan  5  2019 a` |
-| its other dates | `5 Jan 12:00`, `01-05 12:00`, `2019-01-05`, `2019-01-05 12:00`, `2019-01-05 12:00:01.5 +0100`, `Jan  5 12:00:01 2019` |
+| its other dates | `5 Jan 12:00`, `01-05 12:00`, `2019-01-05`, `2019-01-05 12:00`, `2019-01-05 12:00:01 +0100` (with or without a fraction), `Jan  5 12:00:01 2019` |
 | OpenSSH's `sftp`, whose `?` gives no `link_count` | `-rw-r--r--    ? 0        0            2048 Jan  5 12:00 a` |
 | rsync | `-rw-r--r--  2,048 2019/01/05 12:00:01 a` |
 | IIS | `01-05-27  03:26PM       <DIR>          a` |

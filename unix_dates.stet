@@ -100,8 +100,12 @@ fn read_numeric_date(edit cursor: Cursor, word: Str) -> PrintedDate? {
 
   var printed = read_optional(edit cursor, read_time) else return date
 
-  // Only the full-iso style has an offset, and it always has a fraction too.
-  if printed.nanosecond is not none { printed.utc_offset = read_optional(edit cursor, read_offset) }
+  // GNU prints an offset after a fraction, and BusyBox after whole seconds. rsync's seconds have
+  // none, and its dates have slashes.
+  if printed.nanosecond is not none or (printed.second is not none and word.has('-')) {
+    printed.utc_offset = read_optional(edit cursor, read_offset)
+  }
+
   date.time = printed
   date
 }
