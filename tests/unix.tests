@@ -50,6 +50,13 @@ test "the link count, the owner and the group may be missing" {
   }
 }
 
+// Git Bash prints this for a Windows user with a space in their name.
+test "a number among the owners' words doesn't hide the date" {
+  found = entry("-rw-r--r-- 1 Ann Lee 197121 12 Jan  5 12:00 a")
+  expect found.size == :exact(12) and found.name == "a"
+  expect found.owner == "Ann" and found.group == "Lee 197121"
+}
+
 test "an owner who is named like a month isn't the date" {
   found = entry("-rw-r--r-- 1 jan 20 2048 Mar  5 12:00 a")
   expect found.owner == "jan" and found.group == "20" and found.size == :exact(2048)
