@@ -88,6 +88,23 @@ test "a Unix entry reads back" (
   expect found.modified.date == date and found.modified.time == shown_time
 }
 
+type Place = Int where 0 <= it <= 4
+
+test "owners may have any number of words, and a number among them" (name: Name, at: Place) {
+  var words: List<Text> = ["Ann", "Lee", "Domain", "Users"]
+  words.truncate(each(1..=4))
+  words.insert(min(at, words.size), each("197121", "2", "2nd"))
+  found = entry("-rw-r--r-- 1 {words.join(" ")} 12 Jan  5 12:00 {spell(name)}")
+  expect found.name == spell(name) and found.size == :exact(12)
+  expect found.owner == words[0] and found.group == words[1..].join(" ")
+}
+
+test "a date in the name never stands in for one in another language" (name: Name, owners: Owners) {
+  date = each("Okt  5 12:00", "Okt  5  2019", " 5. Okt 12:00", "05.10.2019 12:00")
+  start = each("", "Jan 5 2020 ", "2020-01-05 ", "7 Feb 3 12:00 ")
+  expect entry("-rw-r--r-- {owners.text} 12 {date} {start}{spell(name)}") fails _
+}
+
 // Words that may come between the link count and the size.
 table Detail | text: Str {
   name       | "ann"
