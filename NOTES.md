@@ -26,7 +26,7 @@
 - Lines end in CR LF if most of those that have an ending do. Otherwise a final CR belongs to the name. A last line with no ending doesn't count either way. It loses a final CR if the others end in CR LF, or if it's the only line.
 - One space ends a Unix date, and any more begin the name. A year or an ISO date with no time may be followed by one space of padding too.
 - Only a lone `?` right after the mode is an unknown link count. Anywhere else it's an ordinary character.
-- A lone owner column is reported as the owner, though `ls -g` puts the group there. All the words after the owner are the group.
+- A lone owner column is reported as the owner, though `ls -g` puts the group there. All the words after the owner are the group, even if the owner's name has a space. If the third or a later word of the two columns begins with a digit, and another does too, the line is refused, since they may be a size and a date in an unknown form.
 - A device has no size, and its numbers aren't kept. Nor does a Windows directory or link have one.
 - Size units are powers of 1024, apart from a small `k`. A size that doesn't fit in an Int is refused.
 - A printed year is kept even if it's in the future. A date or time that doesn't exist is refused.

@@ -134,13 +134,14 @@ fn has_unknown_link_count(after_mode: Cursor, mode: Mode) -> Bool {
   mode.link_count.is_empty() and cursor.word() == "?"
 }
 
-// A group may have spaces, as in "domain users", but a number among its later words means that the
-// real size and date weren't recognized, and that the date that was found is in the name.
+// Owners may have spaces and a number, as in "Ann Lee 197121". But two numbers that run on past the
+// group are a size and a date that weren't recognized, and the date that was found is in the name.
 fn read_details(details: [Str], is_count_unknown: Bool) -> Details? {
   first = details.first() else return Details { link_count: none, owner: none, group: none }
   link_count = first.parse_digits(10)
   names = if link_count is not none or is_count_unknown { details[1..] } else { details }
-  if names.size > 2 and names[2..].any(starts_with_digit) { return none }
+  has_late_number = names.size > 2 and names[2..].any(starts_with_digit)
+  if has_late_number and names.count(starts_with_digit) > 1 { return none }
   Details {
     link_count,
     owner: names.first(),
