@@ -114,6 +114,10 @@ test "an inode number and a block count may come first" {
   expect found.link_count == 2 and found.size == :exact(12) and found.name == "a"
 }
 
+test "an inode number needn't fit in an Int" {
+  expect entry("13835058055282163713 -rw-r--r-- 1 ann staff 12 Jan  5 12:00 a").name == "a"
+}
+
 test "the link count may run into the mode" {
   found = entry("drwxr-xr-x{each("", "+")}1024 1000 20 12 Jan  5 12:00 a")
   expect found.link_count == 1024 and found.owner == "1000" and found.group == "20"
