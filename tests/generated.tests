@@ -88,6 +88,12 @@ test "a Unix entry reads back" (
   expect found.modified.date == date and found.modified.time == shown_time
 }
 
+test "the counts before the mode change nothing" (inode: u64, blocks: u64, name: Name) {
+  line = LineForm.unix_file.line(spell(name))
+  counts = each("{inode}", "  {inode} {blocks}", "{inode} 4.0K")
+  expect entry("{counts} {line}") == entry(line)
+}
+
 type Place = Int where 0 <= it <= 4
 
 test "owners may have any number of words, and a number among them" (name: Name, at: Place) {
