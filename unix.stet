@@ -67,7 +67,7 @@ pub fn parse_line(line: Str, listed: ListingDay) -> Entry {
   }
 }
 
-// An inode number and a block count may come first, as in ls -lis.
+// An inode number and a block count may come first, as in ls -lis. The first may use all 64 bits.
 fn find_mode(edit cursor: Cursor) -> Mode? {
   claim cursor.line == old cursor.line
   claim if result is some(mode) and (old cursor).passed().is_empty() {
@@ -80,7 +80,7 @@ fn find_mode(edit cursor: Cursor) -> Mode? {
     }
 
     word = cursor.word()
-    if read_size(word) is none { return modes.read_mode(word) }
+    if word.to_u64() is none and read_size(word) is none { return modes.read_mode(word) }
   }
 
   none
