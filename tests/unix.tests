@@ -63,6 +63,12 @@ test "an owner who is named like a month isn't the date" {
   expect found.modified.date == on("2026-03-05") and found.name == "a"
 }
 
+test "a date that can't be an owner, a group and a size is the date" {
+  columns = each("2048 2019-03-05 ", "2.0K Mar  5  2019", "2,048  5 Mar  2019")
+  found = entry("-rw-r--r-- {columns} 2020-01-05 trip")
+  expect found.name == "2020-01-05 trip" and found.modified.date == on("2019-03-05")
+}
+
 test "a name is kept whole" {
   name =
     each("a  b", " a", "a ", "  ", "7 Feb  3  2020 a", "Feb 3 12:00 a", "2020", "a:", "é\t日本")
