@@ -28,6 +28,7 @@ type DateStyle =
   | day_first
   | old
   | iso
+  | old_iso
   | long_iso
   | full_iso
   | busybox
@@ -46,6 +47,7 @@ fn print_date(style: DateStyle, date: Date, clock: TimeOfDay) -> (Text, TimeOfDa
     :day_first => ("{day} {month} {minutes}", to_minute)
     :old => ("{month} {day}  {date.year}", none)
     :iso => ("{date.month.zero_pad(2)}-{date.day.zero_pad(2)} {minutes}", to_minute)
+    :old_iso => ("{date} ", none)
     :long_iso => ("{date} {minutes}", to_minute)
     :full_iso => ("{date} {seconds}.{clock.ms.zero_pad(3)}000000 +0000", clock)
     :busybox => ("{date} {seconds} -0330", TimeOfDay { ..clock, ms: 0 })
@@ -86,6 +88,16 @@ test "a Unix entry reads back" (
   expect found.name == spell(name) and found.link_target == link_target
   expect found.size == :exact(size)
   expect found.modified.date == date and found.modified.time == shown_time
+}
+
+test "an entry with only a size before its date reads back" (name: Name, style: DateStyle) {
+  (printed, _) = print_date(style, today, try TimeOfDay.of(12, 0, 0))
+  text = each("", "Jan 5 2020 ", "2020-01-05 ") + spell(name)
+
+  // "2048 Jan 8 2027" could be a link count, an owner, a group and a size. See NOTES.md.
+  size = if style == :old { each("2,048", "2.0K") } else { each("2048", "2,048", "2.0K") }
+  found = entry("-rw-r--r-- {size} {printed} {text}")
+  expect found.name == text and found.modified.date == today and found.size?.bytes() == 2048
 }
 
 test "the counts before the mode change nothing" (inode: u64, blocks: u64, name: Name) {
