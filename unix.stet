@@ -106,8 +106,9 @@ fn find_columns(after_mode: Cursor, mode: Mode) -> Columns? {
     word = cursor.word()
     if word.is_empty() { return none }
     if read_date(cursor) is some((date, name)) {
-      // In "1 jan 20 2048 Mar 5 12:00", the first date is really an owner, a group and a size.
-      is_lookalike = details.is_empty() and date.time is none and read_date(name) is not none
+      is_lookalike = details.is_empty()
+        and could_be_other_columns(word, cursor, date)
+        and read_date(name) is not none
       if not is_lookalike {
         spec start = cursor.passed().size
         prove name.passed()[start - 1] == word.bytes and name.passed().size > start
@@ -118,6 +119,14 @@ fn find_columns(after_mode: Cursor, mode: Mode) -> Columns? {
     // The first half of a device's "8, 1" isn't an owner or a group.
     if not (is_device(mode.kind) and word.ends_with(",")) { details.push(word) }
   }
+}
+
+// In "1 jan 20 2048 Mar 5 12:00", the first size and date are really a link count, an owner, a
+// group and a size. That can't be so of a size such as 2.0K, or of a date such as 2019-03-05.
+fn could_be_other_columns(size: Str, date_start: Cursor, date: PrintedDate) -> Bool {
+  var cursor = date_start
+  is_surely_size = read_size(size) is not none and size.parse_digits(10) is none
+  not is_surely_size and date.time is none and cursor.word().size <= "Jan".size
 }
 
 fn is_device(kind: Kind) -> Bool { kind is :block_device | :char_device }

@@ -76,6 +76,7 @@ test "each month is known by its name" {
 test "a group that's named like a month isn't the date" {
   found = entry("-rw-r--r-- 1 12 may 2048 Mar  5 12:00 a")
   expect found.owner == "12" and found.group == "may" and found.name == "a"
+  expect entry("-rw-r--r-- ann 5 Mar 2048 Mar  5 12:00 a").group == "5 Mar"
 }
 
 test "an impossible date is refused in every style" {
