@@ -5,10 +5,19 @@
 - How large is the clock slack? The caller gives a day, so the slack is in whole days too. It defaults to 1, which covers a server in a time zone ahead of the caller's.
 - What about a year of two digits? It isn't omitted, so the spec's rule isn't applied: that would make a file dated next week a century old. It's the year from 80 before the listing to 19 after it.
 - Which arrow splits a link that has several? The one that leaves a target as long as the link's size. If none does, the line is refused.
-- Which reading wins when a line has two? In `-rw-r--r-- 1 jan 20 2048 Mar 5 12:00 a`, "jan 20 2048" is read as the owner, the group and the size. So an old file whose name begins with a date is misread if its listing has no link count, owner or group at all.
+- Which reading wins when a line has two? In `-rw-r--r-- 1 jan 20 2048 Mar 5 12:00 a`, "jan 20 2048" is read as the owner, the group and the size. So if a listing has no link count, owner or group at all, `2048 Mar  5  2019 2020-01-05 trip` is silently read as "trip", of 2019 bytes, and a name that's only a date is refused. The alternative is to let a capital in the month decide, which would misread an owner named Jan instead.
 - What if the date comes straight after a link count of `?`? A number there would be the size, and `?` gives none, so the line is refused for its size.
 - Does an empty line that ends in a bare LF count against CR LF? No, so a line feed that's added after a CR LF listing puts no CR in a name.
-- Where do the files go when their heading isn't recognized? They stay in the section before, against rule 6, since nothing says where they belong. A damaged heading is a bad line, so `parse` fails and `parse_lossy` reports it. But a heading with no `./` or `/` in front isn't reported if it reads as an entry or as one of `dir`'s banners, as for a directory named " Volume in drive C".
+- Where do the files go when their heading isn't recognized? They stay in the section before, against rule 6, since nothing says where they belong. A damaged heading is a bad line, so `parse` fails and `parse_lossy` reports it. But a heading with no `./` or `/` in front isn't reported if it reads as a Unix entry, a padded Windows entry or one of `dir`'s banners, as for a directory named " Volume in drive C". The alternative is to prefer the heading, which would lose a file or misread a banner that ends in a colon.
+- What about an unreadable entry that looks like a heading? If it ends in a colon, has no mode that can be read, and comes first or after a blank line, it's taken for a heading, against rule 5. GNU's `ls` prints a total there, so it doesn't arise unless that was cut out.
+- Where is the root if the top has no heading, and none of its subdirectories' lines could be read? It's `.`, as for `ls -lR file pub/a`. So a heading `pub/a` puts its files under `pub/a` and not `a`, and an absolute one is refused.
+- Should quoted names be read? GNU's `ls` quotes them on a terminal, as under `ssh -t`, and pads the others with a space. The quotes and that space silently stay in names and headings, and a tree gets directories that aren't there. `ls -b` and `-Q` go wrong in the same way. The alternative is an option to unquote.
+- Should a line with no CR show that the listing has LF endings? It doesn't, so in `ls -l` of a folder where most names end in a CR, they lose it, against rule 2. The alternative is to let the totals and headings decide.
+- What about a name with a line feed? It's cut there, against rule 2. The rest is a bad line, unless it's blank or reads as another kind of line. A listing with bare CRs for endings is one line.
+- Should `rsync -r` give a tree? It prints paths such as `a/b` and no headings, so `Tree` refuses it. The alternative is to split such names.
+- Should headings such as `.\a` be Windows paths if the entries are in the Unix style? They aren't, so the tree gets a directory of that name beside `a`.
+- Should `ls --si` be read? Only its `k` can be told from `-h`, so its 1.5G is read as 7% too large. The alternative is an option.
+- Should a size that's grouped by plain spaces be read? It isn't recognized. Of `1 024`, a Windows entry takes 1 and a Unix one may take 24, and the rest silently joins the name or the group.
 
 ## Rules that must always hold
 1. A date printed without a year gets the latest year that makes it a real date no later than the listing day plus the slack.

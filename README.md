@@ -38,7 +38,7 @@ demo/main.stet is a larger example. Build it with `stet build demo/main.stet -o 
 | `parse(text, listed_on)` | Returns a `Listing`, with a section for each directory. `entries()` gives all of their entries. It fails with a `BadLine`, which has the line's number, its text and the problem. |
 | `parse_lossy(text, listed_on)` | Carries on past bad lines, and returns `(listing, bad_lines)`. |
 | `parse_line(line, listed_on)` | Returns one `Entry`, or fails with a `Problem`. |
-| `Tree(listing)` | Builds a tree, or fails with a `TreeError`. It has `root_path`, `get("a/b")` and `walk(visit)`. A node has `entry`, `names()` and `is_listed`, which tells an empty directory from an unread one. |
+| `Tree(listing)` | Builds a tree, or fails with a `TreeError`. It needs a heading for each subdirectory, which `rsync -r` doesn't print. It has `root_path`, `get("a/b")` and `walk(visit)`. A node has `entry`, `names()` and `is_listed`, which tells an empty directory from an unread one. |
 
 The three parsers also take `slack_days`, which says how far past the listing day a date with no year may fall (1 by default), and `date_order: :day_first`, for Windows dates such as 31/01/2027.
 
@@ -47,7 +47,7 @@ An `Entry` has a `name`, a `kind`, a `size` (`:exact` or `:rounded`), a `link_ta
 An entry's name is whatever the server sent, and may be `../x`. If you'll save files under these names, take the paths from a `Tree`, which refuses such names. It doesn't know your own file system's rules, so on Windows also check for `\`, `:` and reserved names.
 
 ## Styles
-Each line's style is found from the line itself. Month names and banners have to be in English.
+Each line's style is found from the line itself. Month names and banners have to be in English. Names mustn't be quoted or escaped, so if `ls` writes to a terminal, give GNU's the flag `-N`.
 
 | Style | Example |
 |-|-|
@@ -64,7 +64,7 @@ These hold for every input, on the calls that return.
 
 **An entry,** whether it comes from `parse_line`, `parse` or `parse_lossy`:
 - Its name isn't empty, and with any link target it's the end of its line, byte for byte.
-- Its month, day and time, any year and offset that were printed, and its size are what the words just before the name say. A size with a unit is right to the nearest byte. Only a device, or a Windows directory or link, has no size.
+- Its month, day and time, any year and offset that were printed, and its size are what the words just before the name say. A size such as 1.5M is multiplied out in powers of 1024 (`k` is 1000), and is only as exact as it was printed. Only a device, or a Windows directory or link, has no size.
 - Its `precision` and `year_source` say just which parts were printed, and nothing finer is filled in.
 - A `:restored` date is real, is no later than the listing day plus the slack, and has the latest year for which that's so. Restoring a year only fails if no year would do. A year of two digits is from 80 before the listing to 19 after it.
 - It's a link just if its mode or its tag says so. Only a link has a target, and a Unix link with an arrow always has one.
@@ -73,7 +73,7 @@ These hold for every input, on the calls that return.
 - Splitting it loses no line, and takes nothing off one but a final CR, or a byte order mark off the first. If every ending is CR LF, each is taken off whole.
 - Every line that `parse_line` accepts gives that entry, once, in order, and under the last heading before it. There are no other entries.
 - Every other line is a heading, is passed over, or is a bad line with its own number, text and problem. `parse_lossy` returns all of the bad lines. `parse` fails with the first, and succeeds if there's none.
-- Only blank lines, totals and `dir`'s banners are passed over. A heading's path is kept whole.
+- Only lines that look like a blank, a total or one of `dir`'s banners are passed over. A heading's path is kept whole.
 
 **A tree** that `Tree(listing)` has built:
 - Every entry but `.` and `..` is under its own name, in the directory that its section's heading names. The tree has no other entries, and just those directories are `is_listed`.
@@ -90,6 +90,7 @@ The claims begin in dirlisting.stet and trees.stet. printing.stet, accounts.stet
 - Where a name starts, and so which words are the date if a line has two readings. Also which of several arrows or brackets splits a link.
 - Permissions, link counts, owners, groups and the other Unix kinds, and that a link count of `?` changes nothing else.
 - Whether a final CR is taken off when not every ending is CR LF.
+- That a heading isn't taken for an entry or a banner. NOTES.md lists the odd names for which it is.
 - That totals and banners are recognized, and which lines count as a message or as a damaged Unix entry when headings are found.
 - Choosing a tree's root, its `root_path`, and whether its headings are Windows paths. The proofs place each entry relative to that root.
 - That a good listing gives a tree, which error a bad one gets, and the order of `names` and `walk`.
