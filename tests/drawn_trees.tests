@@ -195,6 +195,38 @@ test "entries that can't be read move no other file" (steps: Steps, picks: List<
   expect found.sorted() == files.map(file => file.path).filter(path => not lost.has(path)).sorted()
 }
 
+// What's left of a heading, and of the blank line before it.
+table Damage    | before: Str           | after: Str {
+  no_colon      | "\n./"                | ";"
+  line_break    | "\n./"                | ";\nc:"
+  no_blank_line | "pub/"                | ":"
+  translated    | "\n Verzeichnis von " | ";"
+  overwritten   | "\nls: "              | ": Permission denied"
+}
+
+test "a heading that can't be read moves no file" (steps: Steps, damages: List<Damage?>) {
+  program = each(Program.all)
+  folders = draw(steps, program)
+  var lines = program.lines(folders[..1])
+  for at, folder in folders[1..] {
+    printed = program.lines([folder])
+    if damages.get(at) is some(some(damage)) {
+      lines.push("{damage.before}{folder.path}{damage.after}")
+    } else {
+      lines.push("\n{printed[0]}")
+    }
+
+    lines.extend(printed[1..])
+  }
+
+  text = lines.join("\n").replace("\n", each("\n", "\r\n"))
+  (listing, _) = dirlisting.parse_lossy(text, today)
+
+  // Each section begins with . and ..
+  expect listing.sections.map(section => copy section.entries[2..])
+    == folders.map(folder => folder.files.map(file => entry(file.line)))
+}
+
 // Parts of a heading or a name that a hostile server might send.
 table Trick | text: Str {
   name      | "a"
