@@ -8,7 +8,6 @@
 - Which reading wins when a line has two? In `-rw-r--r-- 1 jan 20 2048 Mar 5 12:00 a`, "jan 20 2048" is read as the owner, the group and the size. So if a listing has no link count, owner or group at all, `2048 Mar  5  2019 2020-01-05 trip` is silently read as "trip", of 2019 bytes, and a name that's only a date is refused. The alternative is to let a capital in the month decide, which would misread an owner named Jan instead.
 - What if the date comes straight after a link count of `?`? A number there would be the size, and `?` gives none, so the line is refused for its size.
 - Does an empty line that ends in a bare LF count against CR LF? No, so a line feed that's added after a CR LF listing puts no CR in a name.
-- Where do the files go when their heading isn't recognized? They stay in the section before, against rule 6, since nothing says where they belong. A damaged heading is a bad line, so `parse` fails and `parse_lossy` reports it. But a heading with no `./` or `/` in front isn't reported if it reads as a Unix entry, a padded Windows entry or one of `dir`'s banners, as for a directory named " Volume in drive C". The alternative is to prefer the heading, which would lose a file or misread a banner that ends in a colon.
 - What about an unreadable entry that looks like a heading? If it ends in a colon, has no mode that can be read, and comes first or after a blank line, it's taken for a heading, against rule 5. GNU's `ls` prints a total there, so it doesn't arise unless that was cut out.
 - Where is the root if the top has no heading, and none of its subdirectories' lines could be read? It's `.`, as for `ls -lR file pub/a`. So a heading `pub/a` puts its files under `pub/a` and not `a`, and an absolute one is refused.
 - Should quoted names be read? GNU's `ls` quotes them on a terminal, as under `ssh -t`, and pads the others with a space. The quotes and that space silently stay in names and headings, and a tree gets directories that aren't there. `ls -b` and `-Q` go wrong in the same way. The alternative is an option to unquote.
@@ -29,6 +28,7 @@
 7. No listing, however damaged, crashes my program.
 8. A link count shown as `?` changes nothing about an entry but its link count.
 9. When every line ending in my listing is CR LF, no part of a line ending gets into a name or a link's target, whether or not the last line has one.
+10. A file that follows a line that may have been a heading is never placed in the directory before.
 
 ## Other rules
 - The input is text, so a caller decodes a listing that isn't UTF-8. Quotes, escapes and the marks of `ls -F` stay in the name.
@@ -42,6 +42,8 @@
 - A line that ends in a colon is only a Windows entry if it has two spaces in a row, as padded columns do.
 - A Windows date with dots has its day first. The extra columns of `dir /q` and `dir /x` can't be told from the name, and become part of it.
 - Blank lines, totals and `dir`'s banners are passed over. A heading ends in a colon, and comes first, follows a blank line or begins with `./` or `/`. A message such as "ls: cannot access", whose first word ends in a colon, is a bad line, but doesn't count as coming before a heading. `dir`'s " Directory of" is a heading too.
+- A bad line may have been a heading if it's in no known style, comes after some entry or heading that was read, and either follows a blank line or ends in a colon. A message counts too. The entries after it, up to the next heading or the next such line, are in a section of unknown directory. If there are none, there's no such section.
+- Any other damaged heading leaves its files in the section before, against rule 6. So does a heading with no `./` or `/` in front that reads as a Unix entry, a padded Windows entry or one of `dir`'s banners, as for a directory named " Volume in drive C", and that isn't reported.
 - A listing keeps `.` and `..`, and a tree leaves them out.
 - A tree reads its headings as Windows paths if any entry is in a Windows style. With no entries, it does so if a heading begins as `C:\`, `\\` or `.\` does.
 - A tree's root is the deepest directory that holds every section. If the top section has no heading, the root is the parent of the shallowest heading that the top section lists as a directory or a link, provided that the first heading is under it. Otherwise it's `.`.

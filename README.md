@@ -46,6 +46,15 @@ An `Entry` has a `name`, a `kind`, a `size` (`:exact` or `:rounded`), a `link_ta
 
 An entry's name is whatever the server sent, and may be `../x`. If you'll save files under these names, take the paths from a `Tree`, which refuses such names. It doesn't know your own file system's rules, so on Windows also check for `\`, `:` and reserved names.
 
+### When a heading can't be read
+A bad line may have been a heading if it's in no known style, comes after some entry or heading, and either follows a blank line or ends in a colon. `parse_lossy` puts the entries after it in a section that has no `path` and `is_directory_unknown`, and `Tree` refuses such a listing with `:unknown_directory`. To get a tree of the rest, drop those sections:
+
+```stet
+var listing = dirlisting.parse_lossy(text, listed_on).0
+listing.sections.retain(section => not section.is_directory_unknown)
+tree = dirlisting.Tree(listing)
+```
+
 ## Styles
 Each line's style is found from the line itself. Month names and banners have to be in English. Names mustn't be quoted or escaped, so if `ls` writes to a terminal, give GNU's the flag `-N`.
 

@@ -54,9 +54,13 @@ pub spec fn entries_in(roles: [Role]) -> List<Entry> {
   roles.flat_map(role => if role is :entry(entry) { [entry] } else { [] })
 }
 
-// Says whether there's a section, and all but the first have a heading.
+// Says whether there's a section, and all but the first have a heading or an unknown directory.
 pub spec fn Listing.has_headings(self) -> Bool {
-  @sections.size > 0 and every at in 1..@sections.size { @sections[at].path is not none }
+  @sections.size > 0 and every at in 1..@sections.size { @sections[at].has_start() }
+}
+
+spec fn Section.has_start(self) -> Bool {
+  @path is not none or (@is_directory_unknown and not @entries.is_empty())
 }
 
 // Says whether the listing has just these lines' headings and entries, in their order.

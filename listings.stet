@@ -8,11 +8,16 @@ import ./sizes { read_size }
 import ./unix
 import ./words { Cursor, starts_with_digit }
 
-// There's always at least one section, and only the first can lack a heading.
+// There's always at least one section. Each but the first has a heading or an unknown directory.
 pub data Listing { sections: List<Section> }
 
 // The entries of one directory, in the order they were listed. `path` is its heading, as printed.
-pub data Section { path: Text?, entries: List<Entry> = [] }
+// With no heading, it's the top directory, unless `is_directory_unknown`. Then its entries follow a
+// bad line that may have been their heading.
+pub data Section { path: Text?, entries: List<Entry> = [], is_directory_unknown: Bool = false }
+  where path is none or not is_directory_unknown
+
+fn Section.is_worth_keeping(self) -> Bool { @path is not none or not @entries.is_empty() }
 
 // Returns the entries of every section. Use `sections` to tell which directory each is in.
 pub fn Listing.entries(self) -> List<Entry> {
@@ -46,8 +51,8 @@ pub fn read_listing(
   for index, line in lines {
     invariant follows_blank == is_after_break(lines, index)
     invariant skipped == bad_lines(all[..index])
-    invariant every at in 1..sections.size { sections[at].path is not none }
-    invariant sections.is_empty() or current.path is not none
+    invariant every at in 1..sections.size { sections[at].has_start() }
+    invariant sections.is_empty() or current.path is not none or current.is_directory_unknown
     invariant every section in sections { section.comes_from(lines, parse_entry) }
     invariant current.comes_from(lines, parse_entry)
     invariant not is_strict or skipped.is_empty()
@@ -59,13 +64,17 @@ pub fn read_listing(
     current.entries.push(parse_entry(line)) catch problem {
       if not is_passed_over(line) {
         if read_heading(line, follows_blank) is some(path) {
-          finished = replace(edit current, Section { path })
-          if finished.path is not none or not finished.entries.is_empty() {
-            sections.push(finished)
-          }
+          begin_section(edit sections, edit current, Section { path })
         } else {
           skipped.push(BadLine { number: index + 1, line, problem })
           if is_strict { break }
+
+          // Before any entry or heading, such a line is likelier to be a server's greeting.
+          has_begun = current.is_worth_keeping() or current.is_directory_unknown
+          if has_begun and may_be_heading(line, problem, follows_blank) {
+            unknown = Section { path: none, is_directory_unknown: true }
+            begin_section(edit sections, edit current, unknown)
+          }
         }
       }
     }
@@ -74,8 +83,18 @@ pub fn read_listing(
     follows_blank = line.is_blank() or (follows_blank and is_message(line))
   }
 
-  sections.push(current)
+  if current.is_worth_keeping() or sections.is_empty() { sections.push(current) }
   (Listing { sections }, skipped)
+}
+
+fn begin_section(edit sections: List<Section>, edit current: Section, take next: Section) {
+  finished = replace(edit current, next)
+  if finished.is_worth_keeping() { sections.push(finished) }
+}
+
+// Says whether a bad line could be all or part of a heading.
+fn may_be_heading(line: Str, problem: Problem, follows_blank: Bool) -> Bool {
+  problem == :unknown_format and (follows_blank or line.trim_suffix("\r").ends_with(":"))
 }
 
 // A name can end in a carriage return, as the "Icon\r" in a Mac's folders does. So a CR only counts

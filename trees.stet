@@ -34,12 +34,13 @@ type NodeId = Size
 
 const root: NodeId = 0
 
-// Each case has the path at fault, as the listing spells it.
+// A case's text is the path at fault, as the listing spells it.
 pub type TreeError =
   | unsafe_name(Text)
   | outside_root(Text)
   | duplicate(Text)
   | not_a_directory(Text)
+  | unknown_directory
 
 TreeError is Shown {
   fn text(self) -> LogLine {
@@ -48,6 +49,7 @@ TreeError is Shown {
       :outside_root(path) => "{path} isn't under the listing's top directory"
       :duplicate(path) => "{path} is listed twice"
       :not_a_directory(path) => "{path} is a file or a link, but has entries under it"
+      :unknown_directory => "some entries' directory is unknown, since their heading can't be read"
     }
   }
 }
@@ -62,7 +64,9 @@ pub fn Tree.new(listing: Listing, through_links: Bool = false) -> Tree fails Tre
   claim if succeeds { result.holds_all(listing.sections, layout) }
   claim if succeeds { result.holds_only(listing.sections, layout) }
   claim if succeeds { result.is_safe(layout.style, through_links) }
+  claim (fails :unknown_directory) == listing.sections.any(section => section.is_directory_unknown)
 
+  if listing.sections.any(section => section.is_directory_unknown) { fail :unknown_directory }
   style = routes.find_style(listing)
   top = routes.find_root(listing, style)
   var tree = Tree { root_path: top.to_path(style), nodes: [Node {}] }

@@ -5,7 +5,7 @@ import ./helpers { entry, today }
 
 type Fate = entry | heading | passed_over | bad(Problem)
 
-// Each of these is read in the same way wherever it comes.
+// Each of these has the same fate wherever it comes.
 table Line       | text: Str                                  | fate: Fate {
   file           | "-rw-r--r-- 1 ann staff 1 Jan  5 12:00 a"  | :entry
   like_a_heading | "-rw-r--r-- 1 ann staff 1 Jan  5 12:00 ./a:" | :entry
@@ -36,8 +36,15 @@ test "every line is an entry, a heading, passed over or reported" (lines: List<L
       :passed_over => {}
       :bad(problem) => bad_lines.push(BadLine { number: index + 1, line: line.text, problem })
     }
+
+    if line.fate == :bad(:unknown_format)
+        and lines[..index].any(earlier => earlier.fate is :entry | :heading)
+        and lines[index - 1].text.is_blank() {
+      sections.push(Section { path: none, is_directory_unknown: true })
+    }
   }
 
+  sections.retain(section => not section.is_directory_unknown or not section.entries.is_empty())
   if sections.size > 1 and sections[0].entries.is_empty() { sections.remove(0) }
   text = lines.map(line => line.text).join(each("\n", "\r\n"))
   expect dirlisting.parse_lossy(text, today) == (Listing { sections }, bad_lines)

@@ -225,6 +225,10 @@ test "a heading that can't be read moves no file" (steps: Steps, damages: List<D
   // Each section begins with . and ..
   expect listing.sections.map(section => copy section.entries[2..])
     == folders.map(folder => folder.files.map(file => entry(file.line)))
+
+  is_lost = List.filled_by(folders.size, at => damages.get(at - 1) is some(some(_)))
+  expect listing.sections.map(section => section.is_directory_unknown) == is_lost
+  if is_lost.has(true) { expect Tree(listing) fails :unknown_directory }
 }
 
 // Parts of a heading or a name that a hostile server might send.

@@ -1,5 +1,5 @@
 import dirlisting { Tree }
-import ./helpers { today }
+import ./helpers { paths, today }
 
 fn line(kind: Str, name: Str) -> Text { "{kind}rwxr-xr-x 1 ann staff 1 Jan  5 12:00 {name}\n" }
 fn file(name: Str) -> Text { line("-", name) }
@@ -7,12 +7,6 @@ fn folder(name: Str) -> Text { line("d", name) }
 
 fn tree(parts: [Text], through_links: Bool = false) -> Tree {
   Tree(dirlisting.parse(parts.join(""), today), through_links)
-}
-
-fn paths(built: Tree) -> List<Text> {
-  var found = List<Text>()
-  built.walk((path, _) => found.push(path))
-  found
 }
 
 test "entries go under their headings, however the top directory is named" {
@@ -143,9 +137,10 @@ test "a top section with no heading is the root, and can't be listed again" {
   expect tree([file("1"), "\n.:\n", file("2")]) fails :duplicate(".")
 }
 
-test "a heading that can't be read is reported, and its files stay in the section before" {
+test "a heading that can't be read is reported, and its files give no tree" {
   (listing, skipped) = dirlisting.parse_lossy(".:\n{folder("a")}\n./a\n{file("1")}", today)
-  expect skipped.map(bad => bad.line) == ["./a"] and paths(Tree(listing)) == ["a", "1"]
+  expect skipped.map(bad => bad.line) == ["./a"]
+  expect Tree(listing) fails :unknown_directory
 }
 
 test "a tree's errors name the path at fault" {
@@ -157,6 +152,8 @@ test "a tree's errors name the path at fault" {
   ]
 
   for (error, reason) in cases { expect "{error}" == "\"a\" {reason}" }
+  expect "{dirlisting.TreeError.unknown_directory}"
+    == "some entries' directory is unknown, since their heading can't be read"
 }
 
 test "a walk stops when its visitor fails" {
