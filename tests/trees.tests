@@ -106,6 +106,11 @@ test "Windows headings aren't taken for names when no entry could be read" {
   expect built.root_path == top and paths(built) == ["a"]
 }
 
+test "Windows headings over Unix entries make no false directories" {
+  built = tree([folder("a"), "\n.\\a:\n", folder("b"), "\n.\\a\\b:\n", file("f")])
+  expect paths(built) == ["a", "a/b", "a/b/f"] and built.get("a")?.is_listed == true
+}
+
 test "a backslash in a Unix heading is part of a name" {
   expect paths(tree([`a\b:`, "\n\nc:\n"])) == [`a\b`, "c"]
   expect paths(tree([`.\a:`, "\n", file("1"), "\nc:\n"])) == [`.\a`, `.\a/1`, "c"]
