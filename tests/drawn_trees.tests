@@ -20,7 +20,8 @@ type Shape = file | link | directory | unlisted_directory
 data Step { parent: u8, name: Name, shape: Shape }
 type Steps = List<Step> where it.size <= 24
 
-// `top` is the top directory's heading, and `prefix` begins each of the others.
+// `top` is the top directory's heading, and `prefix` begins each of the others. `is_windows` is the
+// style of the entries, which needn't be that of the paths.
 table Program  | top: Str?      | prefix: Str     | root_path: Str | is_windows: Bool {
   gnu          | "."            | "./"            | "."            | false
   gnu_named    | "../pub"       | "../pub/"       | "../pub"       | false
@@ -33,7 +34,13 @@ table Program  | top: Str?      | prefix: Str     | root_path: Str | is_windows:
   dir_drive    | `C:\`          | `C:\`           | `C:\`          | true
   dir_share    | `\\host\share` | `\\host\share\` | `\\host\share` | true
   iis          | none           | `.\`            | "."            | true
+  iis_as_ls    | none           | `.\`            | "."            | false
+  ported_ls    | "."            | `.\`            | "."            | false
+  ported_drive | `d:\pub`       | `d:\pub\`       | `d:\pub`       | false
+  ported_share | `\\host\share` | `\\host\share\` | `\\host\share` | false
 }
+
+fn Program.has_windows_paths(self) -> Bool { @prefix.ends_with(`\`) }
 
 data File { path: Text, name: Text, kind: Kind, line: Text, is_listed: Bool }
 data Folder { path: Text, files: List<File> = [] }
@@ -55,7 +62,7 @@ fn Program.entry_line(self, name: Str, kind: Kind, serial: Int) -> Text {
 fn draw(steps: [Step], program: Program) -> List<Folder> {
   var folders: List<Folder> = [Folder { path: "" }]
   for serial, step in steps {
-    name = if program.is_windows { step.name.windows } else { step.name.unix }
+    name = if program.has_windows_paths() { step.name.windows } else { step.name.unix }
     parent = Int(step.parent) % folders.size
     if folders[parent].files.any(file => file.name == name) { continue }
     path: Text = if parent == 0 { name } else { "{folders[parent].path}/{name}" }
@@ -75,7 +82,7 @@ fn draw(steps: [Step], program: Program) -> List<Folder> {
 }
 
 fn Program.heading(self, folder: Folder) -> Text? {
-  below = if @is_windows { folder.path.replace("/", `\`) } else { folder.path }
+  below = if @has_windows_paths() { folder.path.replace("/", `\`) } else { folder.path }
   path: Text = if folder.path == "" { try @top } else { "{@prefix}{below}" }
   if @is_windows and @top is not none { " Directory of {path}" } else { "{path}:" }
 }
