@@ -14,7 +14,6 @@
 - Should a line with no CR show that the listing has LF endings? It doesn't, so in `ls -l` of a folder where most names end in a CR, they lose it, against rule 2. The alternative is to let the totals and headings decide.
 - What about a name with a line feed? It's cut there, against rule 2. The rest is a bad line, unless it's blank or reads as another kind of line. A listing with bare CRs for endings is one line.
 - Should `rsync -r` give a tree? It prints paths such as `a/b` and no headings, so `Tree` refuses it. The alternative is to split such names.
-- Should headings such as `.\a` be Windows paths if the entries are in the Unix style? They aren't, so the tree gets a directory of that name beside `a`.
 - Should `ls --si` be read? Only its `k` can be told from `-h`, so its 1.5G is read as 7% too large. The alternative is an option.
 - Should a size that's grouped by plain spaces be read? It isn't recognized. Of `1 024`, a Windows entry takes 1 and a Unix one may take 24, and the rest silently joins the name or the group.
 
@@ -45,6 +44,6 @@
 - A bad line may have been a heading if it's in no known style, comes after some entry or heading that was read, and either follows a blank line or ends in a colon. A message counts too. The entries after it, up to the next heading or the next such line, are in a section of unknown directory. If there are none, there's no such section.
 - Any other damaged heading leaves its files in the section before, against rule 6. So does a heading with no `./` or `/` in front that reads as a Unix entry, a padded Windows entry or one of `dir`'s banners, as for a directory named " Volume in drive C", and that isn't reported.
 - A listing keeps `.` and `..`, and a tree leaves them out.
-- A tree reads its headings as Windows paths if any entry is in a Windows style. With no entries, it does so if a heading begins as `C:\`, `\\` or `.\` does.
+- A tree reads its headings as Windows paths if some heading begins as `.\`, `C:\` (with any letter) or `\\` does, and every other one does too or is `.`. It also does so if any entry is in a Windows style, or if there are no entries and some heading begins in one of those ways.
 - A tree's root is the deepest directory that holds every section. If the top section has no heading, the root is the parent of the shallowest heading that the top section lists as a directory or a link, provided that the first heading is under it. Otherwise it's `.`.
-- A tree refuses a name or a directory that's listed twice, a section outside the root or under a file, and a Windows name with `\` or `:`. It refuses a section under a link unless the caller passes `through_links: true`.
+- A tree refuses a name or a directory that's listed twice, a section outside the root or under a file, and a name with `\` or `:` if the headings are Windows paths. It refuses a section under a link unless the caller passes `through_links: true`.

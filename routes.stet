@@ -77,10 +77,17 @@ pub fn Route.below(self, root: Route) -> [Str]? {
   @names[root.names.size..]
 }
 
-// Returns the style of the listing's paths. Its entries decide that, if any of them could be read.
+// Returns the style of the listing's paths. Unless its headings agree that they're Windows paths,
+// its entries decide that, if any of them could be read.
 pub fn find_style(listing: Listing) -> Style {
+  headings: List<Str> = listing.sections.filter_map(section => section.path)
+  has_windows_path = headings.any(starts_as_windows_path)
+  if has_windows_path and headings.all(path => path == "." or starts_as_windows_path(path)) {
+    return :windows
+  }
+
   is_windows = if listing.sections.all(section => section.entries.is_empty()) {
-    listing.sections.any(section => section.path is some(path) and starts_as_windows_path(path))
+    has_windows_path
   } else {
     listing.sections.any(section => section.entries.any(entry => entry.style == :windows))
   }
@@ -89,7 +96,8 @@ pub fn find_style(listing: Listing) -> Style {
 }
 
 fn starts_as_windows_path(path: Str) -> Bool {
-  path.slice(1, 3) == `:\` or path.starts_with(`\\`) or path.starts_with(`.\`)
+  has_drive = path.get(0) is some(letter) and letter.is_letter() and path.slice(1, 3) == `:\`
+  has_drive or path.starts_with(`\\`) or path.starts_with(`.\`)
 }
 
 pub fn find_root(listing: Listing, style: Style) -> Route {

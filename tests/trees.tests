@@ -111,6 +111,23 @@ test "Windows headings over Unix entries make no false directories" {
   expect paths(built) == ["a", "a/b", "a/b/f"] and built.get("a")?.is_listed == true
 }
 
+test "Windows headings over Unix entries can't lead out of the root" {
+  expect tree([
+    folder("a"),
+    "\n.\\a:\n",
+    folder("b"),
+    "\n.\\..\\x:\n",
+    file("f"),
+  ]) fails :unsafe_name(`.\..\x`)
+  expect tree([".\\a:\n", file(each(`..\x`, "C:"))]) fails :unsafe_name(_)
+}
+
+test "a Unix directory may be named like a Windows path" {
+  expect paths(tree([".:\n", folder(`.\a`), "\n./.\\a:\n", file("f")])) == [`.\a`, `.\a/f`]
+  expect paths(tree([folder(`:\a`), "\n/:\\a:\n", file("f")])) == [`:\a`, `:\a/f`]
+  expect paths(tree([".:\n", file(`a\b:`)])) == [`a\b:`]
+}
+
 test "a backslash in a Unix heading is part of a name" {
   expect paths(tree([`a\b:`, "\n\nc:\n"])) == [`a\b`, "c"]
   expect paths(tree([`.\a:`, "\n", file("1"), "\nc:\n"])) == [`.\a`, `.\a/1`, "c"]
