@@ -1,21 +1,7 @@
 # Notes
 
 ## Open questions about the spec
-- Which column styles? It names none. This package reads the Unix family (`ls -l`, FTP servers that copy it, rsync) and the Windows family (IIS and `dir`), in English.
-- How large is the clock slack? The caller gives a day, so the slack is in whole days too. It defaults to 1, which covers a server in a time zone ahead of the caller's.
-- What about a year of two digits? It isn't omitted, so the spec's rule isn't applied: that would make a file dated next week a century old. It's the year from 80 before the listing to 19 after it.
-- Which arrow splits a link that has several? The one that leaves a target as long as the link's size. If none does, the line is refused.
-- Which reading wins when a line has two? In `-rw-r--r-- 1 jan 20 2048 Mar 5 12:00 a`, "jan 20 2048" is read as the owner, the group and the size. So if a listing has no link count, owner or group at all, `2048 Mar  5  2019 2020-01-05 trip` is silently read as "trip", of 2019 bytes, and a name that's only a date is refused. The alternative is to let a capital in the month decide, which would misread an owner named Jan instead.
-- What if the date comes straight after a link count of `?`? A number there would be the size, and `?` gives none, so the line is refused for its size.
-- Does an empty line that ends in a bare LF count against CR LF? No, so a line feed that's added after a CR LF listing puts no CR in a name.
-- What about an unreadable entry that looks like a heading? If it ends in a colon, has no mode that can be read, and comes first or after a blank line, it's taken for a heading, against rule 5. GNU's `ls` prints a total there, so it doesn't arise unless that was cut out.
-- Where is the root if the top has no heading, and none of its subdirectories' lines could be read? It's `.`, as for `ls -lR file pub/a`. So a heading `pub/a` puts its files under `pub/a` and not `a`, and an absolute one is refused.
-- Should quoted names be read? GNU's `ls` quotes them on a terminal, as under `ssh -t`, and pads the others with a space. The quotes and that space silently stay in names and headings, and a tree gets directories that aren't there. `ls -b` and `-Q` go wrong in the same way. The alternative is an option to unquote.
-- Should a line with no CR show that the listing has LF endings? It doesn't, so in `ls -l` of a folder where most names end in a CR, they lose it, against rule 2. The alternative is to let the totals and headings decide.
-- What about a name with a line feed? It's cut there, against rule 2. The rest is a bad line, unless it's blank or reads as another kind of line. A listing with bare CRs for endings is one line.
-- Should `rsync -r` give a tree? It prints paths such as `a/b` and no headings, so `Tree` refuses it. The alternative is to split such names.
-- Should `ls --si` be read? Only its `k` can be told from `-h`, so its 1.5G is read as 7% too large. The alternative is an option.
-- Should a size that's grouped by plain spaces be read? It isn't recognized. Of `1 024`, a Windows entry takes 1 and a Unix one may take 24, and the rest silently joins the name or the group.
+None.
 
 ## Rules that must always hold
 1. A date printed without a year gets the latest year that makes it a real date no later than the listing day plus the slack.
@@ -30,10 +16,14 @@
 10. A file that follows a line that may have been a heading is never placed in the directory before.
 
 ## Other rules
+- The styles are those of the Unix family (`ls -l`, FTP servers that copy it, rsync) and the Windows family (IIS and `dir`), in English.
+- The clock slack is in whole days, since the caller gives a day. Its default of 1 covers a server in a time zone ahead of the caller's.
+- A year of two digits is the one from 80 before the listing to 19 after it. Rule 1 would make a file dated next week a century old.
+- A link with several arrows is split at the one that leaves a target as long as the link's size. If none does, the line is refused.
 - The input is text, so a caller decodes a listing that isn't UTF-8. Quotes, escapes and the marks of `ls -F` stay in the name.
-- Lines end in CR LF if most of those that have an ending do. Otherwise a final CR belongs to the name. A last line with no ending doesn't count either way. It loses a final CR if the others end in CR LF, or if it's the only line.
+- Lines end in CR LF if most of those that have an ending do. Otherwise a final CR belongs to the name. An empty line that ends in a bare LF doesn't count either way, and nor does a last line with no ending. That last line loses a final CR if the others end in CR LF, or if it's the only line.
 - One space ends a Unix date, and any more begin the name. A year or an ISO date with no time may be followed by one space of padding too.
-- Only a lone `?` right after the mode is an unknown link count. Anywhere else it's an ordinary character.
+- Only a lone `?` right after the mode is an unknown link count. Anywhere else it's an ordinary character. If the date comes straight after it, the line is refused for its size.
 - A lone owner column is reported as the owner, though `ls -g` puts the group there. All the words after the owner are the group, even if the owner's name has a space. If the third or a later word of the two columns begins with a digit, and another does too, the line is refused, since they may be a size and a date in an unknown form.
 - A device has no size, and its numbers aren't kept. Nor does a Windows directory or link have one.
 - Size units are powers of 1024, apart from a small `k`. A size that doesn't fit in an Int is refused.
@@ -42,8 +32,20 @@
 - A Windows date with dots has its day first. The extra columns of `dir /q` and `dir /x` can't be told from the name, and become part of it.
 - Blank lines, totals and `dir`'s banners are passed over. A heading ends in a colon, and comes first, follows a blank line or begins with `./` or `/`. A message such as "ls: cannot access", whose first word ends in a colon, is a bad line, but doesn't count as coming before a heading. `dir`'s " Directory of" is a heading too.
 - A bad line may have been a heading if it's in no known style, comes after some entry or heading that was read, and either follows a blank line or ends in a colon. A message counts too. The entries after it, up to the next heading or the next such line, are in a section of unknown directory. If there are none, there's no such section.
-- Any other damaged heading leaves its files in the section before, against rule 6. So does a heading with no `./` or `/` in front that reads as a Unix entry, a padded Windows entry or one of `dir`'s banners, as for a directory named " Volume in drive C", and that isn't reported.
 - A listing keeps `.` and `..`, and a tree leaves them out.
 - A tree reads its headings as Windows paths if some heading begins as `.\`, `C:\` (with any letter) or `\\` does, and every other one does too or is `.`. It also does so if any entry is in a Windows style, or if there are no entries and some heading begins in one of those ways.
 - A tree's root is the deepest directory that holds every section. If the top section has no heading, the root is the parent of the shallowest heading that the top section lists as a directory or a link, provided that the first heading is under it. Otherwise it's `.`.
 - A tree refuses a name or a directory that's listed twice, a section outside the root or under a file, and a name with `\` or `:` if the headings are Windows paths. It refuses a section under a link unless the caller passes `through_links: true`.
+
+### Limits that the owner has accepted
+- In `-rw-r--r-- 1 jan 20 2048 Mar 5 12:00 a`, "jan 20 2048" is read as the owner, the group and the size. So if a listing has no link count, owner or group at all, `2048 Mar  5  2019 2020-01-05 trip` is silently read as "trip", of 2019 bytes, and a name that's only a date is refused.
+- A damaged heading that the rule above doesn't catch leaves its files in the section before, against rule 6. So does a heading with no `./` or `/` in front that reads as a Unix entry, a padded Windows entry or one of `dir`'s banners, as for a directory named " Volume in drive C", and that isn't reported.
+- An unreadable entry is taken for a heading, against rule 5, if it ends in a colon, has no mode that can be read, and comes first or after a blank line. GNU's `ls` prints a total there, so it doesn't arise unless that was cut out.
+- If the top has no heading, and none of its subdirectories' lines could be read, the root is `.`, as for `ls -lR file pub/a`. So a heading `pub/a` puts its files under `pub/a` and not `a`, and an absolute one is refused.
+- In `ls -l` of a folder where most names end in a CR, they lose it, against rule 2.
+- A name that's printed with a line feed in it is cut there, against rule 2. The rest is a bad line, unless it's blank or reads as another kind of line. A listing with bare CRs for endings is one line.
+- `rsync -r` prints paths such as `a/b` and no headings, so `Tree` refuses it.
+- The escapes of `ls -b` and `-Q` aren't read.
+- Only the `k` of `ls --si` can be told from `-h`, so its 1.5G is read as 7% too large.
+- A size that's grouped by plain spaces isn't recognized. Of `1 024`, a Windows entry takes 1 and a Unix one may take 24, and the rest silently joins the name or the group.
+- A date in seconds since 1970 isn't recognized. Its line is refused, unless the name begins with a date, which is then silently taken for the file's.

@@ -68,6 +68,8 @@ Each line's style is found from the line itself. Month names and banners have to
 | IIS | `01-05-27  03:26PM       <DIR>          a` |
 | `dir` and `dir /s` | `01/05/2027  03:26 PM    <JUNCTION>     a [C:\b]` |
 
+These can be misread without a report: `ls --si`, `-b` and `-Q`, sizes grouped by plain spaces, dates in seconds since 1970, and a listing where most names end in a CR. NOTES.md has the details.
+
 ## What's proved
 These hold for every input, on the calls that return.
 
