@@ -1,11 +1,11 @@
 # Notes
 
 ## Open questions about the spec
-None.
+- Does a heading whose quoting is bad give a section of unknown directory even if it comes first? It does, though another bad line has to come after some entry or heading. Otherwise `ls -lR bad b` would put the files of `bad` in the root, against rule 6. The cost is that `ls -lR bad` gives no tree.
 
 ## Rules that must always hold
 1. A date printed without a year gets the latest year that makes it a real date no later than the listing day plus the slack.
-2. I get a file's name exactly as it was listed, with all of its spaces, even if it looks like a date or another column.
+2. With `unquote` off, I get a file's name exactly as it was listed, with all of its spaces, even if it looks like a date or another column.
 3. An arrow only gives a link target on an entry that's marked as a link. Anywhere else it's part of the name.
 4. A date never says more than the listing did: I can tell its precision, and whether its year was restored.
 5. No file goes missing silently. A line that can't be read is reported, with its number.
@@ -14,13 +14,18 @@ None.
 8. A link count shown as `?` changes nothing about an entry but its link count.
 9. When every line ending in my listing is CR LF, no part of a line ending gets into a name or a link's target, whether or not the last line has one.
 10. A file that follows a line that may have been a heading is never placed in the directory before.
+11. With `unquote` on, I get the name that the quoting stands for, or the line is reported.
+12. However a name or a heading is quoted, no path leads out of a tree's root.
 
 ## Other rules
 - The styles are those of the Unix family (`ls -l`, FTP servers that copy it, rsync) and the Windows family (IIS and `dir`), in English.
 - The clock slack is in whole days, since the caller gives a day. Its default of 1 covers a server in a time zone ahead of the caller's.
 - A year of two digits is the one from 80 before the listing to 19 after it. Rule 1 would make a file dated next week a century old.
-- A link with several arrows is split at the one that leaves a target as long as the link's size. If none does, the line is refused.
-- The input is text, so a caller decodes a listing that isn't UTF-8. Quotes, escapes and the marks of `ls -F` stay in the name.
+- Without `unquote`, a link with several arrows is split at the one that leaves a target as long as the link's size. If none does, the line is refused.
+- The input is text, so a caller decodes a listing that isn't UTF-8. The marks of `ls -F` and the codes of `--color` stay in the name, and so do quotes and escapes unless `unquote` is on.
+- With `unquote`, a Unix entry's name, a link's target and a heading's path before its colon are each one word of the shell. That goes for a heading such as `.\a:` too. Windows entries and `dir`'s headings aren't unquoted.
+- A word is a run of pieces: plain characters, `'...'` or `"..."` taken as they stand, `\'`, and `$'...'`. The last may hold `\a`, `\b`, `\t`, `\n`, `\v`, `\f`, `\r`, and a backslash with three octal digits for one byte. An arrow inside quotes never splits a link.
+- A line has bad quoting if a word has an open quote, any other escape or a space outside quotes, or if it comes out empty, with a zero byte or not as UTF-8. Spaces before a name are padding, and are dropped. Those after it, or before a target or a heading's path, are bad quoting. A heading with bad quoting counts as a line that may have been a heading.
 - Lines end in CR LF if most of those that have an ending do. Otherwise a final CR belongs to the name. An empty line that ends in a bare LF doesn't count either way, and nor does a last line with no ending. That last line loses a final CR if the others end in CR LF, or if it's the only line.
 - One space ends a Unix date, and any more begin the name. A year or an ISO date with no time may be followed by one space of padding too.
 - Only a lone `?` right after the mode is an unknown link count. Anywhere else it's an ordinary character. If the date comes straight after it, the line is refused for its size.
