@@ -45,15 +45,18 @@ pub const default_slack_days = 1
 
 // Parses a whole listing, and fails at the first line that can't be read. A date with no year gets
 // the latest one that puts it no more than `slack_days` after `listed_on`, the day on which the
-// listing was made. `date_order` is for Windows dates such as 01/05/2027.
+// listing was made. `date_order` is for Windows dates such as 01/05/2027. `unquote` takes off the
+// quotes that GNU's ls puts on names when it writes to a terminal.
 pub fn parse(
   text: Str,
   listed_on: Date,
   slack_days: Size = default_slack_days,
   date_order: DateOrder = :month_first,
+  unquote: Bool = false,
 ) -> Listing fails BadLine {
   spec listed = ListingDay { date: listed_on, slack_days }
-  spec roles = listings.roles(text, line => parse_line(line, listed_on, slack_days, date_order))
+  spec roles =
+    listings.roles(text, line => parse_line(line, listed_on, slack_days, date_order, unquote))
 
   claim succeeds == listings.bad_lines(roles).is_empty()
   claim if fails bad { listings.bad_lines(roles).first() == bad }
@@ -62,13 +65,13 @@ pub fn parse(
     listings.entries_are_kept(roles)
   }
 
-  claim if succeeds {
+  claim if succeeds and not unquote {
     are_true_to(result, listings.split_lines(text), listed, date_order)
   }
 
   (listing, bad_lines) = listings.read_listing(
     text,
-    line => parse_line(line, listed_on, slack_days, date_order),
+    line => parse_line(line, listed_on, slack_days, date_order, unquote),
     is_strict: true,
   )
 
@@ -82,18 +85,20 @@ pub fn parse_lossy(
   listed_on: Date,
   slack_days: Size = default_slack_days,
   date_order: DateOrder = :month_first,
+  unquote: Bool = false,
 ) -> (Listing, List<BadLine>) {
   spec listed = ListingDay { date: listed_on, slack_days }
-  spec roles = listings.roles(text, line => parse_line(line, listed_on, slack_days, date_order))
+  spec roles =
+    listings.roles(text, line => parse_line(line, listed_on, slack_days, date_order, unquote))
 
   claim result.1 == listings.bad_lines(roles)
   claim result.0.holds(roles)
   claim result.0.entries() == listings.entries_in(roles) by { listings.entries_are_kept(roles) }
-  claim are_true_to(result.0, listings.split_lines(text), listed, date_order)
+  claim unquote or are_true_to(result.0, listings.split_lines(text), listed, date_order)
 
   listings.read_listing(
     text,
-    line => parse_line(line, listed_on, slack_days, date_order),
+    line => parse_line(line, listed_on, slack_days, date_order, unquote),
     is_strict: false,
   )
 }
@@ -104,8 +109,9 @@ pub fn parse_line(
   listed_on: Date,
   slack_days: Size = default_slack_days,
   date_order: DateOrder = :month_first,
+  unquote: Bool = false,
 ) -> Entry fails Problem {
-  claim if succeeds {
+  claim if succeeds and not unquote {
     is_true_to(result, line, ListingDay { date: listed_on, slack_days }, date_order)
   }
 
@@ -113,7 +119,7 @@ pub fn parse_line(
   if windows.has_style(line) {
     windows.parse_line(line, listed, date_order)
   } else {
-    unix.parse_line(line, listed)
+    unix.parse_line(line, listed, unquote)
   }
 }
 

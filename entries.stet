@@ -83,7 +83,14 @@ pub type Precision = day | minute | second | subsecond
 // The year is :restored if the listing had none, and :century_restored if it had two digits.
 pub type YearSource = printed | century_restored | restored
 
-pub type Problem = unknown_format | no_date | impossible_date | bad_size | no_name | ambiguous_link
+pub type Problem =
+  | unknown_format
+  | no_date
+  | impossible_date
+  | bad_size
+  | no_name
+  | ambiguous_link
+  | bad_quoting
 
 Problem is Shown {
   fn text(self) -> LogLine {
@@ -94,6 +101,7 @@ Problem is Shown {
       :bad_size => "its size can't be read"
       :no_name => "it has no name"
       :ambiguous_link => "it isn't clear where the link's name ends and its target begins"
+      :bad_quoting => "its quoting is broken, or doesn't stand for a name in UTF-8"
     }
   }
 }

@@ -1,10 +1,11 @@
 // Separates a link's name from its target.
 
 import ./entries { Problem }
+import ./quoting
 
 const arrow = " -> "
 
-pub data Named { name: Str, target: Str? = none }
+pub data Named { name: Text, target: Text? = none }
 
 // Splits "name -> target". Either side may have arrows of its own, and then the link's size says
 // where to split, since that's the length of its target in bytes.
@@ -22,6 +23,17 @@ pub fn split_at_arrow(text: Str, link_size: Size?) -> Named {
   // A guess would give the name of a file that isn't there.
   size = link_size else fail Problem.ambiguous_link
   split_at(text, text.size - size, arrow) else fail Problem.ambiguous_link
+}
+
+// Reads a name and any target that are each one word of the shell. ls pads the names that it
+// doesn't quote, to line them up with those that it does.
+pub fn split_quoted(text: Str, is_link: Bool) -> Named {
+  words = text.bytes.trim_start_chars(" ")
+  if words.is_empty() { fail Problem.no_name }
+  (name, rest) = quoting.read_word(words) else fail Problem.bad_quoting
+  if rest.is_empty() { return Named { name } }
+  if not (is_link and rest.starts_with(arrow)) { fail Problem.bad_quoting }
+  Named { name, target: quoting.unquote(rest[arrow.size..]) else fail Problem.bad_quoting }
 }
 
 // Splits Windows's "name [target]". Either side may have brackets of its own. A name can't have a

@@ -25,15 +25,18 @@ pub fn has_style(line: Str) -> Bool {
   find_mode(edit cursor) is not none
 }
 
-pub fn parse_line(line: Str, listed: ListingDay) -> Entry {
-  claim if succeeds { result.keeps_end_of(line) }
-  claim if succeeds { printing.shows_link_mark(result.columns(line), result.kind) }
-  claim if succeeds { result.style == :unix and result.has_target_only_as_link() }
+pub fn parse_line(line: Str, listed: ListingDay, unquote: Bool) -> Entry {
+  claim if succeeds and not unquote { result.keeps_end_of(line) }
+  claim if succeeds and not unquote { printing.shows_link_mark(result.columns(line), result.kind) }
+  claim if succeeds {
+    result.style == :unix and (unquote or result.has_target_only_as_link())
+  }
+
   claim if succeeds {
     result.modified.is_consistent() and listed.explains_year(result.modified)
   }
 
-  claim if succeeds { printing.shows_unix_entry(result.columns(line), result) }
+  claim if succeeds and not unquote { printing.shows_unix_entry(result.columns(line), result) }
 
   var cursor = Cursor(line)
   mode = find_mode(edit cursor) else fail Problem.unknown_format
@@ -42,7 +45,9 @@ pub fn parse_line(line: Str, listed: ListingDay) -> Entry {
   details = read_details(columns.details, is_count_unknown) else fail Problem.no_date
   modified = columns.date.resolve(listed) else fail Problem.impossible_date
   size = size_of(mode.kind, columns.size)
-  named = if mode.kind == :link {
+  named = if unquote {
+    links.split_quoted(columns.name, is_link: mode.kind == :link)
+  } else if mode.kind == :link {
     links.split_at_arrow(
       columns.name,
       if size is some(:exact(bytes)) { Size.of(bytes) } else { none },
