@@ -40,11 +40,14 @@ demo/main.stet is a larger example. Build it with `stet build demo/main.stet -o 
 | `parse_line(line, listed_on)` | Returns one `Entry`, or fails with a `Problem`. |
 | `Tree(listing)` | Builds a tree, or fails with a `TreeError`. It needs a heading for each subdirectory, which `rsync -r` doesn't print. It has `root_path`, `get("a/b")` and `walk(visit)`. A node has `entry`, `names()` and `is_listed`, which tells an empty directory from an unread one. |
 
-The three parsers also take `slack_days`, which says how far past the listing day a date with no year may fall (1 by default), and `date_order: :day_first`, for Windows dates such as 31/01/2027.
+The three parsers also take `slack_days`, which says how far past the listing day a date with no year may fall (1 by default), `date_order: :day_first`, for Windows dates such as 31/01/2027, and `unquote: true`, for what GNU `ls` printed on a terminal.
 
 An `Entry` has a `name`, a `kind`, a `size` (`:exact` or `:rounded`), a `link_target` and `modified`, with `permissions`, `link_count`, `owner` and `group` where they were shown. `modified` has a `date`, perhaps a `time`, a `precision` (day, minute, second or subsecond) and a `year_source`. Times are on the clock of the machine that made the listing. entries.stet describes each field.
 
 An entry's name is whatever the server sent, and may be `../x`. If you'll save files under these names, take the paths from a `Tree`, which refuses such names. It doesn't know your own file system's rules, so on Windows also check for `\`, `:` and reserved names.
+
+### Listings from a terminal
+On a terminal, as under `ssh -t`, GNU `ls` prints names as the shell would need them, such as `'old photos'`, `"it's"` and `'x'$'\n''y'`, and pads the others with a space. Pass `unquote: true` to read those in Unix entries, link targets and headings. A line whose quoting is broken, or stands for a name that isn't UTF-8, is then refused with `:bad_quoting`, and the files under such a heading have an unknown directory. Leave the option off for any other listing, where a quote or a space is part of the name.
 
 ### When a heading can't be read
 A bad line may have been a heading if it's in no known style, comes after some entry or heading, and either follows a blank line or ends in a colon. `parse_lossy` puts the entries after it in a section that has no `path` and `is_directory_unknown`, and `Tree` refuses such a listing with `:unknown_directory`. To get a tree of the rest, drop those sections:
@@ -56,7 +59,7 @@ tree = dirlisting.Tree(listing)
 ```
 
 ## Styles
-Each line's style is found from the line itself. Month names and banners have to be in English. Names mustn't be quoted or escaped, so if `ls` writes to a terminal, give GNU's the flag `-N`.
+Each line's style is found from the line itself. Month names and banners have to be in English.
 
 | Style | Example |
 |-|-|

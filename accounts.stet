@@ -6,20 +6,31 @@ part of listings
 pub spec type Role = entry(Entry) | heading(Text) | passed_over | bad(BadLine)
 
 // Returns the role of each line of a listing, in order.
-pub spec fn roles(text: Str, parse_entry: fn(Str) -> Entry fails Problem) -> List<Role> {
+pub spec fn roles(
+  text: Str,
+  parse_entry: fn(Str) -> Entry fails Problem,
+  unquote: Bool,
+) -> List<Role> {
   lines = split_lines(text)
-  range_list(0, lines.size).map(at => role(lines, at, parse_entry))
+  range_list(0, lines.size).map(at => role(lines, at, parse_entry, unquote))
 }
 
-spec fn role(lines: [Str], at: Int, parse_entry: fn(Str) -> Entry fails Problem) -> Role {
+spec fn role(
+  lines: [Str],
+  at: Int,
+  parse_entry: fn(Str) -> Entry fails Problem,
+  unquote: Bool,
+) -> Role {
   require 0 <= at < lines.size
 
   line = lines[at]
   :entry(parse_entry(line)) catch problem {
     if is_passed_over(line) { return :passed_over }
-    if read_heading(line, is_after_break(lines, at)) is some(path) { return :heading(path) }
-
-    :bad(BadLine { number: at + 1, line, problem })
+    match read_heading(line, is_after_break(lines, at), unquote) {
+      some(:path(path)) => :heading(path)
+      some(:misquoted) => :bad(BadLine { number: at + 1, line, problem: :bad_quoting })
+      none => :bad(BadLine { number: at + 1, line, problem })
+    }
   }
 }
 

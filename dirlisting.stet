@@ -55,8 +55,11 @@ pub fn parse(
   unquote: Bool = false,
 ) -> Listing fails BadLine {
   spec listed = ListingDay { date: listed_on, slack_days }
-  spec roles =
-    listings.roles(text, line => parse_line(line, listed_on, slack_days, date_order, unquote))
+  spec roles = listings.roles(
+    text,
+    line => parse_line(line, listed_on, slack_days, date_order, unquote),
+    unquote,
+  )
 
   claim succeeds == listings.bad_lines(roles).is_empty()
   claim if fails bad { listings.bad_lines(roles).first() == bad }
@@ -72,6 +75,7 @@ pub fn parse(
   (listing, bad_lines) = listings.read_listing(
     text,
     line => parse_line(line, listed_on, slack_days, date_order, unquote),
+    unquote,
     is_strict: true,
   )
 
@@ -88,8 +92,11 @@ pub fn parse_lossy(
   unquote: Bool = false,
 ) -> (Listing, List<BadLine>) {
   spec listed = ListingDay { date: listed_on, slack_days }
-  spec roles =
-    listings.roles(text, line => parse_line(line, listed_on, slack_days, date_order, unquote))
+  spec roles = listings.roles(
+    text,
+    line => parse_line(line, listed_on, slack_days, date_order, unquote),
+    unquote,
+  )
 
   claim result.1 == listings.bad_lines(roles)
   claim result.0.holds(roles)
@@ -99,6 +106,7 @@ pub fn parse_lossy(
   listings.read_listing(
     text,
     line => parse_line(line, listed_on, slack_days, date_order, unquote),
+    unquote,
     is_strict: false,
   )
 }

@@ -4,6 +4,7 @@ part accounts
 
 import ./entries { Entry, Problem }
 import ./printing
+import ./quoting
 import ./sizes { read_size }
 import ./unix
 import ./words { Cursor, starts_with_digit }
@@ -11,9 +12,9 @@ import ./words { Cursor, starts_with_digit }
 // There's always at least one section. Each but the first has a heading or an unknown directory.
 pub data Listing { sections: List<Section> }
 
-// The entries of one directory, in the order they were listed. `path` is its heading, as printed.
-// With no heading, it's the top directory, unless `is_directory_unknown`. Then its entries follow a
-// bad line that may have been their heading.
+// The entries of one directory, in the order they were listed. `path` is its heading's path. With
+// none, it's the top directory, unless `is_directory_unknown`. Then its entries follow a bad line
+// that may have been their heading.
 pub data Section { path: Text?, entries: List<Entry> = [], is_directory_unknown: Bool = false }
   where path is none or not is_directory_unknown
 
@@ -37,9 +38,10 @@ BadLine is Shown {
 pub fn read_listing(
   text: Str,
   parse_entry: fn(Str) -> Entry fails Problem,
+  unquote: Bool,
   is_strict: Bool,
 ) -> (Listing, List<BadLine>) {
-  spec all = roles(text, parse_entry)
+  spec all = roles(text, parse_entry, unquote)
 
   claim result.1 == if is_strict { bad_lines(all).first_items(1) } else { bad_lines(all) }
   claim if not is_strict or result.1.is_empty() { result.0.holds(all) }
@@ -63,15 +65,19 @@ pub fn read_listing(
     // An entry may look like another kind of line, so it's tried first.
     current.entries.push(parse_entry(line)) catch problem {
       if not is_passed_over(line) {
-        if read_heading(line, follows_blank) is some(path) {
+        heading = read_heading(line, follows_blank, unquote)
+        if heading is some(:path(path)) {
           begin_section(edit sections, edit current, Section { path })
         } else {
-          skipped.push(BadLine { number: index + 1, line, problem })
+          is_misquoted = heading is some(:misquoted)
+          reason: Problem = if is_misquoted { :bad_quoting } else { problem }
+          skipped.push(BadLine { number: index + 1, line, problem: reason })
           if is_strict { break }
 
-          // Before any entry or heading, such a line is likelier to be a server's greeting.
+          // Before any entry or heading, a line in no known style is likelier to be a server's
+          // greeting.
           has_begun = current.is_worth_keeping() or current.is_directory_unknown
-          if has_begun and may_be_heading(line, problem, follows_blank) {
+          if is_misquoted or (has_begun and may_be_heading(line, problem, follows_blank)) {
             unknown = Section { path: none, is_directory_unknown: true }
             begin_section(edit sections, edit current, unknown)
           }
@@ -164,19 +170,24 @@ fn is_message(line: Str) -> Bool {
   line.cut(' ').0.ends_with(":") and not line.trim_suffix("\r").ends_with(":")
 }
 
-fn read_heading(line: Str, follows_blank: Bool) -> Str? {
+const opening_quotes = ascii_set(`$'"`)
+
+type Heading = path(Text) | misquoted
+
+fn read_heading(line: Str, follows_blank: Bool, unquote: Bool) -> Heading? {
   spec printed = line.trim_suffix("\r").bytes
 
   // The path is kept whole, and a line that's marked as a heading is read as one.
-  claim if result is some(path) {
-    printed == path.bytes + ":".bytes or printed == " Directory of ".bytes + path.bytes
+  claim if not unquote and result is some(heading) {
+    heading is :path(path)
+      and (printed == path.bytes + ":".bytes or printed == " Directory of ".bytes + path.bytes)
   }
 
   claim if printed.starts_with(" Directory of ") and not printed.ends_with(":") {
     result is not none
   }
 
-  claim if printed.ends_with(":") and not unix.has_style(line.trim_suffix("\r")) {
+  claim if not unquote and printed.ends_with(":") and not unix.has_style(line.trim_suffix("\r")) {
     (result is not none) == (follows_blank or printed.starts_with("./") or printed.starts_with("/"))
   }
 
@@ -184,9 +195,12 @@ fn read_heading(line: Str, follows_blank: Bool) -> Str? {
   claim if printed.ends_with(":") and unix.has_style(line.trim_suffix("\r")) { result is none }
 
   bare = line.trim_suffix("\r")
-  path = bare.strip_suffix(":") else return bare.strip_prefix(" Directory of ")
+  path = bare.strip_suffix(":") else return :path(try bare.strip_prefix(" Directory of "))
 
   // Without a blank line or a slash, this could be the end of a name that has a line break in it.
-  is_set_apart = follows_blank or path.starts_with("./") or path.starts_with("/")
-  if is_set_apart and not unix.has_style(bare) { path } else { none }
+  start = if unquote { path.trim_start_chars(opening_quotes) } else { path }
+  is_set_apart = follows_blank or start.starts_with("./") or start.starts_with("/")
+  if not is_set_apart or unix.has_style(bare) { return none }
+  if not unquote { return :path(path) }
+  :path(quoting.unquote(path) else return :misquoted)
 }

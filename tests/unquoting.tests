@@ -1,7 +1,7 @@
 // Reads listings that GNU's ls printed on a terminal.
 
-import dirlisting { Entry, Problem, Tree }
-import ./helpers { entry, file_line, today }
+import dirlisting { BadLine, Entry, Problem, Section, Tree }
+import ./helpers { directory_line, entry, file_line, paths, today }
 
 fn unquoted(line: Str) -> Entry { dirlisting.parse_line(line, today, unquote: true) }
 
@@ -67,4 +67,72 @@ test "a tree judges the unquoted name" {
   listing = dirlisting.parse(file_line(`$'..\057x'`), today, unquote: true)
   expect listing.entries()[0].name == "../x"
   expect Tree(listing) fails :unsafe_name(_)
+}
+
+test "a listing from a terminal gives the paths that exist" {
+  lines: List<Text> = [
+    ".:",
+    "total 4",
+    file_line(" a"),
+    directory_line("'old photos'"),
+    "",
+    "'./old photos':",
+    "total 0",
+    file_line("f"),
+  ]
+
+  text = lines.join("\r\n") + "\r\n"
+  listing = dirlisting.parse(text, today, unquote: true)
+  expect paths(Tree(listing)) == ["a", "old photos", "old photos/f"]
+  expect dirlisting.parse_lossy(text, today, unquote: true) == (listing, [])
+
+  as_printed = dirlisting.parse(text, today).sections
+  expect as_printed[0].entries.map(found => found.name) == [" a", "'old photos'"]
+  expect as_printed[1].path == "'./old photos'"
+}
+
+test "a quoted heading needs no blank line if its path begins with ./ or /" {
+  (word, path) = each((`'./a b'`, "./a b"), (`"/it's"`, "/it's"), (`$'./\n:'`, "./\n:"))
+  listing = dirlisting.parse(".:\n{word}:", today, unquote: true)
+  expect listing.sections.map(section => section.path) == [".", path]
+  expect dirlisting.parse(".:\n'a b':", today, unquote: true) fails BadLine {
+    problem: :unknown_format,
+    ..,
+  }
+}
+
+test "the files under a heading with bad quoting have an unknown directory" {
+  heading = each(`'./open:`, "./a b:", `'./bad'$'\377':`, `./a\b:`)
+  before = each("", ".:\n", ".:\n\n")
+  text = "{before}{heading}\n{file_line("f")}"
+  bad = BadLine { number: before.count("\n") + 1, line: heading, problem: :bad_quoting }
+  expect dirlisting.parse(text, today, unquote: true) fails bad
+
+  (listing, skipped) = dirlisting.parse_lossy(text, today, unquote: true)
+  expect skipped == [bad]
+  expect listing.sections.last()
+    == Section { path: none, entries: [entry(file_line("f"))], is_directory_unknown: true }
+}
+
+test "a heading can't be empty or padded" {
+  expect dirlisting.parse(each(":", "'':", " a:", "a :"), today, unquote: true) fails BadLine {
+    problem: :bad_quoting,
+    ..,
+  }
+}
+
+test "an entry with bad quoting isn't taken for a lost heading" {
+  text = ".:\n\n{file_line("'a:")}\n{file_line("f")}"
+  (listing, skipped) = dirlisting.parse_lossy(text, today, unquote: true)
+  expect skipped.map(bad => bad.problem) == [:bad_quoting] and paths(Tree(listing)) == ["f"]
+}
+
+test "dir's headings aren't unquoted" {
+  listing = dirlisting.parse(` Directory of C:\Ann's Work`, today, unquote: true)
+  expect listing.sections[0].path == `C:\Ann's Work`
+}
+
+test "a tree judges the unquoted heading" {
+  text = ".:\n\n{each(`'..'`, `$'.\057\056\056'`, `./a/'.'"."/x`)}:\n{file_line("f")}"
+  expect Tree(dirlisting.parse(text, today, unquote: true)) fails :unsafe_name(_)
 }
