@@ -1,5 +1,5 @@
 // Reads a recursive listing that was made today from standard input, and prints a line for each
-// file in it.
+// file in it. Pass --unquote if ls wrote it to a terminal.
 
 import dirlisting { Entry, Modified, Tree }
 import io
@@ -7,7 +7,8 @@ import time
 
 fn main() {
   text = io.read_stdin().into_text() else fail NotUtf8 {}
-  listing = dirlisting.parse(text, time.date(Clock.now()))
+  unquote = Env.args().any(arg => arg == "--unquote")
+  listing = dirlisting.parse(text, time.date(Clock.now()), unquote: unquote)
   Tree(listing).walk((path, node) => {
     if node.entry is some(entry) { Console.print(describe(path, entry)) }
   })

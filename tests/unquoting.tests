@@ -136,3 +136,68 @@ test "a tree judges the unquoted heading" {
   text = ".:\n\n{each(`'..'`, `$'.\057\056\056'`, `./a/'.'"."/x`)}:\n{file_line("f")}"
   expect Tree(dirlisting.parse(text, today, unquote: true)) fails :unsafe_name(_)
 }
+
+// Parts of a name that mean something to the shell, to a listing or to a path.
+table Part    | text: Str {
+  letter      | "n"
+  accent      | "é"
+  space       | " "
+  arrow       | " -> "
+  apostrophe  | "'"
+  quote       | `"`
+  dollar      | "$"
+  backslash   | `\`
+  line_feed   | "\n"
+  return_mark | "\r"
+  colon       | ":"
+  date        | "Jan 5 2020 "
+  dots        | ".."
+  slash       | "/"
+}
+
+type Quotes = bare | single | double | dollar
+type Word = List<(Part, Quotes)> where 1 <= it.size <= 6
+
+fn meaning(word: Word) -> Text { word.map(((part, _)) => part.text).join("") }
+
+fn quoted(word: Word) -> Text { word.map(((part, quotes)) => part.quoted(quotes)).join("") }
+
+// Falls back on octal where the quotes that were drawn can't hold the part.
+fn Part.quoted(self, quotes: Quotes) -> Text {
+  match (self, quotes) {
+    (:apostrophe, :bare) => `\'`
+    (:letter | :accent | :colon | :dots | :slash, :bare) => @text
+    (_, :single) if self is not :apostrophe | :line_feed => "'{@text}'"
+    (_, :double) if self is not :quote | :line_feed => "\"{@text}\""
+    else => "$'{@text.bytes.map(byte => "\\{Int(byte).to_radix(8, 3)}").join("")}'"
+  }
+}
+
+test "names, targets and headings read back, however they're quoted" (
+  heading: Word,
+  name: Word,
+  target: Word,
+) {
+  padded = each("", " ") + quoted(name)
+  lines: List<Text> = [
+    "{quoted(heading)}:",
+    file_line(padded),
+    link_line("{padded} -> {quoted(target)}"),
+    "",
+  ]
+  entries: List<Entry> = [
+    Entry { ..entry(file_line("a")), name: meaning(name) },
+    Entry { ..entry(link_line("a")), name: meaning(name), link_target: meaning(target) },
+  ]
+
+  expect dirlisting.parse(lines.join(each("\n", "\r\n")), today, unquote: true).sections
+    == [Section { path: meaning(heading), entries }]
+}
+
+test "no path leads out of the root, however it's quoted" (heading: Word, name: Word) {
+  text = ".:\n\n{each("", "./")}{quoted(heading)}:\n{file_line(quoted(name))}"
+  listing = dirlisting.parse(text, today, unquote: true)
+  tree = Tree(listing) catch _ { return }
+  expect tree.root_path == "."
+  expect paths(tree).all(path => path.split('/').all(step => step is not "" | "." | ".."))
+}
