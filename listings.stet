@@ -89,7 +89,8 @@ pub fn read_listing(
     follows_blank = line.is_blank() or (follows_blank and is_message(line))
   }
 
-  if current.is_worth_keeping() or sections.is_empty() { sections.push(current) }
+  if current.is_worth_keeping() { sections.push(current) }
+  if sections.is_empty() { sections.push(Section { path: none }) }
   (Listing { sections }, skipped)
 }
 

@@ -201,3 +201,8 @@ test "no path leads out of the root, however it's quoted" (heading: Word, name: 
   expect tree.root_path == "."
   expect paths(tree).all(path => path.split('/').all(step => step is not "" | "." | ".."))
 }
+
+test "a lost heading with no entries after it leaves no section" {
+  (listing, _) = dirlisting.parse_lossy("'open:\ntotal 0", today, unquote: true)
+  expect listing.sections == [Section { path: none }]
+}
