@@ -2,8 +2,16 @@
 
 part of listings
 
-// A line is one of these four things.
-pub spec type Role = entry(Entry) | heading(Text) | passed_over | bad(BadLine)
+// A line is one of these things. A lost heading is a bad line that may have been a heading.
+pub spec type Role =
+  | entry(Entry)
+  | heading(Text)
+  | passed_over
+  | bad(BadLine)
+  | lost_heading(BadLine)
+
+// What a listing has in it, in order.
+pub spec type Item = entry(Entry) | heading(Text) | unknown_directory
 
 // Returns the role of each line of a listing, in order.
 pub spec fn roles(
@@ -28,10 +36,31 @@ spec fn role(
     if is_passed_over(line) { return :passed_over }
     match read_heading(line, is_after_break(lines, at), unquote) {
       some(:path(path)) => :heading(path)
-      some(:misquoted) => :bad(BadLine { number: at + 1, line, problem: :bad_quoting })
+      some(:misquoted) => :lost_heading(BadLine { number: at + 1, line, problem: :bad_quoting })
+      none
+        if problem == :unknown_format
+          and comes_after_entry_or_heading(lines, at, parse_entry, unquote)
+          and (is_after_break(lines, at) or line.trim_suffix("\r").ends_with(":")) =>
+            :lost_heading(BadLine { number: at + 1, line, problem })
       none => :bad(BadLine { number: at + 1, line, problem })
     }
   }
+}
+
+spec fn comes_after_entry_or_heading(
+  lines: [Str],
+  at: Int,
+  parse_entry: fn(Str) -> Entry fails Problem,
+  unquote: Bool,
+) -> Bool {
+  require 0 <= at <= lines.size
+
+  if at == 0 { return false }
+  line = lines[at - 1]
+  parse_entry(line) returns _
+    or (not is_passed_over(line)
+      and read_heading(line, is_after_break(lines, at - 1), unquote) is not none)
+    or comes_after_entry_or_heading(lines, at - 1, parse_entry, unquote)
 }
 
 // Says whether a line comes first or follows a blank line, leaving messages aside.
@@ -44,25 +73,56 @@ spec fn is_after_break(lines: [Str], at: Int) -> Bool {
 }
 
 // Writes a listing out again, with each heading before its entries.
-pub spec fn outline(sections: [Section]) -> List<Role> {
+pub spec fn outline(sections: [Section]) -> List<Item> {
   sections.flat_map(section => section.outline())
 }
 
-spec fn Section.outline(self) -> List<Role> {
-  heading: List<Role> = if @path is some(path) { [:heading(path)] } else { [] }
-  heading + @entries.map(entry => Role.entry(entry))
+spec fn Section.outline(self) -> List<Item> {
+  start: List<Item> = match @path {
+    some(path) => [:heading(path)]
+    none if @has_start() => [:unknown_directory]
+    none => []
+  }
+
+  start + @entries.map(entry => Item.entry(entry))
 }
 
-pub spec fn headings_and_entries(roles: [Role]) -> List<Role> {
-  roles.filter(role => role is :heading(_) | :entry(_))
+// Returns the headings and the entries, with a mark before the first entry after a lost heading.
+pub spec fn items_of(roles: [Role]) -> List<Item> {
+  last = roles.last() else return []
+  before = roles[..roles.size - 1]
+  items_of(before) + added_by(last, ends_in_lost_heading(before))
+}
+
+spec fn added_by(role: Role, follows_lost_heading: Bool) -> List<Item> {
+  match role {
+    :entry(entry) if follows_lost_heading => [:unknown_directory, :entry(entry)]
+    :entry(entry) => [:entry(entry)]
+    :heading(path) => [:heading(path)]
+    :passed_over | :bad(_) | :lost_heading(_) => []
+  }
+}
+
+// Says whether there's a lost heading with no entry or heading after it.
+spec fn ends_in_lost_heading(roles: [Role]) -> Bool {
+  last = roles.last() else return false
+  match last {
+    :lost_heading(_) => true
+    :entry(_) | :heading(_) => false
+    :passed_over | :bad(_) => ends_in_lost_heading(roles[..roles.size - 1])
+  }
 }
 
 pub spec fn bad_lines(roles: [Role]) -> List<BadLine> {
-  roles.flat_map(role => if role is :bad(bad) { [bad] } else { [] })
+  roles.flat_map(role => if role is :bad(bad) | :lost_heading(bad) { [bad] } else { [] })
 }
 
 pub spec fn entries_in(roles: [Role]) -> List<Entry> {
   roles.flat_map(role => if role is :entry(entry) { [entry] } else { [] })
+}
+
+pub spec fn entries_among(items: [Item]) -> List<Entry> {
+  items.flat_map(item => if item is :entry(entry) { [entry] } else { [] })
 }
 
 // Says whether there's a section, and all but the first have a heading or an unknown directory.
@@ -74,9 +134,12 @@ spec fn Section.has_start(self) -> Bool {
   @path is not none or (@is_directory_unknown and not @entries.is_empty())
 }
 
-// Says whether the listing has just these lines' headings and entries, in their order.
+// Says whether the listing has just these lines' headings and entries, in their order, and a
+// section of unknown directory just where entries follow a lost heading.
 pub spec fn Listing.holds(self, roles: [Role]) -> Bool {
-  @has_headings() and outline(@sections) == headings_and_entries(roles)
+  @has_headings()
+    and (every section in @sections { not section.is_directory_unknown or section.has_start() })
+    and outline(@sections) == items_of(roles)
 }
 
 // Says whether each entry was read from one of the lines.
@@ -91,11 +154,13 @@ pub spec fn Section.comes_from(
 }
 
 proof fn entries_of_outline(sections: [Section]) {
-  claim entries_in(outline(sections)) == sections.flat_map(section => section.entries)
+  claim entries_among(outline(sections)) == sections.flat_map(section => section.entries)
 }
 
 pub proof fn entries_are_kept(roles: [Role]) {
-  claim entries_in(headings_and_entries(roles)) == entries_in(roles)
+  claim entries_among(items_of(roles)) == entries_in(roles)
+
+  if not roles.is_empty() { entries_are_kept(roles[..roles.size - 1]) }
 }
 
 proof fn one_more_role(roles: [Role], at: Int) {
@@ -104,9 +169,11 @@ proof fn one_more_role(roles: [Role], at: Int) {
   spec before = roles[..at]
   spec after = roles[..at + 1]
 
-  claim bad_lines(after) == bad_lines(before) + if roles[at] is :bad(bad) { [bad] } else { [] }
-  claim headings_and_entries(after)
-    == headings_and_entries(before)
-      + if roles[at] is :heading(_) | :entry(_) { [roles[at]] } else { [] }
+  claim bad_lines(after)
+    == bad_lines(before) + if roles[at] is :bad(bad) | :lost_heading(bad) { [bad] } else { [] }
+  claim items_of(after) == items_of(before) + added_by(roles[at], ends_in_lost_heading(before))
+  claim ends_in_lost_heading(after)
+    == (roles[at] is :lost_heading(_)
+      or (roles[at] is :passed_over | :bad(_) and ends_in_lost_heading(before)))
   claim bad_lines(roles) == bad_lines(after) + bad_lines(roles[at + 1..])
 }

@@ -37,8 +37,9 @@ pub type Tree = trees.Tree
 pub type Node = trees.Node
 pub type TreeError = trees.TreeError
 
-// Only claims use this.
+// Only claims use these.
 pub type Role = listings.Role
+pub type Item = listings.Item
 
 // One day covers a server whose time zone is ahead of the caller's.
 pub const default_slack_days = 1
@@ -101,7 +102,9 @@ pub fn parse_lossy(
   claim result.1 == listings.bad_lines(roles)
   claim result.0.holds(roles)
   claim result.0.entries() == listings.entries_in(roles) by { listings.entries_are_kept(roles) }
-  claim unquote or are_true_to(result.0, listings.split_lines(text), listed, date_order)
+  claim if not unquote {
+    are_true_to(result.0, listings.split_lines(text), listed, date_order)
+  }
 
   listings.read_listing(
     text,

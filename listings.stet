@@ -22,7 +22,7 @@ fn Section.is_worth_keeping(self) -> Bool { @path is not none or not @entries.is
 
 // Returns the entries of every section. Use `sections` to tell which directory each is in.
 pub fn Listing.entries(self) -> List<Entry> {
-  claim result == entries_in(outline(@sections)) by { entries_of_outline(@sections) }
+  claim result == entries_among(outline(@sections)) by { entries_of_outline(@sections) }
 
   @sections.flat_map(section => section.entries)
 }
@@ -58,7 +58,12 @@ pub fn read_listing(
     invariant every section in sections { section.comes_from(lines, parse_entry) }
     invariant current.comes_from(lines, parse_entry)
     invariant not is_strict or skipped.is_empty()
-    invariant outline(sections) + current.outline() == headings_and_entries(all[..index])
+    invariant outline(sections) + current.outline() == items_of(all[..index])
+    invariant every section in sections { section.is_worth_keeping() }
+    invariant ends_in_lost_heading(all[..index])
+      == (current.is_directory_unknown and current.entries.is_empty())
+    invariant comes_after_entry_or_heading(lines, index, parse_entry, unquote)
+      == (current.is_worth_keeping() or current.is_directory_unknown)
 
     proof one_more_role(all, index)
 

@@ -64,7 +64,9 @@ pub fn Tree.new(listing: Listing, through_links: Bool = false) -> Tree fails Tre
   claim if succeeds { result.holds_all(listing.sections, layout) }
   claim if succeeds { result.holds_only(listing.sections, layout) }
   claim if succeeds { result.is_safe(layout.style, through_links) }
-  claim (fails :unknown_directory) == listing.sections.any(section => section.is_directory_unknown)
+  claim if listing.sections.any(section => section.is_directory_unknown) {
+    fails :unknown_directory
+  }
 
   if listing.sections.any(section => section.is_directory_unknown) { fail :unknown_directory }
   style = routes.find_style(listing)
