@@ -277,3 +277,65 @@ spec fn is_banner(line: Str) -> Bool {
     or line.starts_with(" Volume Serial Number is ")
     or line.trim() == "Total Files Listed:"
 }
+
+pub spec type Quotes = outside | single | double | dollar
+
+// What a word of the shell stands for, and the text from the space that ends it.
+pub spec data ShellWord { meaning: List<u8>, rest: List<u8> }
+
+// Goes through the rest of a word as a shell does, where `done` is what it has stood for so far.
+pub spec fn shell_word(text: [u8], quotes: Quotes, done: [u8]) -> ShellWord? {
+  opaque
+
+  decreases text.size
+
+  match (quotes, text) {
+    (:outside, [] | [' ', ..]) => ShellWord { meaning: done, rest: text }
+    (_, []) => none
+    (:outside, ['\'', ..]) => shell_word(text[1..], :single, done)
+    (:outside, ['"', ..]) => shell_word(text[1..], :double, done)
+    (:outside, ['$', '\'', ..]) => shell_word(text[2..], :dollar, done)
+    (:outside, ['\\', '\'', ..]) => shell_word(text[2..], :outside, done + ['\''])
+    (:outside, ['\\', ..]) => none
+    (:single | :dollar, ['\'', ..]) | (:double, ['"', ..]) => shell_word(text[1..], :outside, done)
+    (:dollar, ['\\', ..]) => {
+      (byte, size) = try escape_in(text[1..])
+      shell_word(text[1 + size..], :dollar, done + [byte])
+    }
+    (_, [byte, ..]) => shell_word(text[1..], quotes, done + [byte])
+  }
+}
+
+// Returns the byte that's meant by what follows a backslash in $'...', and how long that is.
+pub spec fn escape_in(text: [u8]) -> (u8, Int)? {
+  match text {
+    ['a', ..] => (0x07, 1)
+    ['b', ..] => (0x08, 1)
+    ['t', ..] => (0x09, 1)
+    ['n', ..] => (0x0a, 1)
+    ['v', ..] => (0x0b, 1)
+    ['f', ..] => (0x0c, 1)
+    ['r', ..] => (0x0d, 1)
+    ['0'..='3', '0'..='7', '0'..='7', ..] =>
+      (u8((text[0] - '0') * 64 + (text[1] - '0') * 8 + (text[2] - '0')), 3)
+    else => none
+  }
+}
+
+// Says whether the text begins with a word that stands for this name, and has `rest` after it.
+pub spec fn begins_with_quoted(text: [u8], name: [u8], rest: [u8]) -> Bool {
+  name.size > 0
+    and not name.has(0)
+    and shell_word(text, :outside, []) == ShellWord { meaning: name, rest }
+}
+
+// Says whether the text is a word that stands for the name, and then any arrow and target.
+pub spec fn shows_quoted_name(text: [u8], name: Str, target: Text?) -> Bool {
+  opaque
+  word = shell_word(text, :outside, []) else return false
+  begins_with_quoted(text, name.bytes, word.rest) and match target {
+    none => word.rest.is_empty()
+    some(path) =>
+      word.rest.starts_with(" -> ".bytes) and begins_with_quoted(word.rest[4..], path.bytes, [])
+  }
+}
