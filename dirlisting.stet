@@ -69,8 +69,17 @@ pub fn parse(
     listings.entries_are_kept(roles)
   }
 
-  claim if succeeds and not unquote {
-    are_true_to(result, listings.split_lines(text), listed, date_order)
+  claim if succeeds {
+    are_true_to(result, listings.split_lines(text), listed, date_order, unquote)
+  } by {
+    parsed_entries_are_true(
+      result,
+      listings.split_lines(text),
+      line => parse_line(line, listed_on, slack_days, date_order, unquote),
+      listed,
+      date_order,
+      unquote,
+    )
   }
 
   (listing, bad_lines) = listings.read_listing(
@@ -102,8 +111,15 @@ pub fn parse_lossy(
   claim result.1 == listings.bad_lines(roles)
   claim result.0.holds(roles)
   claim result.0.entries() == listings.entries_in(roles) by { listings.entries_are_kept(roles) }
-  claim if not unquote {
-    are_true_to(result.0, listings.split_lines(text), listed, date_order)
+  claim are_true_to(result.0, listings.split_lines(text), listed, date_order, unquote) by {
+    parsed_entries_are_true(
+      result.0,
+      listings.split_lines(text),
+      line => parse_line(line, listed_on, slack_days, date_order, unquote),
+      listed,
+      date_order,
+      unquote,
+    )
   }
 
   listings.read_listing(
@@ -122,8 +138,8 @@ pub fn parse_line(
   date_order: DateOrder = :month_first,
   unquote: Bool = false,
 ) -> Entry fails Problem {
-  claim if succeeds and not unquote {
-    is_true_to(result, line, ListingDay { date: listed_on, slack_days }, date_order)
+  claim if succeeds {
+    is_true_to(result, line, ListingDay { date: listed_on, slack_days }, date_order, unquote)
   }
 
   listed = ListingDay { date: listed_on, slack_days }
@@ -135,17 +151,24 @@ pub fn parse_line(
 }
 
 // Says whether an entry has the name, the target, the date and the size that its line shows.
-pub spec fn is_true_to(entry: Entry, line: Str, listed: ListingDay, date_order: DateOrder) -> Bool {
+pub spec fn is_true_to(
+  entry: Entry,
+  line: Str,
+  listed: ListingDay,
+  date_order: DateOrder,
+  unquote: Bool,
+) -> Bool {
   opaque
-  entry.keeps_end_of(line)
-    and entry.has_target_only_as_link()
-    and entry.modified.is_consistent()
-    and listed.explains_year(entry.modified)
-    and match entry.style {
-      :unix => printing.shows_unix_entry(entry.columns(line), entry)
-        and printing.shows_link_mark(entry.columns(line), entry.kind)
-      :windows => printing.shows_windows_entry(entry.columns(line), entry, date_order == :day_first)
-    }
+  if not (entry.modified.is_consistent() and listed.explains_year(entry.modified)) { return false }
+  if unquote and entry.style == :unix {
+    return any start in 0..=line.size { printing.shows_quoted_entry(line.bytes, start, entry) }
+  }
+
+  entry.keeps_end_of(line) and entry.has_target_only_as_link() and match entry.style {
+    :unix => printing.shows_unix_entry(entry.columns(line), entry)
+      and printing.shows_link_mark(entry.columns(line), entry.kind)
+    :windows => printing.shows_windows_entry(entry.columns(line), entry, date_order == :day_first)
+  }
 }
 
 // Says whether each entry of a listing is true to one of these lines.
@@ -154,10 +177,27 @@ pub spec fn are_true_to(
   lines: [Str],
   listed: ListingDay,
   date_order: DateOrder,
+  unquote: Bool,
 ) -> Bool {
   every section in listing.sections {
     every entry in section.entries {
-      any line in lines { is_true_to(entry, line, listed, date_order) }
+      any line in lines { is_true_to(entry, line, listed, date_order, unquote) }
     }
   }
+}
+
+proof fn parsed_entries_are_true(
+  listing: Listing,
+  lines: [Str],
+  parse_entry: fn(Str) -> Entry fails Problem,
+  listed: ListingDay,
+  date_order: DateOrder,
+  unquote: Bool,
+) {
+  require every section in listing.sections { section.comes_from(lines, parse_entry) }
+  require every line in lines {
+    if parse_entry(line) returns entry { is_true_to(entry, line, listed, date_order, unquote) }
+  }
+
+  claim are_true_to(listing, lines, listed, date_order, unquote)
 }

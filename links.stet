@@ -1,6 +1,7 @@
 // Separates a link's name from its target.
 
 import ./entries { Problem }
+import ./printing
 import ./quoting
 
 const arrow = " -> "
@@ -28,6 +29,12 @@ pub fn split_at_arrow(text: Str, link_size: Size?) -> Named {
 // Reads a name and any target that are each one word of the shell. ls pads the names that it
 // doesn't quote, to line them up with those that it does.
 pub fn split_quoted(text: Str, is_link: Bool) -> Named {
+  claim if succeeds {
+    printing.shows_quoted_name(text.bytes, result.name, result.target)
+  }
+
+  claim if succeeds { is_link or result.target is none }
+
   words = text.bytes.trim_start_chars(" ")
   if words.is_empty() { fail Problem.no_name }
   (name, rest) = quoting.read_word(words) else fail Problem.bad_quoting

@@ -184,17 +184,29 @@ fn read_heading(line: Str, follows_blank: Bool, unquote: Bool) -> Heading? {
   spec printed = line.trim_suffix("\r").bytes
 
   // The path is kept whole, and a line that's marked as a heading is read as one.
-  claim if not unquote and result is some(heading) {
-    heading is :path(path)
-      and (printed == path.bytes + ":".bytes or printed == " Directory of ".bytes + path.bytes)
+  claim if result is some(:path(path)) {
+    if not printed.ends_with(":") {
+      printed == " Directory of ".bytes + path.bytes
+    } else if unquote {
+      printing.begins_with_quoted(printed[..printed.size - 1], path.bytes, [])
+    } else {
+      printed == path.bytes + ":".bytes
+    }
   }
+
+  claim if result is some(:misquoted) { unquote and printed.ends_with(":") }
 
   claim if printed.starts_with(" Directory of ") and not printed.ends_with(":") {
     result is not none
   }
 
-  claim if not unquote and printed.ends_with(":") and not unix.has_style(line.trim_suffix("\r")) {
-    (result is not none) == (follows_blank or printed.starts_with("./") or printed.starts_with("/"))
+  claim if printed.ends_with(":") and not unix.has_style(line.trim_suffix("\r")) {
+    is_marked = follows_blank or printed.starts_with("./") or printed.starts_with("/")
+    if result is none {
+      not is_marked
+    } else {
+      is_marked or (unquote and printed[0] is '$' | '\'' | '"')
+    }
   }
 
   // A damaged Unix entry whose name ends in a colon is reported.

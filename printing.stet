@@ -329,13 +329,23 @@ pub spec fn begins_with_quoted(text: [u8], name: [u8], rest: [u8]) -> Bool {
     and shell_word(text, :outside, []) == ShellWord { meaning: name, rest }
 }
 
-// Says whether the text is a word that stands for the name, and then any arrow and target.
-pub spec fn shows_quoted_name(text: [u8], name: Str, target: Text?) -> Bool {
+// Says whether there's just any padding, a word that stands for the name, and any arrow and target.
+pub spec fn shows_quoted_name(padded: [u8], name: Str, target: Text?) -> Bool {
   opaque
+  text = padded[padded.find_where(byte => byte != ' ') else padded.size..]
   word = shell_word(text, :outside, []) else return false
   begins_with_quoted(text, name.bytes, word.rest) and match target {
     none => word.rest.is_empty()
     some(path) =>
       word.rest.starts_with(" -> ".bytes) and begins_with_quoted(word.rest[4..], path.bytes, [])
   }
+}
+
+// Says whether the line has the entry's columns up to `start`, and then its name, quoted.
+pub spec fn shows_quoted_entry(line: [u8], start: Int, entry: Entry) -> Bool {
+  0 <= start <= line.size
+    and shows_unix_entry(words_of(line[..start]), entry)
+    and shows_link_mark(words_of(line[..start]), entry.kind)
+    and shows_quoted_name(line[start..], entry.name, entry.link_target)
+    and (entry.kind == :link or entry.link_target is none)
 }

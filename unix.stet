@@ -37,6 +37,9 @@ pub fn parse_line(line: Str, listed: ListingDay, unquote: Bool) -> Entry {
   }
 
   claim if succeeds and not unquote { printing.shows_unix_entry(result.columns(line), result) }
+  claim if succeeds and unquote {
+    any start in 0..=line.size { printing.shows_quoted_entry(line.bytes, start, result) }
+  }
 
   var cursor = Cursor(line)
   mode = find_mode(edit cursor) else fail Problem.unknown_format
