@@ -70,7 +70,6 @@ fn read_escaped(text: [u8], edit word: List<u8>) -> [u8]? {
 
   var rest = text
   loop {
-    invariant rest.size <= text.size
     invariant shell_word(rest, :dollar, word) == shell_word(text, :dollar, old word)
     decreases rest.size
 
