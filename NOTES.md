@@ -37,6 +37,7 @@
 - A Windows date with dots has its day first. The extra columns of `dir /q` and `dir /x` can't be told from the name, and become part of it.
 - Blank lines, totals and `dir`'s banners are passed over. A heading ends in a colon, and comes first, follows a blank line or begins with `./` or `/`. A message such as "ls: cannot access", whose first word ends in a colon, is a bad line, but doesn't count as coming before a heading. `dir`'s " Directory of" is a heading too.
 - A bad line may have been a heading if it's in no known style, comes after some entry or heading that was read, and either follows a blank line or ends in a colon. A message counts too. The entries after it, up to the next heading or the next such line, are in a section of unknown directory. If there are none, there's no such section.
+- With `unquote`, a name is what its quoting stands for even where `ls` quoted it wrongly. GNU's 9.1 leaves out the first `$` of a name that has a `'` and both begins and ends with an escaped byte, as `é'é` does in the C locale. Its first escapes then silently stay in the name.
 - A listing keeps `.` and `..`, and a tree leaves them out.
 - A tree reads its headings as Windows paths if some heading begins as `.\`, `C:\` (with any letter) or `\\` does, and every other one does too or is `.`. It also does so if any entry is in a Windows style, or if there are no entries and some heading begins in one of those ways.
 - A tree's root is the deepest directory that holds every section. If the top section has no heading, the root is the parent of the shallowest heading that the top section lists as a directory or a link, provided that the first heading is under it. Otherwise it's `.`.
@@ -44,7 +45,7 @@
 
 ### Limits that the owner has accepted
 - In `-rw-r--r-- 1 jan 20 2048 Mar 5 12:00 a`, "jan 20 2048" is read as the owner, the group and the size. So if a listing has no link count, owner or group at all, `2048 Mar  5  2019 2020-01-05 trip` is silently read as "trip", of 2019 bytes, and a name that's only a date is refused.
-- A damaged heading that the rule above doesn't catch leaves its files in the section before, against rule 6. So does a heading with no `./` or `/` in front that reads as a Unix entry, a padded Windows entry or one of `dir`'s banners, as for a directory named " Volume in drive C", and that isn't reported.
+- A damaged heading that's in a known style, or has lost both its colon and the blank line before it, or comes before any entry or heading that was read, leaves its files in the section before, against rule 6. So does a heading with no `./` or `/` in front that reads as a Unix entry, a padded Windows entry or one of `dir`'s banners, as for a directory named " Volume in drive C", and that isn't reported.
 - An unreadable entry is taken for a heading, against rule 5, if it ends in a colon, has no mode that can be read, and comes first or after a blank line. GNU's `ls` prints a total there, so it doesn't arise unless that was cut out.
 - If the top has no heading, and none of its subdirectories' lines could be read, the root is `.`, as for `ls -lR file pub/a`. So a heading `pub/a` puts its files under `pub/a` and not `a`, and an absolute one is refused.
 - In `ls -l` of a folder where most names end in a CR, they lose it, against rule 2.

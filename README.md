@@ -47,7 +47,7 @@ An `Entry` has a `name`, a `kind`, a `size` (`:exact` or `:rounded`), a `link_ta
 An entry's name is whatever the server sent, and may be `../x`. If you'll save files under these names, take the paths from a `Tree`, which refuses such names. It doesn't know your own file system's rules, so on Windows also check for `\`, `:` and reserved names.
 
 ### Listings from a terminal
-On a terminal, as under `ssh -t`, GNU `ls` prints names as the shell would need them, such as `'old photos'`, `"it's"` and `'x'$'\n''y'`, and pads the others with a space. Pass `unquote: true` to read those in Unix entries, link targets and headings. A line whose quoting is broken, or stands for a name that isn't UTF-8, is then refused with `:bad_quoting`, and the files under such a heading have an unknown directory. Leave the option off for any other listing, where a quote or a space is part of the name.
+On a terminal, as under `ssh -t`, GNU `ls` prints names as the shell would need them, such as `'old photos'`, `"it's"` and `'x'$'\n''y'`, and pads the others with a space. Pass `unquote: true` to read those in Unix entries, link targets and headings. A line whose quoting is broken, or stands for a name that isn't UTF-8, is then refused with `:bad_quoting`, and the files under such a heading have an unknown directory. Leave the option off for any other listing, where a quote or a space is part of the name. Colors aren't taken off, so use `--color=never` if `ls` has them on.
 
 ### When a heading can't be read
 A bad line may have been a heading if it's in no known style, comes after some entry or heading, and either follows a blank line or ends in a colon. `parse_lossy` puts the entries after it in a section that has no `path` and `is_directory_unknown`, and `Tree` refuses such a listing with `:unknown_directory`. To get a tree of the rest, drop those sections:
@@ -77,19 +77,22 @@ These can be misread without a report: `ls --si`, `-b` and `-Q`, sizes grouped b
 These hold for every input, on the calls that return.
 
 **An entry,** whether it comes from `parse_line`, `parse` or `parse_lossy`:
-- Its name isn't empty, and with any link target it's the end of its line, byte for byte.
+- Its name isn't empty, and with any link target it's the end of its line, byte for byte. That's with `unquote` off, and for a Windows entry with it on too.
+- With `unquote` on, a Unix entry's line ends in any padding, one word of the shell, and perhaps an arrow and one more word. Its name and its target are just what those words stand for, and neither is empty or has a zero byte.
 - Its month, day and time, any year and offset that were printed, and its size are what the words just before the name say. A size such as 1.5M is multiplied out in powers of 1024 (`k` is 1000), and is only as exact as it was printed. Only a device, or a Windows directory or link, has no size.
 - Its `precision` and `year_source` say just which parts were printed, and nothing finer is filled in.
 - A `:restored` date is real, is no later than the listing day plus the slack, and has the latest year for which that's so. Restoring a year only fails if no year would do. A year of two digits is from 80 before the listing to 19 after it.
-- It's a link just if its mode or its tag says so. Only a link has a target, and a Unix link with an arrow always has one.
+- It's a link just if its mode or its tag says so. Only a link has a target, and a Unix link with an arrow always has one, unless `unquote` is on and the arrow is inside quotes.
 
 **A listing,** from `parse` or `parse_lossy`:
 - Splitting it loses no line, and takes nothing off one but a final CR, or a byte order mark off the first. If every ending is CR LF, each is taken off whole.
-- Every line that `parse_line` accepts gives that entry, once, in order, and under the last heading before it. There are no other entries.
+- Every line that `parse_line` accepts gives that entry, once and in order. There are no other entries.
+- An entry is under the last heading before it, unless a line that may have been a heading comes between them. Then it's in a section of unknown directory, with just the entries up to the next heading or such line. There are no other such sections.
 - Every other line is a heading, is passed over, or is a bad line with its own number, text and problem. `parse_lossy` returns all of the bad lines. `parse` fails with the first, and succeeds if there's none.
-- Only lines that look like a blank, a total or one of `dir`'s banners are passed over. A heading's path is kept whole.
+- Only lines that look like a blank, a total or one of `dir`'s banners are passed over. A heading's path is kept whole, or with `unquote` is what the word before its colon stands for.
 
 **A tree** that `Tree(listing)` has built:
+- Its listing has no section of unknown directory.
 - Every entry but `.` and `..` is under its own name, in the directory that its section's heading names. The tree has no other entries, and just those directories are `is_listed`.
 - No step of a path is empty, is `.` or `..`, or has a slash, or a `\` or a `:` if the headings are read as Windows paths. Nothing is under a file, or under a link without `through_links`.
 - `get` finds the node at a path if there is one, and never another.
@@ -100,15 +103,15 @@ No index or sum in the package can fail, whatever the input.
 The claims begin in dirlisting.stet and trees.stet. printing.stet, accounts.stet and places.stet define their terms.
 
 ## What's only tested
-- That a good line is accepted, and which problem a bad one gets. The proofs cover the lines that are accepted.
-- Where a name starts, and so which words are the date if a line has two readings. Also which of several arrows or brackets splits a link.
+- That a good line is accepted, quoted or not, and which problem a bad one gets, so also whether it's in a known style. The proofs cover the lines that are accepted.
+- Where a name starts, and so which words are the date if a line has two readings. Also which of several arrows or brackets splits a link that isn't unquoted.
 - Permissions, link counts, owners, groups and the other Unix kinds, and that a link count of `?` changes nothing else.
 - Whether a final CR is taken off when not every ending is CR LF.
-- That a heading isn't taken for an entry or a banner. NOTES.md lists the odd names for which it is.
+- That a heading isn't taken for an entry or a banner. NOTES.md lists the odd names for which it is. Also that a quoted heading is found with no blank line before it.
 - That totals and banners are recognized, and which lines count as a message or as a damaged Unix entry when headings are found.
 - Choosing a tree's root, its `root_path`, and whether its headings are Windows paths. The proofs place each entry relative to that root.
 - That a good listing gives a tree, which error a bad one gets, and the order of `names` and `walk`.
 
-The tests use examples, generated listings and drawn folders, which they print in the styles of `ls`, FTP servers, `dir` and IIS. test/real_ls.py compares what's read from GNU `ls` with the files themselves. The samples of the other programs' styles were written by hand.
+The tests use examples, generated listings and drawn folders, which they print in the styles of `ls`, FTP servers, `dir` and IIS. test/real_ls.py compares what's read from GNU `ls` with the files themselves, both through a pipe and on a terminal. The samples of the other programs' styles were written by hand.
 
 `walk` checks two facts about its own bookkeeping at run time, and would panic if one were false.
