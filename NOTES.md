@@ -1,7 +1,8 @@
 # Notes
 
 ## Open questions about the spec
-- Does a heading whose quoting is bad give a section of unknown directory even if it comes first? It does, though another bad line has to come after some entry or heading. Otherwise `ls -lR bad b` would put the files of `bad` in the root, against rule 6. The cost is that `ls -lR bad` gives no tree.
+- Does a complete link count as a complete directory when a path under it is missing? It does, since its section shows that the path isn't there. Read to the letter, the ticket would leave that path unconfirmed.
+- If a line is reported before any heading, and the first section is of unknown directory, what does the line count against once that's dropped? The first section that's left. So for `ls -lR bad b`, where `bad` has bad quoting, `b` isn't complete.
 
 ## Rules that must always hold
 1. A date printed without a year gets the latest year that makes it a real date no later than the listing day plus the slack.
@@ -16,6 +17,9 @@
 10. A file that follows a line that may have been a heading is never placed in the directory before.
 11. With `unquote` on, I get the name that the quoting stands for, or the line is reported.
 12. However a name or a heading is quoted, no path leads out of a tree's root.
+13. Nothing is called added or removed unless the other listing shows that it isn't there.
+14. A path in both trees is called changed just when, by the rules for comparing, no one file fits both entries.
+15. Swapping the trees and negating the shift swaps added with removed, newer with older, and the two entries, and changes nothing else.
 
 ## Other rules
 - The styles are those of the Unix family (`ls -l`, FTP servers that copy it, rsync) and the Windows family (IIS and `dir`), in English.
@@ -25,7 +29,7 @@
 - The input is text, so a caller decodes a listing that isn't UTF-8. The marks of `ls -F` and the codes of `--color` stay in the name, and so do quotes and escapes unless `unquote` is on.
 - With `unquote`, a Unix entry's name, a link's target and a heading's path before its colon are each one word of the shell. That goes for a heading such as `.\a:` too. Windows entries and `dir`'s headings aren't unquoted.
 - A word is a run of pieces: plain characters, `'...'` or `"..."` taken as they stand, `\'`, and `$'...'`. The last may hold `\a`, `\b`, `\t`, `\n`, `\v`, `\f`, `\r`, and a backslash with three octal digits for one byte. An arrow inside quotes never splits a link.
-- A line has bad quoting if a word has an open quote, any other escape or a space outside quotes, or if it comes out empty, with a zero byte or not as UTF-8. Spaces before a name are padding, and are dropped. Those after it, or before a target or a heading's path, are bad quoting. A heading with bad quoting counts as a line that may have been a heading.
+- A line has bad quoting if a word has an open quote, any other escape or a space outside quotes, or if it comes out empty, with a zero byte or not as UTF-8. Spaces before a name are padding, and are dropped. Those after it, or before a target or a heading's path, are bad quoting. A heading with bad quoting counts as a line that may have been a heading, even if it comes first. So `ls -lR bad` gives no tree.
 - Lines end in CR LF if most of those that have an ending do. Otherwise a final CR belongs to the name. An empty line that ends in a bare LF doesn't count either way, and nor does a last line with no ending. That last line loses a final CR if the others end in CR LF, or if it's the only line.
 - One space ends a Unix date, and any more begin the name. A year or an ISO date with no time may be followed by one space of padding too.
 - Only a lone `?` right after the mode is an unknown link count. Anywhere else it's an ordinary character. If the date comes straight after it, the line is refused for its size.
@@ -43,6 +47,17 @@
 - A tree's root is the deepest directory that holds every section. If the top section has no heading, the root is the parent of the shallowest heading that the top section lists as a directory or a link, provided that the first heading is under it. Otherwise it's `.`.
 - A tree refuses a name or a directory that's listed twice, a section outside the root or under a file, and a name with `\` or `:` if the headings are Windows paths. It refuses a section under a link unless the caller passes `through_links: true`.
 
+### Rules for comparing
+- Paths start at each tree's own root, and match byte for byte. Each directory comes just before its contents, and names within it are in byte order. The roots and unchanged paths are left out.
+- A directory, or a link with a section, is complete if it's listed and no reported line counts against it. Every reported line counts against the last heading read before it, or else against the first section whose directory is known.
+- For a path in one tree only, take the deepest node on the way to it that the other tree has. If that's complete, or is neither a directory nor a link, the path is added or removed. Otherwise it's unconfirmed. Each path under it gets its own verdict.
+- A path in both trees is changed for each of these reasons that applies, in this order: kind, size, newer or older, target, permissions. Owners, groups, link counts and how a year was found don't count.
+- If the kinds differ, that's the only reason. What only a heading mentions is a directory or a link, with nothing else known.
+- Plain files differ in size if no number of bytes fits both sizes. A rounded size fits anything less than one step of its last printed digit away. If a caller makes one without saying what it fits, it fits only its own number of bytes.
+- A plain file is newer or older if the new time lies wholly after or before the old. A time stands for the whole day, minute or second that was printed, and one with a fraction for that nanosecond.
+- Two times that both show an offset are compared as instants. Otherwise offsets are ignored, and the shift, 0 by default, says how many minutes the new listing's clock is ahead of the old one's.
+- Targets and permissions only differ if both entries show them.
+
 ### Limits that the owner has accepted
 - In `-rw-r--r-- 1 jan 20 2048 Mar 5 12:00 a`, "jan 20 2048" is read as the owner, the group and the size. So if a listing has no link count, owner or group at all, `2048 Mar  5  2019 2020-01-05 trip` is silently read as "trip", of 2019 bytes, and a name that's only a date is refused.
 - A damaged heading that's in a known style, or has lost both its colon and the blank line before it, or comes before any entry or heading that was read, leaves its files in the section before, against rule 6. So does a heading with no `./` or `/` in front that reads as a Unix entry, a padded Windows entry or one of `dir`'s banners, as for a directory named " Volume in drive C", and that isn't reported.
@@ -55,3 +70,4 @@
 - Only the `k` of `ls --si` can be told from `-h`, so its 1.5G is read as 7% too large.
 - A size that's grouped by plain spaces isn't recognized. Of `1 024`, a Windows entry takes 1 and a Unix one may take 24, and the rest silently joins the name or the group.
 - A date in seconds since 1970 isn't recognized. Its line is refused, unless the name begins with a date, which is then silently taken for the file's.
+- A listing that's cut short or hides dot files makes files look removed, against rule 13. A change too fine for a listing to show is missed.
