@@ -15,8 +15,12 @@ pub data Listing { sections: List<Section> }
 // The entries of one directory, in the order they were listed. `path` is its heading's path. With
 // none, it's the top directory, unless `is_directory_unknown`. Then its entries follow a bad line
 // that may have been their heading.
-pub data Section { path: Text?, entries: List<Entry> = [], is_directory_unknown: Bool = false }
-  where path is none or not is_directory_unknown
+pub data Section {
+  path: Text?,
+  entries: List<Entry> = [],
+  is_directory_unknown: Bool = false,
+  has_bad_lines: Bool = false,  // whether a reported line counts against it
+} where path is none or not is_directory_unknown
 
 fn Section.is_worth_keeping(self) -> Bool { @path is not none or not @entries.is_empty() }
 
@@ -48,7 +52,7 @@ pub fn read_listing(
   claim every section in result.0.sections { section.comes_from(split_lines(text), parse_entry) }
 
   var sections = List<Section>(), current = Section { path: none }, skipped = List<BadLine>()
-  var follows_blank = true
+  var follows_blank = true, has_heading = false, has_early_bad_line = false
   lines = split_lines(text)
   for index, line in lines {
     invariant follows_blank == is_after_break(lines, index)
@@ -73,11 +77,16 @@ pub fn read_listing(
         heading = read_heading(line, follows_blank, unquote)
         if heading is some(:path(path)) {
           begin_section(edit sections, edit current, Section { path })
+          has_heading = true
         } else {
           is_misquoted = heading is some(:misquoted)
           reason: Problem = if is_misquoted { :bad_quoting } else { problem }
           skipped.push(BadLine { number: index + 1, line, problem: reason })
           if is_strict { break }
+
+          // In a section of unknown directory, the line that began it has left the mark already.
+          if current.path is not none { current.has_bad_lines = true }
+          if not has_heading { has_early_bad_line = true }
 
           // Before any entry or heading, a line in no known style is likelier to be a server's
           // greeting.
@@ -96,7 +105,14 @@ pub fn read_listing(
 
   if current.is_worth_keeping() { sections.push(current) }
   if sections.is_empty() { sections.push(Section { path: none }) }
+  if has_early_bad_line { mark_first_known(edit sections) }
   (Listing { sections }, skipped)
+}
+
+// A mark on a section of unknown directory would be lost when the caller drops that section.
+fn mark_first_known(edit sections: List<Section>) {
+  at = sections.find_where(section => not section.is_directory_unknown) else return
+  sections[at].has_bad_lines = true
 }
 
 fn begin_section(edit sections: List<Section>, edit current: Section, take next: Section) {

@@ -21,6 +21,9 @@ pub type Node {
   // Whether the listing shows what's inside. That tells an empty directory from an unread one.
   pub readonly is_listed: Bool = false,
 
+  // Whether it's listed and no reported line counts against it, so that it has nothing else inside.
+  pub readonly is_complete: Bool = false,
+
   children: Map<Text, NodeId> = Map(),
   place: ProofOnly<Place> = proof_only(Place {}),
 }
@@ -110,6 +113,7 @@ fn Tree.add_section(edit self, section: Section, top: Route, rules: Rules) {
   directory = if section.path is none { root } else { @add_directory(heading, top, rules) }
   if @nodes[directory].is_listed { fail TreeError.duplicate(heading) }
   @nodes[directory].is_listed = true
+  @nodes[directory].is_complete = not section.has_bad_lines
   for at, entry in section.entries {
     invariant directory < @nodes.size
       and @nodes[directory].route() == route

@@ -29,12 +29,20 @@ table Line       | text: Str                                  | fate: Fate {
 
 test "every line is an entry, a heading, passed over or reported" (lines: List<Line>) {
   var sections: List<Section> = [Section { path: none }], bad_lines = List<BadLine>()
+  var counts_against_first = false
   for index, line in lines {
     match line.fate {
       :entry => sections[sections.size - 1].entries.push(entry(line.text))
       :heading => sections.push(Section { path: "./a" })
       :passed_over => {}
       :bad(problem) => bad_lines.push(BadLine { number: index + 1, line: line.text, problem })
+    }
+
+    if line.fate is :bad(_) {
+      match sections.find_last_where(section => section.path is not none) {
+        some(at) => sections[at].has_bad_lines = true
+        none => counts_against_first = true
+      }
     }
 
     if line.fate == :bad(:unknown_format)
@@ -46,6 +54,7 @@ test "every line is an entry, a heading, passed over or reported" (lines: List<L
 
   sections.retain(section => not section.is_directory_unknown or not section.entries.is_empty())
   if sections.size > 1 and sections[0].entries.is_empty() { sections.remove(0) }
+  if counts_against_first { sections[0].has_bad_lines = true }
   text = lines.map(line => line.text).join(each("\n", "\r\n"))
   expect dirlisting.parse_lossy(text, today) == (Listing { sections }, bad_lines)
   if bad_lines.first() is some(bad) {

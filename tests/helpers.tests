@@ -9,6 +9,14 @@ pub fn on(text: Str) -> Date { Date.parse(text) else panic("not a date") }
 
 pub fn file_line(name: Str) -> Text { "-rw-r--r-- 1 ann staff 5 Jan  5 12:00 {name}" }
 pub fn directory_line(name: Str) -> Text { "drwxr-xr-x 2 ann staff 0 Jan  5 12:00 {name}" }
+pub fn link_line(text: Str) -> Text { "lrwxrwxrwx 1 ann staff 1 Jan  5 12:00 {text}" }
+
+// Carries on past bad lines, and drops the sections of unknown directory.
+pub fn known_tree(lines: [Text], unquote: Bool = false) -> Tree {
+  var listing = dirlisting.parse_lossy(lines.join("\n"), today, unquote: unquote).0
+  listing.sections.retain(section => not section.is_directory_unknown)
+  Tree(listing, through_links: true)
+}
 
 pub fn paths(tree: Tree) -> List<Text> {
   var found = List<Text>()

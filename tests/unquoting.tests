@@ -204,5 +204,5 @@ test "no path leads out of the root, however it's quoted" (heading: Word, name: 
 
 test "a lost heading with no entries after it leaves no section" {
   (listing, _) = dirlisting.parse_lossy("'open:\ntotal 0", today, unquote: true)
-  expect listing.sections == [Section { path: none }]
+  expect listing.sections == [Section { path: none, has_bad_lines: true }]
 }
