@@ -27,6 +27,7 @@ pub type BadLine = listings.BadLine
 pub type Entry = entries.Entry
 pub type Kind = entries.Kind
 pub type FileSize = entries.FileSize
+pub type SizeRange = entries.SizeRange
 pub type Modified = entries.Modified
 pub type Precision = entries.Precision
 pub type YearSource = entries.YearSource

@@ -14,6 +14,7 @@ pub data Entry {
   link_count: Int? = none,   // none if it was left out, or shown as ?
   owner: Text? = none,
   group: Text? = none,
+  size_range: SizeRange? = none,  // none unless the size is :rounded
 }
 
 // Says whether the name, with any link target, is the end of the line byte for byte.
@@ -55,6 +56,10 @@ pub fn FileSize.bytes(self) -> Int {
     :exact(bytes) | :rounded(bytes) => bytes
   }
 }
+
+// The numbers of bytes that a rounded size fits, which are those less than one step of its last
+// printed digit away. For 1.5K, they're 1434 to 1638.
+pub data SizeRange { least: Int, most: Int } where least <= most
 
 // A time on the clock of the machine that made the listing.
 pub data Modified {

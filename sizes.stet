@@ -1,6 +1,6 @@
 // Reads the size column.
 
-import ./entries { FileSize }
+import ./entries { FileSize, SizeRange }
 import ./printing
 import ./words { digits }
 
@@ -38,10 +38,32 @@ pub fn read_exact(word: Str) -> Int? {
 fn read_rounded(word: Str) -> Int? {
   claim if result is some(bytes) { printing.shows_rounded_size(word.bytes, bytes) }
 
+  size = try split_rounded(word)
+  fraction = try size.unit.mul_div(size.tenths else 0, 10, :half_even)
+  (try size.unit.checked_mul(size.whole)).checked_add(fraction)
+}
+
+// Returns the numbers of bytes that a rounded size fits.
+pub fn read_range(word: Str) -> SizeRange? {
+  size = try split_rounded(word)
+
+  // These are in tenths of a byte, since a step of 0.1K isn't a whole number of bytes.
+  middle = (i128(size.whole) * 10 + (size.tenths else 0)) * size.unit
+  step = i128(size.unit) * if size.tenths is none { 10 } else { 1 }
+
+  // No size is negative, or too large for an Int.
+  least = if middle < step { 0 } else { (middle - step) / 10 + 1 }
+  most = min((middle + step - 1) / 10, i128(Int.max_value()))
+  SizeRange { least: try Int.of(least), most: Int(most) }
+}
+
+data Rounded { whole: Int, tenths: Int?, unit: Int }
+
+fn split_rounded(word: Str) -> Rounded? {
   unit = try read_unit(try word.bytes.last())
-  (whole, tenths) = (try word.slice(0, word.size - 1)).cut_in(separators)
-  fraction = try unit.mul_div(try digits(tenths else "0", 1, 1), 10, :half_even)
-  (try unit.checked_mul(try whole.parse_digits(10))).checked_add(fraction)
+  (whole, fraction) = (try word.slice(0, word.size - 1)).cut_in(separators)
+  tenths: Int? = if fraction is some(digit) { try digits(digit, 1, 1) } else { none }
+  Rounded { whole: try whole.parse_digits(10), tenths, unit }
 }
 
 // The units are powers of 1024, apart from the small k of GNU's --si.

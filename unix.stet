@@ -10,7 +10,7 @@ import ./entries { Entry, FileSize, Kind, Problem }
 import ./links { Named }
 import ./modes { Mode }
 import ./printing
-import ./sizes { read_size }
+import ./sizes { read_range, read_size }
 import ./unix_dates { read_date }
 import ./words { Cursor, words_of, starts_with_digit }
 
@@ -72,6 +72,7 @@ pub fn parse_line(line: Str, listed: ListingDay, unquote: Bool) -> Entry {
     link_count: details.link_count,
     owner: details.owner,
     group: details.group,
+    size_range: if size is some(:rounded(_)) { read_range(columns.size) } else { none },
   }
 }
 

@@ -1,4 +1,4 @@
-import dirlisting { FileSize }
+import dirlisting { FileSize, SizeRange }
 import ./helpers { entry }
 
 fn size(word: Str) -> FileSize? { entry("-rw-r--r-- 1 ann staff {word} Jan  5 12:00 a").size }
@@ -14,6 +14,26 @@ test "a size with a unit is rounded" {
   expect size("1.5k") == :rounded(1500)
   expect size("20M") == :rounded(20 << 20)
   expect size("7.5E")?.bytes() == 15 << 59
+}
+
+fn range(word: Str) -> SizeRange? {
+  entry("-rw-r--r-- 1 ann staff {word} Jan  5 12:00 a").size_range
+}
+
+test "a rounded size fits what's less than one step of its last digit away" {
+  expect range(each("1.5K", "1,5K")) == SizeRange { least: 1434, most: 1638 }
+  expect range("1.1K") == SizeRange { least: 1025, most: 1228 }
+  expect range("15K") == SizeRange { least: 14_337, most: 16_383 }
+  expect range("15.0K") == SizeRange { least: 15_258, most: 15_462 }
+  expect range("1.5k") == SizeRange { least: 1401, most: 1599 }
+  expect range(each("1536", "1.536", "512B")) is none
+}
+
+test "the smallest and the largest rounded sizes only fit real sizes" {
+  expect range("0K") == SizeRange { least: 0, most: 1023 }
+  expect range("1K") == SizeRange { least: 1, most: 2047 }
+  expect range("7E") == SizeRange { least: (6 << 60) + 1, most: Int.max_value() }
+  expect range(each("7.9E", "9223372036854775k"))?.most == Int.max_value()
 }
 
 test "a size that's malformed or too large is refused" {
