@@ -6,6 +6,7 @@ pub module
 must only panic explicitly
 
 import time { Date }
+import ./changes
 import ./dates
 import ./entries
 import ./listings
@@ -37,6 +38,7 @@ pub type DateOrder = windows.DateOrder
 pub type Tree = trees.Tree
 pub type Node = trees.Node
 pub type TreeError = trees.TreeError
+pub type Reason = changes.Reason
 
 // Only claims use these.
 pub type Role = listings.Role
