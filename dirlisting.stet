@@ -38,6 +38,8 @@ pub type DateOrder = windows.DateOrder
 pub type Tree = trees.Tree
 pub type Node = trees.Node
 pub type TreeError = trees.TreeError
+pub type Difference = trees.Difference
+pub type Verdict = trees.Verdict
 pub type Reason = changes.Reason
 
 // Only claims use these.

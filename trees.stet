@@ -4,8 +4,9 @@
 // whatever could lead them out of that folder is refused: a name with a slash, a heading that goes
 // through .., and a name that's both a link and a directory.
 
-part places
+part differences, places
 
+import ./changes { Reason }
 import ./entries { Entry, Style }
 import ./listings { Listing, Section }
 import ./routes { Route }

@@ -1,4 +1,4 @@
-import dirlisting { Entry, Tree }
+import dirlisting { Difference, Entry, Tree }
 import time { Date }
 
 pub const today = Date { year: 2027, month: 1, day: 8 }
@@ -21,5 +21,11 @@ pub fn known_tree(lines: [Text], unquote: Bool = false) -> Tree {
 pub fn paths(tree: Tree) -> List<Text> {
   var found = List<Text>()
   tree.walk((path, _) => found.push(path))
+  found
+}
+
+pub fn differences(old_tree: Tree, new_tree: Tree, shift_minutes: Int = 0) -> List<Difference> {
+  var found = List<Difference>()
+  old_tree.compare(new_tree, difference => found.push(difference), shift_minutes)
   found
 }

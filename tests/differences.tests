@@ -1,0 +1,120 @@
+// What's reported when two listings are compared.
+
+import dirlisting { Difference, TreeError, Verdict }
+import ./helpers { differences, directory_line, entry, file_line, known_tree, link_line }
+
+fn f(name: Str) -> Text { file_line(name) }
+fn d(name: Str) -> Text { directory_line(name) }
+
+fn verdicts(was: [Text], now: [Text], shift_minutes: Int = 0) -> List<(Text, Verdict)> {
+  found = differences(known_tree(was), known_tree(now), shift_minutes)
+  found.map(difference => (difference.path, difference.verdict))
+}
+
+test "paths start at each tree's root, and come in byte order with a directory's contents after it" {
+  was: List<Text> = [".:", f("keep"), f("z"), d("a"), f("a.txt"), "", "./a:", f("1")]
+  now: List<Text> = ["/pub:", d("b"), f("keep"), f("Z"), "", "/pub/b:", f("2")]
+  expect verdicts(was, now) == [
+    ("Z", :added),
+    ("a", :removed),
+    ("a/1", :removed),
+    ("a.txt", :removed),
+    ("b", :added),
+    ("b/2", :added),
+    ("z", :removed),
+  ]
+
+  expect verdicts(was, was) == [] and verdicts(now, now) == []
+}
+
+test "names match byte for byte" {
+  expect verdicts([f("é"), f("a ")], [f("e\u{301}"), f("a"), f("z")])
+    == [("a", :added), ("a ", :removed), ("e\u{301}", :added), ("z", :added), ("é", :removed)]
+}
+
+test "a changed path has its reasons and both entries" {
+  was: List<Text> = [d("d"), link_line("l -> x"), f("f"), f("g")]
+  now: List<Text> = [
+    "drwxr-xr-x 9 bob wheel 4096 Jan  7 09:00 d",
+    "lrwxrwxrwx 1 ann staff 2 Jan  7 09:00 l -> yy",
+    "-rwxr-xr-x 1 ann staff 6 Jan  7 09:00 f",
+    d("g"),
+  ]
+
+  expect verdicts(was, now) == [
+    ("f", :changed([:size, :newer, :permissions])),
+    ("g", :changed([:kind])),
+    ("l", :changed([:target])),
+  ]
+
+  expect differences(known_tree(was), known_tree(now))
+      .map(found => (found.old_entry, found.new_entry))
+    == [(2, 2), (3, 3), (1, 1)].map(((i, j)) => (some(entry(was[i])), some(entry(now[j]))))
+}
+
+test "the shift reaches the times" {
+  expect verdicts([f("f")], [f("f")], 120) == [("f", :changed([:older]))]
+  expect verdicts([f("f")], [f("f")], -120) == [("f", :changed([:newer]))]
+}
+
+test "the deepest node on the way to a missing path decides its verdict" {
+  was: List<Text> = [".:", d("a"), "", "./a:", f("1")]
+  expect differences(known_tree(was), known_tree([".:", d("a")])) == [
+    Difference { path: "a/1", verdict: :unconfirmed, old_entry: entry(f("1")), new_entry: none },
+  ]
+  expect verdicts(was, [".:", d("a"), "", "./a:", "total 0"]) == [("a/1", :removed)]
+  expect verdicts(was, [".:", f("a")]) == [("a", :changed([:kind])), ("a/1", :removed)]
+  expect verdicts(was, [".:", link_line("a -> x")])
+    == [("a", :changed([:kind])), ("a/1", :unconfirmed)]
+}
+
+test "a link with a section shows what isn't under it" {
+  link: List<Text> = [".:", link_line("a -> x"), "", "./a:"]
+  expect verdicts(link + [f("1")], link) == [("a/1", :removed)]
+  expect verdicts(link + [f("1")], link + ["?"]) == [("a/1", :unconfirmed)]
+}
+
+test "a file whose line may have been reported isn't called removed" {
+  was: List<Text> = [".:", d("a"), f("f"), f("g"), "", "./a:", f("1")]
+  expect verdicts(was, [".:", d("a"), f("f"), "-????????? ? ? ? ? ? g", "", "./a:"])
+    == [("a/1", :removed), ("g", :unconfirmed)]
+
+  denied: List<Text> = [".:", d("a"), f("f"), "", "./a:", "ls: a: Permission denied"]
+  expect verdicts(was, denied) == [("a/1", :unconfirmed), ("g", :removed)]
+  expect known_tree(denied).get("a") is some(node) and node.is_listed and not node.is_complete
+}
+
+fn two_directories() -> List<Text> {
+  [".:", d("a"), d("b"), "", "./a:", f("1"), f("3"), "", "./b:", f("2")]
+}
+
+test "nor is one on either side of a lost heading" {
+  now: List<Text> = [".:", d("a"), d("b"), "", "./a:", f("1"), "", "./b", f("2")]
+  expect verdicts(two_directories(), now) == [("a/3", :unconfirmed), ("b/2", :unconfirmed)]
+}
+
+test "a directory that only a heading mentions is there" {
+  now: List<Text> = [".:", d("b"), "", "./a:", f("1"), f("3"), "", "./b:", f("2")]
+  expect verdicts(two_directories(), now) == []
+  expect differences(known_tree([".:"]), known_tree([".:", "./a:"]))
+    == [Difference { path: "a", verdict: :added, old_entry: none, new_entry: none }]
+}
+
+test "a comparison stops when its visitor fails" {
+  var count = 0
+  expect known_tree([]).compare(known_tree([f("b"), f("a")]), difference => {
+    count += 1
+    fail TreeError.duplicate(difference.path)
+  }) fails :duplicate("a")
+
+  expect count == 1
+}
+
+test "very deep trees are compared" {
+  deep: List<Text> = [".:", ".{"/a".repeat(50_000)}:"]
+  expect verdicts(deep + [f("x")], deep) == [("{"a/".repeat(50_000)}x", :removed)]
+
+  var count = 0
+  known_tree([]).compare(known_tree(deep), _ => count += 1)
+  expect count == 50_000
+}
