@@ -1,0 +1,172 @@
+// Draws two folders and the damage to their listings, and works out their differences path by path.
+
+import dirlisting { Difference, Reason, Tree, Verdict }
+import ./helpers { differences, directory_line, entry, file_line, known_tree, link_line }
+
+// These are in byte order. As whole paths, "a.b" would come before "a/a".
+const names: List<Text> = ["B", "a", "a.b"]
+
+type Shape = file | later_file | pipe | link | directory
+
+// What became of a directory's or a link's section.
+type Fate = listed | unlisted | has_message | lost_heading
+
+type NameIndex = Int where 0 <= it <= 2
+data Step { parent: u8, name: NameIndex, shape: Shape, is_unreadable: Bool, fate: Fate }
+type Steps = List<Step> where it.size <= 12
+
+data File { route: List<Text>, shape: Shape, is_unreadable: Bool, fate: Fate }
+
+fn File.can_hold(self) -> Bool { @shape is :link | :directory }
+fn File.has_heading(self) -> Bool { @can_hold() and @fate is :listed | :has_message }
+
+fn File.is_in(self, folder: File) -> Bool {
+  @route.size == folder.route.size + 1 and @route.starts_with(folder.route)
+}
+
+fn File.line(self) -> Text {
+  name = @route.last() else "."
+  if @is_unreadable { return "-????????? ? ? ? ? ? {name}" }
+  match @shape {
+    :file => file_line(name)
+    :later_file => file_line(name).replace("12:00", "12:01")
+    :pipe => "prw-r--r-- 1 ann staff 0 Jan  5 12:00 {name}"
+    :link => link_line("{name} -> x")
+    :directory => directory_line(name)
+  }
+}
+
+// The root comes first, and each file after its parent.
+fn draw(steps: [Step]) -> List<File> {
+  var files: List<File> = [
+    File { route: [], shape: :directory, is_unreadable: false, fate: :listed },
+  ]
+  for step in steps {
+    folders = files.filter(file => file.can_hold())
+    route = folders[Int(step.parent) % folders.size].route + [names[step.name]]
+    if files.any(file => file.route == route) { continue }
+    files.push(File {
+      route,
+      shape: step.shape,
+      is_unreadable: step.is_unreadable,
+      fate: step.fate,
+    })
+  }
+
+  files
+}
+
+// A tree, with what's known of each path from drawing it. The line is none if it wasn't read.
+data Known { line: Text? = none, is_complete: Bool = false }
+type Listed { tree: Tree, known: Map<List<Text>, Known> }
+
+fn list(files: [File]) -> Listed {
+  var lines = List<Text>(), known = Map<List<Text>, Known>(), last_heading = List<Text>()
+  for folder in files.filter(file => file.can_hold() and file.fate != :unlisted) {
+    inside = files.filter(file => file.is_in(folder))
+    lines.push("\n./{folder.route.join("/")}{if folder.has_heading() { ":" } else { "" }}")
+    for file in inside { lines.push(file.line()) }
+    if folder.fate == :has_message { lines.push("ls: x: Permission denied") }
+    if not folder.has_heading() {
+      known.get_or_insert(last_heading, Known {}).is_complete = false
+      continue
+    }
+
+    last_heading = folder.route
+    for size in 0..folder.route.size {
+      _ = known.get_or_insert(copy folder.route[..size], Known {})
+    }
+
+    known.get_or_insert(folder.route, Known {}).is_complete =
+      folder.fate == :listed and inside.all(file => not file.is_unreadable)
+    for file in inside {
+      if not file.is_unreadable { known[file.route] = Known { line: file.line() } }
+    }
+  }
+
+  Listed { tree: known_tree(lines), known }
+}
+
+fn Known.letter(self) -> u8? { (try @line).bytes[0] }
+fn Known.can_hold(self) -> Bool { @letter() is none | some('d' | 'l') }
+
+fn Listed.rules_out(self, route: [Text]) -> Bool {
+  for size in reverse 0..route.size {
+    if @known.get(route[..size]) is some(node) { return node.is_complete or not node.can_hold() }
+  }
+
+  false
+}
+
+fn verdict_for(was: Listed, now: Listed, route: [Text]) -> Verdict? {
+  first = was.known.get(route) else return if was.rules_out(route) { :added } else { :unconfirmed }
+  second = now.known.get(route)
+    else return if now.rules_out(route) { :removed } else { :unconfirmed }
+  if first.line is some(old_line) and second.line is some(new_line) {
+    if first.letter() != second.letter() { return :changed([:kind]) }
+    if old_line == new_line { return none }
+    return :changed([if old_line < new_line { :newer } else { :older }])
+  }
+
+  if first.can_hold() and second.can_hold() { none } else { :changed([:kind]) }
+}
+
+fn Listed.entry_at(self, route: [Text]) -> dirlisting.Entry? {
+  entry(try (try @known.get(route)).line)
+}
+
+test "the differences are those that each path has, in order" (old_steps: Steps, new_steps: Steps) {
+  was = list(draw(old_steps))
+  now = list(draw(each(new_steps, new_steps + old_steps)))
+  routes = Set.of(was.known.keys() + now.known.keys()).keys().sorted()
+  expect differences(was.tree, now.tree) == routes[1..].filter_map(route => {
+    Difference {
+      path: route.join("/"),
+      verdict: try verdict_for(was, now, route),
+      old_entry: was.entry_at(route),
+      new_entry: now.entry_at(route),
+    }
+  })
+}
+
+test "however a listing is damaged, what's there isn't called added or removed" (
+  old_steps: Steps,
+  new_steps: Steps,
+) {
+  was = draw(old_steps)
+  now = draw(each(new_steps, old_steps.map(step => Step {
+    ..step,
+    is_unreadable: false,
+    fate: :listed,
+  })))
+
+  for found in differences(list(was).tree, list(now).tree) {
+    expect found.verdict != :added or was.all(file => file.route.join("/") != found.path)
+    expect found.verdict != :removed or now.all(file => file.route.join("/") != found.path)
+  }
+}
+
+table opposite(reason: Reason) -> Reason {
+  :newer => :older
+  :older => :newer
+  else   => reason
+}
+
+fn swapped(found: Difference) -> Difference {
+  verdict: Verdict = match found.verdict {
+    :added => :removed
+    :removed => :added
+    :unconfirmed => :unconfirmed
+    :changed(reasons) => :changed(reasons.map(opposite))
+  }
+
+  Difference { path: found.path, verdict, old_entry: found.new_entry, new_entry: found.old_entry }
+}
+
+test "swapping the trees swaps the answers" (old_steps: Steps, new_steps: Steps) {
+  was = list(draw(old_steps)).tree
+  now = list(draw(new_steps + old_steps)).tree
+  shift = each(0, 1, -120)
+  expect differences(now, was, -shift) == differences(was, now, shift).map(swapped)
+  expect differences(was, was) == []
+}
