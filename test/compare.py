@@ -1,0 +1,93 @@
+#!/usr/bin/env python3
+"""Compares listings from the real ls, and listings of a million entries, with demo/compare.stet."""
+
+import itertools
+import os
+import random
+import subprocess
+import sys
+import tempfile
+import time
+
+FILE = "-rw-r--r-- 1 ann staff {} Jan  5  2020 {}\n"
+DIRECTORY = "drwxr-xr-x 2 ann staff 0 Jan  5  2020 {}\n"
+FORMS = [["-l"], ["-lh"], ["-l", "--full-time"], ["-goh", "--time-style=long-iso"]]
+MILLION = 1_000_000
+
+
+def expect(work, what, old, new, expected, shift=0):
+    for name, text in [("old", old), ("new", new)]:
+        with open(f"{work}/{name}", "w") as file:
+            file.write(text)
+    command = [f"{work}/compare", f"{work}/old", f"{work}/new", str(shift)]
+    found = subprocess.check_output(command, text=True, timeout=120).splitlines()
+    if found != expected:
+        wrong = next(pair for pair in itertools.zip_longest(found, expected) if pair[0] != pair[1])
+        sys.exit(f"{what}: found and expected {str(wrong)[:400]}")
+
+
+def make_file(path, size, moment):
+    with open(path, "wb") as file:
+        file.truncate(size)
+    os.chmod(path, 0o644)
+    os.utime(path, ns=(moment, moment))
+
+
+def real_listings(work):
+    def ls(form, zone="UTC0"):
+        env = {"PATH": os.environ["PATH"], "LC_ALL": "C", "TZ": zone}
+        return subprocess.check_output(["ls", "-R", *form], cwd=top, env=env, text=True)
+
+    top, now, day = f"{work}/top", time.time_ns(), 86_400 * 10**9
+    os.makedirs(f"{top}/same")
+    drawn = random.Random(1)
+    edges = [count * unit + off for unit in [1 << 10, 1 << 20] for count in [1, 9, 10, 1023, 1024]
+             for off in [-1, 0, 1]]
+    for index, size in enumerate(edges + [int(2 ** drawn.uniform(0, 30)) for _ in range(2000)]):
+        make_file(f"{top}/same/{index}", size, now - drawn.randrange(day, 400 * day))
+    for name in ["gone", "grown", "runnable", "touched"]:
+        make_file(f"{top}/{name}", 2000, now - 9 * day)
+
+    before = [ls(form) for form in FORMS]
+    for old, form in itertools.product(before, FORMS):
+        expect(work, f"untouched, {form}", old, ls(form), [])
+        expect(work, f"another zone, {form}", old, ls(form, "EAST-5:30"), [], shift=330)
+
+    os.rename(f"{top}/gone", f"{top}/moved")
+    make_file(f"{top}/grown", 3000, now - 9 * day)
+    os.chmod(f"{top}/runnable", 0o755)
+    make_file(f"{top}/touched", 2000, now - day)
+    changes = ["removed\tgone", "size\tgrown", "added\tmoved", "permissions\trunnable",
+               "newer\ttouched"]
+    for old, form in itertools.product(before, FORMS):
+        expect(work, f"changed, {form}", old, ls(form), changes)
+
+
+def large_listings(work):
+    names = [f"file {number}" for number in range(MILLION)]
+    random.Random(1).shuffle(names)
+    old, new = ("".join(FILE.format(size, name) for name in names) for size in [1, 2])
+    expect(work, "wide", old, new, [f"size\t{name}" for name in sorted(names)])
+
+    top = ".:\n" + "".join(DIRECTORY.format(name) for name in names[:MILLION // 2])
+    empty = top + "".join(f"\n./{name}:\n" for name in names[:MILLION // 2])
+    full = top + "".join(f"\n./{name}:\n{FILE.format(1, 'x')}" for name in names[:MILLION // 2])
+    expect(work, "many directories", empty, full,
+           [f"added\t{name}/x" for name in sorted(names[:MILLION // 2])])
+
+    deep = f".:\n\n./{'a/' * MILLION}:\n"
+    expect(work, "deep", deep + FILE.format(1, "x"), deep, [f"removed\t{'a/' * MILLION}x"])
+
+
+def main():
+    with tempfile.TemporaryDirectory() as work:
+        subprocess.run(["stet", "build", "demo/compare.stet", "-o", f"{work}/compare"], check=True)
+        large_listings(work)
+        if b"GNU" in subprocess.run(["ls", "--version"], capture_output=True).stdout:
+            real_listings(work)
+        else:
+            with open(os.environ["SKIP_FILE"], "w") as file:
+                file.write("needs GNU ls")
+
+
+main()
