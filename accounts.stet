@@ -142,6 +142,37 @@ pub spec fn Listing.holds(self, roles: [Role]) -> Bool {
     and outline(@sections) == items_of(roles)
 }
 
+// Says whether a line is reported before any heading, and then the same for the lines after each.
+pub spec fn reported_after(roles: [Role]) -> List<Bool> {
+  claim result.size > 0
+
+  last = roles.last() else return [false]
+  before = reported_after(roles[..roles.size - 1])
+  match last {
+    :heading(_) => before + [false]
+    :bad(_) | :lost_heading(_) => before[..before.size - 1] + [true]
+    :entry(_) | :passed_over => before
+  }
+}
+
+// Returns the marks of the sections whose directory is known.
+spec fn marks(sections: [Section]) -> List<Bool> { sections.flat_map(section => section.mark()) }
+
+spec fn Section.mark(self) -> List<Bool> {
+  if @is_directory_unknown { [] } else { [@has_bad_lines] }
+}
+
+// Says whether each reported line counts against the last heading before it, or else against the
+// first section whose directory is known, and whether no other such section is marked.
+pub spec fn Listing.counts_bad_lines(self, roles: [Role]) -> Bool {
+  reported = reported_after(roles)
+  marks(@sections) == match reported {
+    _ if @sections.first() is some(top) and not top.has_start() => reported
+    [early, first, ..] => [early or first] + reported[2..]
+    else => []
+  }
+}
+
 // Says whether each entry was read from one of the lines.
 pub spec fn Section.comes_from(
   self,
@@ -172,6 +203,12 @@ proof fn one_more_role(roles: [Role], at: Int) {
   claim bad_lines(after)
     == bad_lines(before) + if roles[at] is :bad(bad) | :lost_heading(bad) { [bad] } else { [] }
   claim items_of(after) == items_of(before) + added_by(roles[at], ends_in_lost_heading(before))
+  claim reported_after(after) == match roles[at] {
+    :heading(_) => reported_after(before) + [false]
+    :bad(_) | :lost_heading(_) => reported_after(before)[..reported_after(before).size - 1] + [true]
+    :entry(_) | :passed_over => reported_after(before)
+  }
+
   claim ends_in_lost_heading(after)
     == (roles[at] is :lost_heading(_)
       or (roles[at] is :passed_over | :bad(_) and ends_in_lost_heading(before)))

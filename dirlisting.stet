@@ -70,6 +70,7 @@ pub fn parse(
   claim succeeds == listings.bad_lines(roles).is_empty()
   claim if fails bad { listings.bad_lines(roles).first() == bad }
   claim if succeeds { result.holds(roles) }
+  claim if succeeds { result.counts_bad_lines(roles) }
   claim if succeeds { result.entries() == listings.entries_in(roles) } by {
     listings.entries_are_kept(roles)
   }
@@ -115,6 +116,7 @@ pub fn parse_lossy(
 
   claim result.1 == listings.bad_lines(roles)
   claim result.0.holds(roles)
+  claim result.0.counts_bad_lines(roles)
   claim result.0.entries() == listings.entries_in(roles) by { listings.entries_are_kept(roles) }
   claim are_true_to(result.0, listings.split_lines(text), listed, date_order, unquote) by {
     parsed_entries_are_true(

@@ -49,6 +49,7 @@ pub fn read_listing(
 
   claim result.1 == if is_strict { bad_lines(all).first_items(1) } else { bad_lines(all) }
   claim if not is_strict or result.1.is_empty() { result.0.holds(all) }
+  claim if not is_strict or result.1.is_empty() { result.0.counts_bad_lines(all) }
   claim every section in result.0.sections { section.comes_from(split_lines(text), parse_entry) }
 
   var sections = List<Section>(), current = Section { path: none }, skipped = List<BadLine>()
@@ -68,6 +69,22 @@ pub fn read_listing(
       == (current.is_directory_unknown and current.entries.is_empty())
     invariant comes_after_entry_or_heading(lines, index, parse_entry, unquote)
       == (current.is_worth_keeping() or current.is_directory_unknown)
+    invariant has_early_bad_line == reported_after(all[..index])[0]
+    invariant has_heading == (reported_after(all[..index]).size > 1)
+    invariant marks(sections) + current.mark()
+      == (if (sections.first() else current).path is none
+          and not (sections.first() else current).is_directory_unknown {
+            [false]
+          } else {
+            []
+          })
+        + reported_after(all[..index])[1..]
+    invariant if current.path is not none { has_heading }
+    invariant if current.is_directory_unknown and has_heading {
+      reported_after(all[..index]).last() == true
+    }
+
+    invariant if has_heading { current.path is not none or current.is_directory_unknown }
 
     proof one_more_role(all, index)
 
@@ -111,6 +128,17 @@ pub fn read_listing(
 
 // A mark on a section of unknown directory would be lost when the caller drops that section.
 fn mark_first_known(edit sections: List<Section>) {
+  spec before = marks(old sections)
+
+  claim marks(sections) == if before.is_empty() { [] } else { [true] + before[1..] }
+  claim outline(sections) == outline(old sections)
+  claim sections.size == old sections.size
+  claim every at, section in sections {
+    section.path == (old sections)[at].path
+      and section.entries == (old sections)[at].entries
+      and section.is_directory_unknown == (old sections)[at].is_directory_unknown
+  }
+
   at = sections.find_where(section => not section.is_directory_unknown) else return
   sections[at].has_bad_lines = true
 }

@@ -44,7 +44,8 @@ spec fn Layout.directory(self, section: Section) -> List<List<u8>> {
   names[min(@top.size, names.size)..]
 }
 
-// Says whether every section's directory is marked as listed, and has all of its entries.
+// Says whether every section's directory is marked as listed, is complete just if no line counts
+// against it, and has all of its entries.
 pub spec fn Tree.holds_all(self, sections: [Section], layout: Layout) -> Bool {
   every section in sections { @holds(section, layout) }
 }
@@ -52,7 +53,9 @@ pub spec fn Tree.holds_all(self, sections: [Section], layout: Layout) -> Bool {
 spec fn Tree.holds(self, section: Section, layout: Layout) -> Bool {
   route = layout.directory(section)
   (if section.path is some(heading) { layout.leads_to(heading.bytes, route) } else { true })
-    and (any node in @nodes { node.route() == route and node.is_listed })
+    and (any node in @nodes {
+      node.route() == route and node.is_listed and node.is_complete != section.has_bad_lines
+    })
     and @has_entries(route, section.entries)
 }
 
@@ -109,7 +112,8 @@ spec fn Tree.keeps(self, before: Tree) -> Bool {
     and every id, node in before.nodes {
       @nodes[id].route() == node.route()
         and (node.entry is none or @nodes[id].entry == node.entry)
-        and (not node.is_listed or @nodes[id].is_listed)
+        and (not node.is_listed
+          or (@nodes[id].is_listed and @nodes[id].is_complete == node.is_complete))
     }
 }
 
@@ -133,6 +137,7 @@ spec fn Tree.extends(self, before: Tree) -> Bool {
         @nodes[id].route() == before.nodes[id].route()
           and @nodes[id].entry == before.nodes[id].entry
           and @nodes[id].is_listed == before.nodes[id].is_listed
+          and @nodes[id].is_complete == before.nodes[id].is_complete
       } else {
         @nodes[id].entry is none and not @nodes[id].is_listed
       }

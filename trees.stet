@@ -29,6 +29,7 @@ pub type Node {
   place: ProofOnly<Place> = proof_only(Place {}),
 }
   claim every name, _ in @children { stays_inside(name) }
+  claim @is_listed or not @is_complete
 
 spec fn stays_inside(name: Str) -> Bool {
   name != "" and name != "." and name != ".." and not name.has('/')
@@ -119,6 +120,7 @@ fn Tree.add_section(edit self, section: Section, top: Route, rules: Rules) {
     invariant directory < @nodes.size
       and @nodes[directory].route() == route
       and @nodes[directory].is_listed
+      and @nodes[directory].is_complete != section.has_bad_lines
     invariant @has_entries(route, section.entries[..at])
     invariant @adds_only(old self, route, section.entries)
 
