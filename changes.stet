@@ -1,5 +1,7 @@
 // Finds the reasons why no one file fits two entries.
 
+part fitting
+
 import ./entries { Entry, Kind, Modified, Precision, SizeRange }
 
 // A path's reasons come in this order.
@@ -8,6 +10,8 @@ pub type Reason = kind | size | newer | older | target | permissions
 // An entry is none for what only a heading mentions. `shift_minutes` is how far the new listing's
 // clock is ahead of the old one's.
 pub fn reasons(old_entry: Entry?, new_entry: Entry?, shift_minutes: Int) -> List<Reason> {
+  claim are_reasons(result, old_entry, new_entry, shift_minutes)
+
   was = old_entry else return if may_hold_files(new_entry) { [] } else { [:kind] }
   now = new_entry else return if may_hold_files(old_entry) { [] } else { [:kind] }
   if was.kind != now.kind { return [:kind] }
@@ -33,6 +37,14 @@ pub fn reasons(old_entry: Entry?, new_entry: Entry?, shift_minutes: Int) -> List
 pub fn may_hold_files(entry: Entry?) -> Bool { entry?.kind is none | some(:directory | :link) }
 
 fn sizes_differ(was: Entry, now: Entry) -> Bool {
+  claim result == not any bytes: Int { fits_size(was, bytes) and fits_size(now, bytes) }
+
+  spec least = max(
+    fitting_sizes(was)?.least else Int.min_value(),
+    fitting_sizes(now)?.least else Int.min_value(),
+  )
+  prove fits_size(was, least) or not fits_size(was, least)
+  prove fits_size(now, least) or not fits_size(now, least)
   old_range = fitting_sizes(was) else return false
   new_range = fitting_sizes(now) else return false
   old_range.most < new_range.least or new_range.most < old_range.least
@@ -50,6 +62,17 @@ const minute = 60 * second
 const day = 24 * 60 * minute
 
 fn time_change(was: Modified, now: Modified, shift_minutes: Int) -> Reason? {
+  spec spans = spans_of(was, now, shift_minutes)
+
+  claim result
+    == if spans.1.first > spans.0.last {
+      some(Reason.newer)
+    } else if spans.1.last < spans.0.first {
+      some(Reason.older)
+    } else {
+      none
+    }
+
   minutes_ahead = match (was.utc_offset, now.utc_offset) {
     (some(old_offset), some(new_offset)) => new_offset - old_offset
     else => shift_minutes

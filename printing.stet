@@ -1,7 +1,7 @@
 // Says, for claims, how a listing prints each value. Nothing here calls the code that reads them.
 
 import ./dates { PrintedDate, PrintedTime, PrintedYear, as_printed }
-import ./entries { Entry, FileSize, Kind }
+import ./entries { Entry, FileSize, Kind, SizeRange }
 import ./words { words_of }
 
 pub spec fn shows_number(word: [u8], number: Int) -> Bool { word.parse_digits(10) == number }
@@ -141,6 +141,18 @@ pub spec fn shows_rounded_size(word: [u8], bytes: Int) -> Bool {
   -5 <= bytes * 10 - tenths * unit <= 5
 }
 
+// Says whether the range has just the sizes that are less than a step of the last digit from 1.5K.
+pub spec fn shows_range(word: [u8], range: SizeRange) -> Bool {
+  opaque
+  letter = word.last() else return false
+  unit = unit_of(letter) else return false
+  tenths = tenths_in(word[..word.size - 1]) else return false
+  step = if word.size >= 3 and word[word.size - 3] is ',' | '.' { unit } else { 10 * unit }
+  range.least >= 0 and every bytes in 0..=Int.max_value() {
+    (range.least <= bytes <= range.most) == (-step < bytes * 10 - tenths * unit < step)
+  }
+}
+
 pub spec fn tenths_in(number: [u8]) -> Int? {
   at = number.size - 2
   has_point = at >= 0 and number[at] is ',' | '.'
@@ -186,7 +198,10 @@ pub spec fn is_count(word: [u8]) -> Bool { word.first() is some(byte) and byte.i
 
 spec fn shows_unix_size(word: [u8], entry: Entry) -> Bool {
   size = entry.size else return entry.kind is :block_device | :char_device
-  shows_size(word, size)
+  shows_size(word, size) and match entry.size_range {
+    some(range) => size is :rounded(_) and shows_range(word, range)
+    none => size is :exact(_)
+  }
 }
 
 // Says whether the words before the name are the entry's date, its time, and its size or its tag.

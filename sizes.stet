@@ -45,6 +45,10 @@ fn read_rounded(word: Str) -> Int? {
 
 // Returns the numbers of bytes that a rounded size fits.
 pub fn read_range(word: Str) -> SizeRange? {
+  claim if read_size(word) is some(:rounded(_)) {
+    result is some(range) and printing.shows_range(word.bytes, range)
+  }
+
   size = try split_rounded(word)
 
   // These are in tenths of a byte, since a step of 0.1K isn't a whole number of bytes.
