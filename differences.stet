@@ -21,13 +21,70 @@ data Pair { name: Str, in_old: Nearest, in_new: Nearest, parent_path_size: Size 
 // It returns no list, since the paths under one hostile heading could add up to terabytes.
 pub fn Tree.compare<E>(self, new_tree: Tree, visit: fn(Difference) fails E, shift_minutes: Int = 0)
     fails E {
+  claim before visit_difference(in_old, in_new, difference, _) {
+    route = route_of(self, in_old, new_tree, in_new)
+    are_nearest(self, in_old, new_tree, in_new)
+      and difference.is_right(self, new_tree, route, shift_minutes)
+  } except [visit]
+
+  // Each path of either tree is visited once, unless it hasn't changed.
+  claim if succeeds {
+    every id in 1..@nodes.size {
+      visit_difference(_in_old: at_node(id)).calls.size
+        == times_due(self, new_tree, @nodes[id].route(), shift_minutes)
+    }
+  } except [visit]
+
+  claim if succeeds {
+    every id in 1..new_tree.nodes.size {
+      visit_difference(_in_new: at_node(id)).calls.size
+        == times_due(self, new_tree, new_tree.nodes[id].route(), shift_minutes)
+    }
+  } except [visit]
+
   top = Nearest { id: root, is_found: true }
   var path = "", pending = pairs_inside(self, top, new_tree, top, 0)
+  spec var old_done: List<Nearest> = []
+  spec var new_done: List<Nearest> = []
   while pending.pop() is some(pair) {
+    invariant every item in pending { item.is_waiting(self, new_tree, path.bytes) }
+    invariant every j in 0..pending.size {
+      every i in 0..j { pending[i].parent_path_size <= pending[j].parent_path_size }
+    }
+
+    invariant are_found_once(@nodes, old_done, olds(pending))
+    invariant are_found_once(new_tree.nodes, new_done, news(pending))
+    invariant every id in 1..@nodes.size {
+      visit_difference(_in_old: at_node(id)).calls.size
+        == if times_due(self, new_tree, @nodes[id].route(), shift_minutes) == 0 {
+          0
+        } else {
+          old_done.count_of(at_node(id))
+        }
+    }
+
+    invariant every id in 1..new_tree.nodes.size {
+      visit_difference(_in_new: at_node(id)).calls.size
+        == if times_due(self, new_tree, new_tree.nodes[id].route(), shift_minutes) == 0 {
+          0
+        } else {
+          new_done.count_of(at_node(id))
+        }
+    }
+
+    spec route = route_of(self, pair.in_old, new_tree, pair.in_new)
+    spec before = path.bytes
+    spec others = pending
     if not path.is_boundary(pair.parent_path_size) { panic("the path begins with its parent's") }
     path.truncate(pair.parent_path_size)
+    prove path.bytes == before[..pair.parent_path_size]
     path.add(pair.name)
+    proof one_more_name(route[..route.size - 1], pair.name.bytes)
+    prove path.bytes == joined(route)
     if judge(self, pair.in_old, new_tree, pair.in_new, shift_minutes) is some(verdict) {
+      proof nearest_decides(self, pair.in_old, route)
+      proof nearest_decides(new_tree, pair.in_new, route)
+
       // The path is lent and taken back, as a copy for each would be slow in a deep tree.
       difference = Difference {
         path: replace(edit path, ""),
@@ -36,13 +93,38 @@ pub fn Tree.compare<E>(self, new_tree: Tree, visit: fn(Difference) fails E, shif
         new_entry: new_tree.entry_at(pair.in_new),
       }
 
-      visit(difference)
+      visit_difference(pair.in_old, pair.in_new, difference, visit)
       path = take difference.path
     }
 
     path.push('/')
-    pending.append(pairs_inside(self, pair.in_old, new_tree, pair.in_new, path.size))
+    prove path.bytes == as_prefix(route)
+    prove every item in pending { item.is_waiting(self, new_tree, path.bytes) }
+    inside = pairs_inside(self, pair.in_old, new_tree, pair.in_new, path.size)
+    proof one_more_found(@nodes, old_done, olds(others), pair.in_old, olds(inside))
+    proof one_more_found(new_tree.nodes, new_done, news(others), pair.in_new, news(inside))
+    pending.append(inside)
+    spec old_done = old_done + [pair.in_old]
+    spec new_done = new_done + [pair.in_new]
   }
+
+  prove every id in 1..@nodes.size { old_done.count_of(at_node(id)) == 1 } by {
+    all_are_found(@nodes, old_done, id)
+  }
+
+  prove every id in 1..new_tree.nodes.size { new_done.count_of(at_node(id)) == 1 } by {
+    all_are_found(new_tree.nodes, new_done, id)
+  }
+}
+
+// Claims can name this function's calls, though not a closure's.
+fn visit_difference<E>(
+  _in_old: Nearest,
+  _in_new: Nearest,
+  difference: Difference,
+  visit: fn(Difference) fails E,
+) fails E {
+  visit(difference)
 }
 
 // Returns none if the path hasn't changed.
@@ -53,6 +135,18 @@ fn judge(
   in_new: Nearest,
   shift_minutes: Int,
 ) -> Verdict? {
+  spec route = route_of(old_tree, in_old, new_tree, in_new)
+
+  claim if are_nearest(old_tree, in_old, new_tree, in_new) {
+    (result is none) == is_unchanged(old_tree, new_tree, route, shift_minutes)
+  }
+
+  claim if are_nearest(old_tree, in_old, new_tree, in_new) and result is some(verdict) {
+    is_verdict(verdict, old_tree, new_tree, route, shift_minutes)
+  }
+
+  proof nearest_decides(old_tree, in_old, route)
+  proof nearest_decides(new_tree, in_new, route)
   was = old_tree.node(in_old.id)
   now = new_tree.node(in_new.id)
   if not in_old.is_found {
@@ -82,11 +176,30 @@ fn pairs_inside(
   parent_path_size: Size,
 ) -> List<Pair> {
   from old_tree, new_tree
+  spec route = route_of(old_tree, in_old, new_tree, in_new)
+
+  proved require are_nearest(old_tree, in_old, new_tree, in_new)
+  claim every pair in result {
+    pair.is_under(old_tree, new_tree, route) and pair.parent_path_size == parent_path_size
+  }
+
+  claim are_children(old_tree.nodes, in_old, olds(result))
+  claim are_children(new_tree.nodes, in_new, news(result))
 
   var pairs = List<Pair>()
   if in_old.is_found {
-    for name, id in old_tree.node(in_old.id).children {
-      found = Nearest { id, is_found: true }
+    children = old_tree.node(in_old.id).children
+    for at in 0..children.size {
+      invariant every pair in pairs {
+        pair.is_under(old_tree, new_tree, route) and pair.parent_path_size == parent_path_size
+      }
+
+      invariant pairs.size == at and every i in 0..at { pairs[i].name == children.key_at(i) }
+
+      name = children.key_at(at)
+      proof steps_to_nearest(old_tree, in_old, route, name)
+      proof steps_to_nearest(new_tree, in_new, route, name)
+      found = Nearest { id: children.value_at(at), is_found: true }
       pairs.push(Pair {
         name,
         in_old: found,
@@ -97,19 +210,39 @@ fn pairs_inside(
   }
 
   if in_new.is_found {
-    for name, id in new_tree.node(in_new.id).children {
+    children = new_tree.node(in_new.id).children
+    for at in 0..children.size {
+      invariant every pair in pairs {
+        pair.is_under(old_tree, new_tree, route) and pair.parent_path_size == parent_path_size
+      }
+
+      invariant every j in 0..pairs.size {
+        every i in 0..j { pairs[i].name != pairs[j].name }
+      }
+
+      invariant every pair in pairs {
+        old_tree.step(in_old, pair.name).is_found
+          or any i in 0..at { pair.name == children.key_at(i) }
+      }
+
+      invariant has_children(old_tree.nodes, in_old, pairs)
+      invariant every i in 0..at {
+        any pair in pairs { pair.name == children.key_at(i) }
+      }
+
+      name = children.key_at(at)
+      proof steps_to_nearest(old_tree, in_old, route, name)
+      proof steps_to_nearest(new_tree, in_new, route, name)
       other = old_tree.step(in_old, name)
       if other.is_found { continue }
-      pairs.push(Pair {
-        name,
-        in_old: other,
-        in_new: Nearest { id, is_found: true },
-        parent_path_size,
-      })
+      found = Nearest { id: children.value_at(at), is_found: true }
+      pairs.push(Pair { name, in_old: other, in_new: found, parent_path_size })
     }
   }
 
   pairs.sort_with((a, b) => a.name > b.name)
+  proof named_once(old_tree, in_old, route, pairs, olds(pairs))
+  proof named_once(new_tree, in_new, route, pairs, news(pairs))
   pairs
 }
 

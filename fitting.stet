@@ -81,9 +81,9 @@ pub spec fn are_reasons(
   new_entry: Entry?,
   shift_minutes: Int,
 ) -> Bool {
-  (every reason: Reason {
-    found.has(reason) == applies(reason, old_entry, new_entry, shift_minutes)
-  }) and every at in 1..found.size { Int(found[at - 1]) < Int(found[at]) }
+  found == [Reason.kind, :size, :newer, :older, :target, :permissions].filter(
+    reason => applies(reason, old_entry, new_entry, shift_minutes)
+  )
 }
 
 pub spec fn opposite(reason: Reason) -> Reason {
@@ -96,9 +96,28 @@ pub spec fn opposite(reason: Reason) -> Reason {
 
 // Swapping the entries and negating the shift swaps newer with older, and changes nothing else.
 pub proof fn reasons_swap(old_entry: Entry?, new_entry: Entry?, shift_minutes: Int) {
-  require shift_minutes > Int.min_value()
-  claim reasons(new_entry, old_entry, -shift_minutes)
-    == reasons(old_entry, new_entry, shift_minutes).map(opposite)
+  claim every reason: Reason {
+    applies(reason, old_entry, new_entry, shift_minutes)
+      == applies(opposite(reason), new_entry, old_entry, -shift_minutes)
+  }
+
+  claim not (applies(:newer, old_entry, new_entry, shift_minutes)
+    and applies(:older, old_entry, new_entry, shift_minutes))
+}
+
+pub proof fn lists_swap(
+  found: [Reason],
+  swapped: [Reason],
+  old_entry: Entry?,
+  new_entry: Entry?,
+  shift_minutes: Int,
+) {
+  claim if are_reasons(found, old_entry, new_entry, shift_minutes)
+      and are_reasons(swapped, new_entry, old_entry, -shift_minutes) {
+    swapped == found.map(opposite)
+  }
+
+  reasons_swap(old_entry, new_entry, shift_minutes)
 }
 
 // A file that wasn't touched is never called changed.

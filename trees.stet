@@ -4,7 +4,7 @@
 // whatever could lead them out of that folder is refused: a name with a slash, a heading that goes
 // through .., and a name that's both a link and a directory.
 
-part differences, places
+part differences, places, verdicts
 
 import ./changes { Reason }
 import ./entries { Entry, Style }
