@@ -162,9 +162,15 @@ spec fn Section.mark(self) -> List<Bool> {
   if @is_directory_unknown { [] } else { [@has_bad_lines] }
 }
 
+// A top section with no heading isn't marked until the whole listing has been read.
+spec fn Section.top_mark(self) -> List<Bool> {
+  if @path is none and not @is_directory_unknown { [false] } else { [] }
+}
+
 // Says whether each reported line counts against the last heading before it, or else against the
 // first section whose directory is known, and whether no other such section is marked.
 pub spec fn Listing.counts_bad_lines(self, roles: [Role]) -> Bool {
+  opaque
   reported = reported_after(roles)
   marks(@sections) == match reported {
     _ if @sections.first() is some(top) and not top.has_start() => reported

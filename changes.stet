@@ -39,19 +39,17 @@ pub fn may_hold_files(entry: Entry?) -> Bool { entry?.kind is none | some(:direc
 fn sizes_differ(was: Entry, now: Entry) -> Bool {
   claim result == not any bytes: Int { fits_size(was, bytes) and fits_size(now, bytes) }
 
-  spec least = max(
-    fitting_sizes(was)?.least else Int.min_value(),
-    fitting_sizes(now)?.least else Int.min_value(),
-  )
-  prove fits_size(was, least) or not fits_size(was, least)
-  prove fits_size(now, least) or not fits_size(now, least)
-  old_range = fitting_sizes(was) else return false
-  new_range = fitting_sizes(now) else return false
+  old_range = fitting_sizes(was)
+  new_range = fitting_sizes(now)
+
+  // If any size fits both, this one does.
+  spec least = max(old_range.least, new_range.least)
+  prove fits_size(was, least) == (least <= old_range.most)
   old_range.most < new_range.least or new_range.most < old_range.least
 }
 
-fn fitting_sizes(entry: Entry) -> SizeRange? {
-  size = try entry.size
+fn fitting_sizes(entry: Entry) -> SizeRange {
+  size = entry.size else return SizeRange { least: Int.min_value(), most: Int.max_value() }
   if size is :rounded(_) and entry.size_range is some(range) { return range }
   SizeRange { least: size.bytes(), most: size.bytes() }
 }

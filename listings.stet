@@ -72,13 +72,7 @@ pub fn read_listing(
     invariant has_early_bad_line == reported_after(all[..index])[0]
     invariant has_heading == (reported_after(all[..index]).size > 1)
     invariant marks(sections) + current.mark()
-      == (if (sections.first() else current).path is none
-          and not (sections.first() else current).is_directory_unknown {
-            [false]
-          } else {
-            []
-          })
-        + reported_after(all[..index])[1..]
+      == (sections.first() else current).top_mark() + reported_after(all[..index])[1..]
     invariant if current.path is not none { has_heading }
     invariant if current.is_directory_unknown and has_heading {
       reported_after(all[..index]).last() == true

@@ -303,7 +303,7 @@ fn visit_node<E>(_id: NodeId, path: Str, node: Node, visit: fn(Str, Node) fails 
   visit(path, node)
 }
 
-// `walk` is generic, so claims can't take the place of this check there.
+// `walk` and `compare` are generic, so claims can't take the place of this check there.
 fn Tree.node(self, id: NodeId) -> read Node {
   @nodes.get(id) else panic("ids come from Tree.child")
 }

@@ -100,7 +100,6 @@ pub proof fn verdicts_swap(
   }
 
   if old_tree.node_at(route) is some(was) and new_tree.node_at(route) is some(now) {
-    changes.reasons_swap(was.entry, now.entry, shift_minutes)
     if verdict is :changed(reasons) and swapped is :changed(others) {
       changes.lists_swap(reasons, others, was.entry, now.entry, shift_minutes)
     }
