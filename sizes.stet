@@ -61,12 +61,13 @@ pub fn read_range(word: Str) -> SizeRange? {
   SizeRange { least: try Int.of(least), most: Int(most) }
 }
 
-data Rounded { whole: Int, tenths: Int?, unit: Int }
+data Rounded { whole: Int, tenths: Digit?, unit: Int } where whole >= 0 and 1 <= unit <= 1 << 60
+type Digit = Int where 0 <= it <= 9
 
 fn split_rounded(word: Str) -> Rounded? {
   unit = try read_unit(try word.bytes.last())
   (whole, fraction) = (try word.slice(0, word.size - 1)).cut_in(separators)
-  tenths: Int? = if fraction is some(digit) { try digits(digit, 1, 1) } else { none }
+  tenths: Digit? = if fraction is some(digit) { try digits(digit, 1, 1) } else { none }
   Rounded { whole: try whole.parse_digits(10), tenths, unit }
 }
 
