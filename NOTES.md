@@ -3,6 +3,7 @@
 ## Open questions about the spec
 - Does a complete link count as a complete directory when a path under it is missing? It does, since its section shows that the path isn't there. Read to the letter, the ticket would leave that path unconfirmed.
 - If a line is reported before any heading, and the first section is of unknown directory, what does the line count against once that's dropped? The first section that's left. So for `ls -lR bad b`, where `bad` has bad quoting, `b` isn't complete.
+- Is it acceptable that a pattern which names every field of an `Entry` or a `Section`, with no `..`, no longer builds? Each needed a new field, since nothing else told 4K from 4.0K or carried a reported line to a tree. The fields have defaults, so code that makes or reads these records still builds.
 
 ## Rules that must always hold
 1. A date printed without a year gets the latest year that makes it a real date no later than the listing day plus the slack.

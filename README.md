@@ -1,5 +1,5 @@
 # dirlisting
-Parses the long file listings that FTP servers, `ls -l` and `dir` print into typed entries. It finds the columns, restores omitted years, keeps odd names whole, and builds a tree from a recursive listing. It reads no files and no clock.
+Parses the long file listings that FTP servers, `ls -l` and `dir` print into typed entries. It finds the columns, restores omitted years, keeps odd names whole, builds a tree from a recursive listing, and says what changed between two of them. It reads no files and no clock.
 
 Add it to your program with `stet add DIR local/dirlisting`, where DIR is this folder.
 
@@ -38,11 +38,12 @@ demo/main.stet is a larger example. Build it with `stet build demo/main.stet -o 
 | `parse(text, listed_on)` | Returns a `Listing`, with a section for each directory. `entries()` gives all of their entries. It fails with a `BadLine`, which has the line's number, its text and the problem. |
 | `parse_lossy(text, listed_on)` | Carries on past bad lines, and returns `(listing, bad_lines)`. |
 | `parse_line(line, listed_on)` | Returns one `Entry`, or fails with a `Problem`. |
-| `Tree(listing)` | Builds a tree, or fails with a `TreeError`. It needs a heading for each subdirectory, which `rsync -r` doesn't print. It has `root_path`, `get("a/b")` and `walk(visit)`. A node has `entry`, `names()` and `is_listed`, which tells an empty directory from an unread one. |
+| `Tree(listing)` | Builds a tree, or fails with a `TreeError`. It needs a heading for each subdirectory, which `rsync -r` doesn't print. It has `root_path`, `get("a/b")` and `walk(visit)`. A node has `entry`, `names()`, `is_listed`, which tells an empty directory from an unread one, and `is_complete`, which also says that no bad line counts against it. |
+| `old_tree.compare(new_tree, visit)` | Calls `visit` with each `Difference`. It also takes `shift_minutes`. |
 
 The three parsers also take `slack_days`, which says how far past the listing day a date with no year may fall (1 by default), `date_order: :day_first`, for Windows dates such as 31/01/2027, and `unquote: true`, for what GNU `ls` printed on a terminal.
 
-An `Entry` has a `name`, a `kind`, a `size` (`:exact` or `:rounded`), a `link_target` and `modified`, with `permissions`, `link_count`, `owner` and `group` where they were shown. `modified` has a `date`, perhaps a `time`, a `precision` (day, minute, second or subsecond) and a `year_source`. Times are on the clock of the machine that made the listing. entries.stet describes each field.
+An `Entry` has a `name`, a `kind`, a `size` (`:exact` or `:rounded`), a `link_target` and `modified`, with `permissions`, `link_count`, `owner` and `group` where they were shown. A rounded size comes with a `size_range` of the bytes that it fits. `modified` has a `date`, perhaps a `time`, a `precision` (day, minute, second or subsecond) and a `year_source`. Times are on the clock of the machine that made the listing. entries.stet describes each field.
 
 An entry's name is whatever the server sent, and may be `../x`. If you'll save files under these names, take the paths from a `Tree`, which refuses such names. It doesn't know your own file system's rules, so on Windows also check for `\`, `:` and reserved names.
 
@@ -57,6 +58,77 @@ var listing = dirlisting.parse_lossy(text, listed_on).0
 listing.sections.retain(section => not section.is_directory_unknown)
 tree = dirlisting.Tree(listing)
 ```
+
+## Comparing two listings
+```stet
+import local/dirlisting { Tree }
+import time { Date }
+
+fn tree_of(text: Str, listed_on: Date) -> Tree {
+  var listing = dirlisting.parse_lossy(text, listed_on).0
+  listing.sections.retain(section => not section.is_directory_unknown)
+  Tree(listing)
+}
+
+fn main() {
+  old_text = """
+    drwxr-xr-x 2 ann staff 4.0K Dec 24 18:05 docs
+    -rw-r--r-- 1 ann staff 1.5K Dec 24 18:05 gone.txt
+    -rw-r--r-- 1 ann staff 1.5K Dec 24 18:05 notes.txt
+    -rw-r--r-- 1 ann staff 1.5K Dec 24 18:05 same.txt
+
+    ./docs:
+    -rw-r--r-- 1 ann staff  15K Dec 24 18:05 plan.pdf
+    """
+
+  new_text = """
+    drwxr-xr-x 2 ann staff 4096 2026-12-24 18:05:31 +0100 docs
+    -rw-r--r-- 1 ann staff   12 2027-01-07 09:30:02 +0100 new.txt
+    -rw-r--r-- 1 ann staff 2000 2027-01-07 09:30:15 +0100 notes.txt
+    -rw-r--r-- 1 ann staff 1500 2026-12-24 18:05:31 +0100 same.txt
+
+    ./docs:
+    -????????? ? ?   ?        ?                         ? plan.pdf
+    """
+
+  old_tree = tree_of(old_text, Date { year: 2027, month: 1, day: 1 })
+  new_tree = tree_of(new_text, Date { year: 2027, month: 1, day: 8 })
+  old_tree.compare(new_tree, difference => {
+    Console.print(match difference.verdict {
+      :added => "fetch {difference.path}"
+      :changed(reasons) => "update {difference.path} {reasons}"
+      :removed => "delete {difference.path}"
+      :unconfirmed => "leave {difference.path} for now"
+    })
+  })
+}
+```
+```
+leave docs/plan.pdf for now
+delete gone.txt
+fetch new.txt
+update notes.txt [size, newer]
+```
+A `Difference` has a `path`, a `verdict`, and an `old_entry` and a `new_entry` where there are any. Paths start at each tree's own root, and match byte for byte. Each directory comes just before its contents, and names within it are in byte order, so go backward to delete. The roots and unchanged paths are left out. To get a list, push each difference onto one. demo/compare.stet compares two files of listings.
+
+A path in one tree only is `:added` or `:removed` if the deepest node that the other tree has on the way to it is complete, or is neither a directory nor a link. Otherwise it's `:unconfirmed`. A directory, or a link with a section, is complete if it's listed and no bad line counts against it. A bad line counts against the last heading read before it, or else against the first section whose directory is known, and sets that section's `has_bad_lines`.
+
+A path in both trees is `:changed`, with each of these reasons that applies:
+
+| Reason | When |
+|-|-|
+| `:kind` | The kinds differ, and then it's the only reason. What only a heading mentions is a directory or a link. |
+| `:size` | No number of bytes fits both sizes of a plain file. 1.5K fits anything above 1.4K and below 1.6K. |
+| `:newer`, `:older` | A plain file's new time lies wholly after or before the old. A time stands for the whole day, minute or second that was printed, and one with a fraction for that nanosecond. |
+| `:target` | Both links show a target, and they differ. |
+| `:permissions` | Both entries show permissions, and they differ. |
+
+Two times that both show an offset are compared as instants. Otherwise offsets are ignored, and `shift_minutes: 120` says that the new listing's clock is two hours ahead of the old one's. It may be negative, and is 0 by default.
+
+A comparison only knows what the listings show:
+- A listing that's cut short or hides dot files makes files look removed. So does an empty text, which reads as an empty directory. Check that the listing succeeded before you delete anything. A line that's misread without a report can also make a file look removed.
+- A change too fine for a listing to show is missed, such as an edit in the same minute that keeps the size.
+- A damaged listing can have a deeper root, as when no line of a top directory with no heading can be read. If both listings were made in the same way, check that their trees have the same `root_path`.
 
 ## Styles
 Each line's style is found from the line itself. Month names and banners have to be in English.
@@ -79,7 +151,7 @@ These hold for every input, on the calls that return.
 **An entry,** whether it comes from `parse_line`, `parse` or `parse_lossy`:
 - Its name isn't empty, and with any link target it's the end of its line, byte for byte. That's with `unquote` off, and for a Windows entry with it on too.
 - With `unquote` on, a Unix entry's line ends in any padding, one word of the shell, and perhaps an arrow and one more word. Its name and its target are just what those words stand for, and neither is empty or has a zero byte.
-- Its month, day and time, any year and offset that were printed, and its size are what the words just before the name say. A size such as 1.5M is multiplied out in powers of 1024 (`k` is 1000), and is only as exact as it was printed. Only a device, or a Windows directory or link, has no size.
+- Its month, day and time, any year and offset that were printed, and its size are what the words just before the name say. A size such as 1.5M is multiplied out in powers of 1024 (`k` is 1000), and is only as exact as it was printed. Only a device, or a Windows directory or link, has no size. A rounded size's `size_range` has just the sizes less than one step of its last digit away.
 - Its `precision` and `year_source` say just which parts were printed, and nothing finer is filled in.
 - A `:restored` date is real, is no later than the listing day plus the slack, and has the latest year for which that's so. Restoring a year only fails if no year would do. A year of two digits is from 80 before the listing to 19 after it.
 - It's a link just if its mode or its tag says so. Only a link has a target, and a Unix link with an arrow always has one, unless `unquote` is on and the arrow is inside quotes.
@@ -89,18 +161,25 @@ These hold for every input, on the calls that return.
 - Every line that `parse_line` accepts gives that entry, once and in order. There are no other entries.
 - An entry is under the last heading before it, unless a line that may have been a heading comes between them. Then it's in a section of unknown directory, with just the entries up to the next heading or such line. There are no other such sections.
 - Every other line is a heading, is passed over, or is a bad line with its own number, text and problem. `parse_lossy` returns all of the bad lines. `parse` fails with the first, and succeeds if there's none.
+- A section whose directory is known has `has_bad_lines` just if a bad line counts against it.
 - Only lines that look like a blank, a total or one of `dir`'s banners are passed over. A heading's path is kept whole, or with `unquote` is what the word before its colon stands for.
 
 **A tree** that `Tree(listing)` has built:
 - Its listing has no section of unknown directory.
-- Every entry but `.` and `..` is under its own name, in the directory that its section's heading names. The tree has no other entries, and just those directories are `is_listed`.
+- Every entry but `.` and `..` is under its own name, in the directory that its section's heading names. The tree has no other entries, and just those directories are `is_listed`. Of those, just the ones whose section doesn't have `has_bad_lines` are `is_complete`, and no other node is.
 - No step of a path is empty, is `.` or `..`, or has a slash, or a `\` or a `:` if the headings are read as Windows paths. Nothing is under a file, or under a link without `through_links`.
 - `get` finds the node at a path if there is one, and never another.
 - `walk` gives each node's names from the root, joined by slashes. Unless the visitor fails, it visits every node but the root exactly once.
 
+**A comparison** of any two trees:
+- Each difference is for a path below the root that at least one tree has, with that path's entries, and the verdict and reasons that the rules above give. So nothing is called added or removed unless the other tree lacks it, and its deepest node on the way is complete or is neither a directory nor a link.
+- Unless the visitor fails, every path that's in one tree only, or for which a reason applies, is visited exactly once, and no other is.
+- Swapping the trees and negating the shift gives the same paths, and swaps added with removed, newer with older, and the two entries.
+- With no shift, no reason applies between an entry and itself.
+
 No index or sum in the package can fail, whatever the input.
 
-The claims begin in dirlisting.stet and trees.stet. printing.stet, accounts.stet and places.stet define their terms.
+The claims begin in dirlisting.stet, trees.stet and differences.stet. printing.stet, accounts.stet, places.stet, verdicts.stet and fitting.stet define their terms.
 
 ## What's only tested
 - That a good line is accepted, quoted or not, and which problem a bad one gets, so also whether it's in a known style. The proofs cover the lines that are accepted.
@@ -110,8 +189,9 @@ The claims begin in dirlisting.stet and trees.stet. printing.stet, accounts.stet
 - That a heading isn't taken for an entry or a banner. NOTES.md lists the odd names for which it is. Also that a quoted heading is found with no blank line before it.
 - That totals and banners are recognized, and which lines count as a message or as a damaged Unix entry when headings are found.
 - Choosing a tree's root, its `root_path`, and whether its headings are Windows paths. The proofs place each entry relative to that root.
-- That a good listing gives a tree, which error a bad one gets, and the order of `names` and `walk`.
+- That a good listing gives a tree, which error a bad one gets, and the order of `names`, `walk` and `compare`.
+- That a file which is really there is never called added or removed, when its listing has unreadable lines or lost headings. The proofs only go by which nodes are complete.
 
-The tests use examples, generated listings and drawn folders, which they print in the styles of `ls`, FTP servers, `dir` and IIS. test/real_ls.py compares what's read from GNU `ls` with the files themselves, both through a pipe and on a terminal. The samples of the other programs' styles were written by hand.
+The tests use examples, generated listings and drawn folders, which they print in the styles of `ls`, FTP servers, `dir` and IIS. test/real_ls.py compares what's read from GNU `ls` with the files themselves, both through a pipe and on a terminal. Comparisons are tested against a plain model, and test/compare.py runs them on GNU `ls` in several forms and on a million entries. The samples of the other programs' styles were written by hand.
 
-`walk` checks two facts about its own bookkeeping at run time, and would panic if one were false.
+`walk` and `compare` check two facts about their own bookkeeping at run time, and would panic if one were false.
