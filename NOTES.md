@@ -1,9 +1,8 @@
 # Notes
 
 ## Open questions about the spec
-- Does a complete link count as a complete directory when a path under it is missing? It does, since its section shows that the path isn't there. Read to the letter, the ticket would leave that path unconfirmed.
-- If a line is reported before any heading, and the first section is of unknown directory, what does the line count against once that's dropped? The first section that's left. So for `ls -lR bad b`, where `bad` has bad quoting, `b` isn't complete.
-- Is it acceptable that a pattern which names every field of an `Entry` or a `Section`, with no `..`, no longer builds? Each needed a new field, since nothing else told 4K from 4.0K or carried a reported line to a tree. The fields have defaults, so code that makes or reads these records still builds.
+- With `names_are_paths`, should one reported line leave every directory incomplete? It does, by rule 13, since the line could have named a file in any of them. So one hard link in an archive, whose `h` line isn't read, leaves what's missing from its directories unconfirmed.
+- With `names_are_paths`, is the root listed if it has no line? It is, as in any listing with no headings. So against `tar -c a/1`, the folder's other top files look removed.
 
 ## Rules that must always hold
 1. A date printed without a year gets the latest year that makes it a real date no later than the listing day plus the slack.
@@ -11,7 +10,7 @@
 3. An arrow only gives a link target on an entry that's marked as a link. Anywhere else it's part of the name.
 4. A date never says more than the listing did: I can tell its precision, and whether its year was restored.
 5. No file goes missing silently. A line that can't be read is reported, with its number.
-6. In a tree, every file is in the directory that listed it, and no path leads out of the tree's root.
+6. In a tree, every file is in the directory that listed it, or that its path names with `names_are_paths`, and no path leads out of the tree's root.
 7. No listing, however damaged, crashes my program.
 8. A link count shown as `?` changes nothing about an entry but its link count.
 9. When every line ending in my listing is CR LF, no part of a line ending gets into a name or a link's target, whether or not the last line has one.
@@ -21,6 +20,7 @@
 13. Nothing is called added or removed unless the other listing shows that it isn't there.
 14. A path in both trees is called changed just when, by the rules for comparing, no one file fits both entries.
 15. Swapping the trees and negating the shift swaps added with removed, newer with older, and the two entries, and changes nothing else.
+16. One folder, listed whole by paths and by headings, gives two trees with no differences.
 
 ## Other rules
 - The styles are those of the Unix family (`ls -l`, FTP servers that copy it, rsync) and the Windows family (IIS and `dir`), in English.
@@ -48,12 +48,22 @@
 - A tree's root is the deepest directory that holds every section. If the top section has no heading, the root is the parent of the shallowest heading that the top section lists as a directory or a link, provided that the first heading is under it. Otherwise it's `.`.
 - A tree refuses a name or a directory that's listed twice, a section outside the root or under a file, and a name with `\` or `:` if the headings are Windows paths. It refuses a section under a link unless the caller passes `through_links: true`.
 
+### Rules for names that are paths
+- A tree's `names_are_paths` is off by default, and only applies to a listing with no headings. A section of unknown directory is refused even then, by rule 10.
+- A name is a path from the root, whose own path is `.`, with `/` between its steps. One `./` in front and one `/` at the end are ignored. A line for the root is left out, and so is one named just `..`, as `ls -a` prints.
+- Any other path with a step that's empty, `.` or `..` is an unsafe name, as `/a`, `a//b` and `a/./b` are. So is one with `\` or `:` if any entry is in a Windows style.
+- An entry keeps its name as it was listed. The tree's paths, and the names inside a directory, are made of the steps.
+- A directory with a line of its own is listed, whether that comes before or after its contents. One that only other paths mention has no entry and isn't listed. A link is never listed, even with paths under it.
+- Every reported line counts against every directory.
+- A path that's given twice is refused, and so is one under a file, or under a link without `through_links`. The error has the listed name of the second entry, or of that file or link.
+
 ### Rules for comparing
 - Paths start at each tree's own root, and match byte for byte. Each directory comes just before its contents, and names within it are in byte order. The roots and unchanged paths are left out.
-- A directory, or a link with a section, is complete if it's listed and no reported line counts against it. Every reported line counts against the last heading read before it, or else against the first section whose directory is known.
+- A directory, or a link with a section, is complete if it's listed and no reported line counts against it. Every reported line counts against the last heading read before it, or else against the first section whose directory is known. So for `ls -lR bad b`, where `bad` has bad quoting, `b` isn't complete once `bad`'s section is dropped.
+- A complete link confirms that a path under it is missing, as a complete directory does.
 - For a path in one tree only, take the deepest node on the way to it that the other tree has. If that's complete, or is neither a directory nor a link, the path is added or removed. Otherwise it's unconfirmed. Each path under it gets its own verdict.
 - A path in both trees is changed for each of these reasons that applies, in this order: kind, size, newer or older, target, permissions. Owners, groups, link counts and how a year was found don't count.
-- If the kinds differ, that's the only reason. What only a heading mentions is a directory or a link, with nothing else known.
+- If the kinds differ, that's the only reason. What only a heading or another path mentions is a directory or a link, with nothing else known.
 - Plain files differ in size if no number of bytes fits both sizes. A rounded size fits anything less than one step of its last printed digit away. If a caller makes one without saying what it fits, it fits only its own number of bytes.
 - A plain file is newer or older if the new time lies wholly after or before the old. A time stands for the whole day, minute or second that was printed, and one with a fraction for that nanosecond.
 - Two times that both show an offset are compared as instants. Otherwise offsets are ignored, and the shift, 0 by default, says how many minutes the new listing's clock is ahead of the old one's.
@@ -66,7 +76,7 @@
 - If the top has no heading, and none of its subdirectories' lines could be read, the root is `.`, as for `ls -lR file pub/a`. So a heading `pub/a` puts its files under `pub/a` and not `a`, and an absolute one is refused.
 - In `ls -l` of a folder where most names end in a CR, they lose it, against rule 2.
 - A name that's printed with a line feed in it is cut there, against rule 2. The rest is a bad line, unless it's blank or reads as another kind of line. A listing with bare CRs for endings is one line.
-- `rsync -r` prints paths such as `a/b` and no headings, so `Tree` refuses it.
+- With `names_are_paths`, a directory that the tool didn't enter looks empty, against rule 13. The escapes of rsync and tar stay in a name, against rule 16.
 - The escapes of `ls -b` and `-Q` aren't read.
 - Only the `k` of `ls --si` can be told from `-h`, so its 1.5G is read as 7% too large.
 - A size that's grouped by plain spaces isn't recognized. Of `1 024`, a Windows entry takes 1 and a Unix one may take 24, and the rest silently joins the name or the group.
