@@ -116,6 +116,7 @@ fn Tree.add_section(edit self, section: Section, top: Route, rules: Rules) {
   if @nodes[directory].is_listed { fail TreeError.duplicate(heading) }
   @nodes[directory].is_listed = true
   @nodes[directory].is_complete = not section.has_bad_lines
+  prefix = "{heading}/"
   for at, entry in section.entries {
     invariant directory < @nodes.size
       and @nodes[directory].route() == route
@@ -124,7 +125,7 @@ fn Tree.add_section(edit self, section: Section, top: Route, rules: Rules) {
     invariant @has_entries(route, section.entries[..at])
     invariant @adds_only(old self, route, section.entries)
 
-    if entry.name is not "." | ".." { @add_entry(directory, heading, entry, rules) }
+    if entry.name is not "." | ".." { @add_entry(directory, prefix, entry, rules) }
   }
 }
 
@@ -161,7 +162,7 @@ fn Tree.add_directory(edit self, heading: Str, top: Route, rules: Rules) -> Node
   directory
 }
 
-fn Tree.add_entry(edit self, directory: NodeId, heading: Str, entry: Entry, rules: Rules) {
+fn Tree.add_entry(edit self, directory: NodeId, prefix: Str, entry: Entry, rules: Rules) {
   proved require directory < @nodes.size and @nodes[directory].is_listed
   proved require @is_safe(rules.style, rules.through_links)
   claim if succeeds {
@@ -173,17 +174,21 @@ fn Tree.add_entry(edit self, directory: NodeId, heading: Str, entry: Entry, rule
     @adds_only(old self, (old @nodes)[directory].route(), [entry])
   }
 
-  if not rules.is_safe(entry.name) { fail TreeError.unsafe_name("{heading}/{entry.name}") }
+  if not rules.is_safe(entry.name) { fail TreeError.unsafe_name("{prefix}{entry.name}") }
   id = @child(directory, entry.name)
-  edit node = @nodes[id]
-  if node.entry is not none { fail TreeError.duplicate("{heading}/{entry.name}") }
+  @nodes[id].set_entry(prefix, entry, rules)
+}
 
-  // A directory's section may have come before its entry.
-  if (node.is_listed or not node.children.is_empty()) and not rules.can_have_children(entry) {
-    fail TreeError.not_a_directory("{heading}/{entry.name}")
+// An error has `prefix` before the entry's name.
+fn Node.set_entry(edit self, prefix: Str, entry: Entry, rules: Rules) {
+  if @entry is not none { fail TreeError.duplicate("{prefix}{entry.name}") }
+
+  // A directory's contents may have come before its entry.
+  if (@is_listed or not @children.is_empty()) and not rules.can_have_children(entry) {
+    fail TreeError.not_a_directory("{prefix}{entry.name}")
   }
 
-  node.entry = entry
+  @entry = entry
 }
 
 // Returns the child with this name, adding it if it's new.
