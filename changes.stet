@@ -7,8 +7,8 @@ import ./entries { Entry, Kind, Modified, Precision, SizeRange }
 // A path's reasons come in this order.
 pub type Reason = kind | size | newer | older | target | permissions
 
-// An entry is none for what only a heading mentions. `shift_minutes` is how far the new listing's
-// clock is ahead of the old one's.
+// An entry is none for what only a heading or another path mentions. `shift_minutes` is how far the
+// new listing's clock is ahead of the old one's.
 pub fn reasons(old_entry: Entry?, new_entry: Entry?, shift_minutes: Int) -> List<Reason> {
   claim are_reasons(result, old_entry, new_entry, shift_minutes)
 
@@ -33,7 +33,7 @@ pub fn reasons(old_entry: Entry?, new_entry: Entry?, shift_minutes: Int) -> List
   found
 }
 
-// Says whether this is a directory or a link, as anything that only a heading mentions is.
+// Says whether this is a directory or a link, as anything with no entry is.
 pub fn may_hold_files(entry: Entry?) -> Bool { entry?.kind is none | some(:directory | :link) }
 
 fn sizes_differ(was: Entry, now: Entry) -> Bool {

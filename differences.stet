@@ -2,7 +2,7 @@
 
 part of trees
 
-// An entry is none if its tree doesn't have the path, or only a heading there mentions it.
+// An entry is none if its tree doesn't have the path, or has no line for it.
 pub data Difference { path: Text, verdict: Verdict, old_entry: Entry?, new_entry: Entry? }
 
 // A path in one tree only is :unconfirmed if the other listing doesn't show that it isn't there.

@@ -1,10 +1,10 @@
 // Builds a tree from a recursive listing.
 //
 // Callers will join its paths to a local folder, and the listing may come from a hostile server. So
-// whatever could lead them out of that folder is refused: a name with a slash, a heading that goes
-// through .., and a name that's both a link and a directory.
+// whatever could lead them out of that folder is refused: a name with a slash, a heading or a path
+// that goes through .., and a name that's both a link and a directory.
 
-part differences, places, verdicts
+part differences, paths, places, verdicts
 
 import ./changes { Reason }
 import ./entries { Entry, Style }
@@ -16,7 +16,7 @@ pub type Tree { pub readonly root_path: Text, nodes: List<Node> }
   claim are_linked(@nodes)
 
 pub type Node {
-  // This is none for the root, and for a directory that only a heading mentions.
+  // This is none for the root, and for a directory that only a heading or another path mentions.
   pub readonly entry: Entry? = none,
 
   // Whether the listing shows what's inside. That tells an empty directory from an unread one.
@@ -62,12 +62,21 @@ TreeError is Shown {
 // Puts each entry under its section's directory, leaving out "." and "..". The root is the deepest
 // directory that holds every section. `through_links` allows a section under a link, as dir /s
 // prints for a junction. Don't create the links of such a tree and then write files through them.
-pub fn Tree.new(listing: Listing, through_links: Bool = false) -> Tree fails TreeError {
+//
+// `names_are_paths` says that the listing is recursive, and each name is a path from the root, as
+// rsync -r and tar -tv print. It changes nothing for a listing that has a heading.
+pub fn Tree.new(
+  listing: Listing,
+  through_links: Bool = false,
+  names_are_paths: Bool = false,
+) -> Tree fails TreeError {
+  spec has_paths =
+    names_are_paths and listing.sections.size == 1 and listing.sections[0].path is none
   spec layout =
     Layout.of(routes.find_root(listing, routes.find_style(listing)), routes.find_style(listing))
 
-  claim if succeeds { result.holds_all(listing.sections, layout) }
-  claim if succeeds { result.holds_only(listing.sections, layout) }
+  claim if succeeds and not has_paths { result.holds_all(listing.sections, layout) }
+  claim if succeeds and not has_paths { result.holds_only(listing.sections, layout) }
   claim if succeeds { result.is_safe(layout.style, through_links) }
   claim if listing.sections.any(section => section.is_directory_unknown) {
     fails :unknown_directory
@@ -75,6 +84,11 @@ pub fn Tree.new(listing: Listing, through_links: Bool = false) -> Tree fails Tre
 
   if listing.sections.any(section => section.is_directory_unknown) { fail :unknown_directory }
   style = routes.find_style(listing)
+  rules = Rules { style, through_links }
+  if names_are_paths and listing.sections is [only] and only.path is none {
+    return Tree.of_paths(only, rules)
+  }
+
   top = routes.find_root(listing, style)
   var tree = Tree { root_path: top.to_path(style), nodes: [Node {}] }
   for at, section in listing.sections {
@@ -82,7 +96,7 @@ pub fn Tree.new(listing: Listing, through_links: Bool = false) -> Tree fails Tre
     invariant tree.holds_all(listing.sections[..at], layout)
       and tree.holds_only(listing.sections[..at], layout)
 
-    tree.add_section(section, top, Rules { style, through_links })
+    tree.add_section(section, top, rules)
   }
 
   tree

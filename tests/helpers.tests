@@ -12,10 +12,10 @@ pub fn directory_line(name: Str) -> Text { "drwxr-xr-x 2 ann staff 0 Jan  5 12:0
 pub fn link_line(text: Str) -> Text { "lrwxrwxrwx 1 ann staff 1 Jan  5 12:00 {text}" }
 
 // Carries on past bad lines, and drops the sections of unknown directory.
-pub fn known_tree(lines: [Text], unquote: Bool = false) -> Tree {
+pub fn known_tree(lines: [Text], unquote: Bool = false, names_are_paths: Bool = false) -> Tree {
   var listing = dirlisting.parse_lossy(lines.join("\n"), today, unquote: unquote).0
   listing.sections.retain(section => not section.is_directory_unknown)
-  Tree(listing, through_links: true)
+  Tree(listing, through_links: true, names_are_paths: names_are_paths)
 }
 
 pub fn paths(tree: Tree) -> List<Text> {
