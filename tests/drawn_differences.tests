@@ -24,8 +24,9 @@ fn File.is_in(self, folder: File) -> Bool {
   @route.size == folder.route.size + 1 and @route.starts_with(folder.route)
 }
 
-fn File.line(self) -> Text {
-  name = @route.last() else "."
+fn File.line(self) -> Text { @line_named(@route.last() else ".") }
+
+fn File.line_named(self, name: Str) -> Text {
   if @is_unreadable { return "-????????? ? ? ? ? ? {name}" }
   match @shape {
     :file => file_line(name)
@@ -57,7 +58,8 @@ fn draw(steps: [Step]) -> List<File> {
 }
 
 // A tree, with what's known of each path from drawing it. The line is none if it wasn't read.
-data Known { line: Text? = none, is_complete: Bool = false }
+// `path_line` is the same line as it was listed, if its name was a path.
+data Known { line: Text? = none, path_line: Text? = none, is_complete: Bool = false }
 type Listed { tree: Tree, known: Map<List<Text>, Known> }
 
 fn list(files: [File]) -> Listed {
@@ -87,6 +89,48 @@ fn list(files: [File]) -> Listed {
   Listed { tree: known_tree(lines), known }
 }
 
+table Tool       | before: Str | after_directory: Str | is_backward: Bool {
+  rsync          | ""          | ""                   | false
+  tar            | "./"        | "/"                  | false
+  contents_first | "./"        | ""                   | true
+}
+
+// Here an :unlisted directory or link has no line of its own, if another path mentions it.
+fn list_paths(files: [File], tool: Tool) -> Listed {
+  shown = files.filter(file => file.fate != :unlisted or not files.any(other => other.is_in(file)))
+  is_intact = shown.all(file => not file.is_unreadable and file.fate != :has_message)
+  var lines = List<Text>(), known = Map<List<Text>, Known>()
+  for file in files { known[file.route] = Known {} }
+  for file in shown {
+    ending = if file.shape == :directory { tool.after_directory } else { "" }
+    path = if file.route.is_empty() { "." } else { "{tool.before}{file.route.join("/")}" }
+    path_line = file.line_named("{path}{ending}")
+    lines.push(path_line)
+    if file.fate == :has_message { lines.push("tar: x: Cannot open: Permission denied") }
+    known[file.route] = Known {
+      line: if file.is_unreadable { none } else { file.line() },
+      path_line,
+      is_complete: file.shape == :directory and is_intact,
+    }
+  }
+
+  // A path is only known if it's on the way to some line that could be read.
+  known.retain(
+    (route, _) => shown.any(file => not file.is_unreadable and file.route.starts_with(route))
+  )
+  if tool.is_backward { lines.reverse() }
+  Listed { tree: known_tree(lines, names_are_paths: true), known }
+}
+
+// Lists the files under headings, and by paths as each tool would.
+fn list_each_way(files: [File]) -> Listed {
+  if each(true, false) { list(files) } else { list_paths(files, each(Tool.all)) }
+}
+
+fn undamaged(steps: [Step]) -> List<Step> {
+  steps.map(step => Step { ..step, is_unreadable: false, fate: :listed })
+}
+
 fn Known.letter(self) -> u8? { (try @line).bytes[0] }
 fn Known.can_hold(self) -> Bool { @letter() is none | some('d' | 'l') }
 
@@ -112,12 +156,14 @@ fn verdict_for(was: Listed, now: Listed, route: [Text]) -> Verdict? {
 }
 
 fn Listed.entry_at(self, route: [Text]) -> dirlisting.Entry? {
-  entry(try (try @known.get(route)).line)
+  known = try @known.get(route)
+  line = try known.line
+  entry(known.path_line else line)
 }
 
 test "the differences are those that each path has, in order" (old_steps: Steps, new_steps: Steps) {
   was = list(draw(old_steps))
-  now = list(draw(each(new_steps, new_steps + old_steps)))
+  now = list_each_way(draw(each(new_steps, new_steps + old_steps, undamaged(new_steps))))
   routes = Set.of(was.known.keys() + now.known.keys()).keys().sorted()
   expect differences(was.tree, now.tree) == routes[1..].filter_map(route => {
     Difference {
@@ -134,16 +180,16 @@ test "however a listing is damaged, what's there isn't called added or removed" 
   new_steps: Steps,
 ) {
   was = draw(old_steps)
-  now = draw(each(new_steps, old_steps.map(step => Step {
-    ..step,
-    is_unreadable: false,
-    fate: :listed,
-  })))
-
-  for found in differences(list(was).tree, list(now).tree) {
+  now = draw(each(new_steps, undamaged(old_steps)))
+  for found in differences(list_each_way(was).tree, list(now).tree) {
     expect found.verdict != :added or was.all(file => file.route.join("/") != found.path)
     expect found.verdict != :removed or now.all(file => file.route.join("/") != found.path)
   }
+}
+
+test "one folder, listed whole by paths and by headings, has no differences" (steps: Steps) {
+  files = draw(undamaged(steps))
+  expect differences(list(files).tree, list_paths(files, each(Tool.all)).tree) == []
 }
 
 table opposite(reason: Reason) -> Reason {

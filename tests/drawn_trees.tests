@@ -135,6 +135,14 @@ test "a folder reads back, whichever program printed it" (steps: Steps, has_last
   expect tree.root_path == if is_named { program.root_path } else { "." }
 }
 
+test "names_are_paths changes nothing if there's a heading" (steps: Steps) {
+  program = each(Program.all)
+  folders = draw([Step { parent: 0, name: :plain, shape: :directory }] + steps, program)
+  tree = Tree(dirlisting.parse(program.lines(folders).join("\n"), today), names_are_paths: true)
+  expect_folders(tree, folders)
+  expect tree.root_path == program.root_path
+}
+
 test "the order of sections doesn't decide where a file goes" (
   steps: Steps,
   swaps: List<(u8, u8)>,
@@ -266,6 +274,19 @@ test "no path leads out of the root or through a link" (hostile: HostileLines) {
   }
 
   tree = Tree(dirlisting.parse_lossy(lines.join("\n"), today).0) catch _ { return }
+  expect_safe(tree, program)
+}
+
+test "no name that's a path leads out of the root or through a link" (link: Tricks, more: Tricks) {
+  program = each(Program.gnu, Program.dir)
+  first = program.entry_line(spell(link), :link, 0)
+  second = program.entry_line("{each("", "a/", "{spell(link)}/")}{spell(more)}", :directory, 0)
+  text = each(second, "{first}\n{second}", "{second}\n{first}")
+  tree = Tree(dirlisting.parse(text, today), names_are_paths: true) catch _ { return }
+  expect_safe(tree, program)
+}
+
+fn expect_safe(tree: Tree, program: Program) {
   tree.walk((path, node) => {
     expect path.split('/').all(name => name is not "" | "." | "..")
     expect not program.is_windows or not (path.has('\\') or path.has(':'))
