@@ -1,5 +1,5 @@
 #!/usr/bin/env python3
-"""Compares listings from the real ls, and listings of a million entries, with demo/compare.stet."""
+"""Compares listings from the real ls and tar, and of a million entries, with demo/compare.stet."""
 
 import itertools
 import os
@@ -15,11 +15,11 @@ FORMS = [["-l"], ["-lh"], ["-l", "--full-time"], ["-goh", "--time-style=long-iso
 MILLION = 1_000_000
 
 
-def expect(work, what, old, new, expected, shift=0):
+def expect(work, what, old, new, expected, shift=0, flags=()):
     for name, text in [("old", old), ("new", new)]:
         with open(f"{work}/{name}", "w") as file:
             file.write(text)
-    command = [f"{work}/compare", f"{work}/old", f"{work}/new", str(shift)]
+    command = [f"{work}/compare", f"{work}/old", f"{work}/new", str(shift), *flags]
     found = subprocess.check_output(command, text=True, timeout=120).splitlines()
     if found != expected:
         wrong = next(pair for pair in itertools.zip_longest(found, expected) if pair[0] != pair[1])
@@ -63,6 +63,48 @@ def real_listings(work):
         expect(work, f"changed, {form}", old, ls(form), changes)
 
 
+def real_archives(work):
+    def run(*command, **options):
+        env = {"PATH": os.environ["PATH"], "LC_ALL": "C.UTF-8", "TZ": "UTC0"}
+        return subprocess.check_output(command, cwd=top, env=env, **options)
+
+    def tar(*members, form=()):
+        return run("tar", "-tvf", "-", *form, input=run("tar", "-cf", "-", *members)).decode()
+
+    def check(what, archive, expected):
+        expect(work, what, archive, run("ls", "-laR").decode(), expected, flags=["--paths"])
+
+    top, moment = f"{work}/archived", time.time_ns() - 86_400 * 10**9
+    names = ["a", ".hidden", " two  spaces ", "a -> b", "7 Feb  3  2020 x", "colon:", "é日本"]
+    for name in names:
+        os.makedirs(f"{top}/{name}/empty")
+        os.mkfifo(f"{top}/{name}/fifo")
+        if " -> " not in name:
+            os.symlink("../a/", f"{top}/{name}/link")
+        for size, inner in enumerate(names):
+            make_file(f"{top}/{name}/{inner}", size * 1001, moment)
+    for members, form in itertools.product([["."], names], [[], ["--full-time", "--numeric-owner"]]):
+        check(f"untouched, {members} {form}", tar("--format=gnu", *members, form=form), [])
+
+    before = tar(".")
+    os.rename(f"{top}/a/a", f"{top}/a/empty/a")
+    check("moved", before, ["removed\ta/a", "added\ta/empty/a"])
+
+    # tar gives every link a size of 0, so nothing says which arrow begins the target.
+    os.symlink("../a/", f"{top}/a -> b/link")
+    check("a link with two arrows", tar("."), ["unconfirmed\ta -> b/link"])
+
+    os.remove(f"{top}/a -> b/link")
+    os.link(f"{top}/a/empty/a", f"{top}/a/hard")
+    check("a hard link", tar("--sort=name", "."), ["unconfirmed\ta/hard"])
+    check("a hard link as a file", tar("--hard-dereference", "."), [])
+
+    os.remove(f"{top}/a/hard")
+    make_file(f"{top}/b\\c", 0, moment)
+    check("an escape", tar("."), ["removed\tb\\\\c", "added\tb\\c"])
+    check("no escapes", tar(".", form=["--quoting-style=literal"]), [])
+
+
 def large_listings(work):
     names = [f"file {number}" for number in range(MILLION)]
     random.Random(1).shuffle(names)
@@ -75,19 +117,26 @@ def large_listings(work):
     expect(work, "many directories", empty, full,
            [f"added\t{name}/x" for name in sorted(names[:MILLION // 2])])
 
+    paths = "".join(FILE.format(1, f"./{name}/x") + DIRECTORY.format(f"./{name}/")
+                    for name in names[:MILLION // 2])
+    expect(work, "many paths", paths + FILE.format(1, "y"), full, ["removed\ty"], flags=["--paths"])
+
     deep = f".:\n\n./{'a/' * MILLION}:\n"
     expect(work, "deep", deep + FILE.format(1, "x"), deep, [f"removed\t{'a/' * MILLION}x"])
+    expect(work, "a deep path", FILE.format(1, f"{'a/' * MILLION}x"), deep,
+           [f"removed\t{'a/' * MILLION}x"], flags=["--paths"])
 
 
 def main():
     with tempfile.TemporaryDirectory() as work:
         subprocess.run(["stet", "build", "demo/compare.stet", "-o", f"{work}/compare"], check=True)
         large_listings(work)
-        if b"GNU" in subprocess.run(["ls", "--version"], capture_output=True).stdout:
-            real_listings(work)
-        else:
-            with open(os.environ["SKIP_FILE"], "w") as file:
-                file.write("needs GNU ls")
+        for tool, compare in [("ls", real_listings), ("tar", real_archives)]:
+            if b"GNU" in subprocess.run([tool, "--version"], capture_output=True).stdout:
+                compare(work)
+            else:
+                with open(os.environ["SKIP_FILE"], "w") as file:
+                    file.write(f"needs GNU {tool}")
 
 
 main()
