@@ -3,10 +3,16 @@
 part of trees
 
 fn Tree.of_paths(section: Section, rules: Rules) -> Tree {
+  claim if succeeds { result.is_safe(rules.style, rules.through_links) }
+  claim if succeeds { result.holds_paths(section.entries, section.has_bad_lines) }
+
   // A line that couldn't be read may have named a file in any directory.
   is_complete = not section.has_bad_lines
   var tree = Tree { root_path: ".", nodes: [Node { is_listed: true, is_complete }] }
-  for entry in section.entries {
+  for at, entry in section.entries {
+    invariant tree.is_safe(rules.style, rules.through_links)
+    invariant tree.holds_paths(section.entries[..at], section.has_bad_lines)
+
     path = entry.name.trim_suffix("/").trim_prefix("./")
     if path != "." and entry.name != ".." { tree.add_path(path, entry, is_complete, rules) }
   }
@@ -16,8 +22,29 @@ fn Tree.of_paths(section: Section, rules: Rules) -> Tree {
 
 // Puts an entry at a path, adding any directories that are missing on the way to it.
 fn Tree.add_path(edit self, path: Str, entry: Entry, is_complete: Bool, rules: Rules) {
+  spec route = path.bytes.parts('/')
+
+  proved require @is_safe(rules.style, rules.through_links) and @lists_directories(is_complete)
+  claim if succeeds { @is_safe(rules.style, rules.through_links) }
+  claim if succeeds { @lists_directories(is_complete) }
+  claim if succeeds { @keeps(old self) }
+  claim if succeeds {
+    any node in @nodes { node.route() == route and node.entry == entry }
+  }
+
+  claim if succeeds {
+    every at, node in @nodes {
+      node.entry is none
+        or (at < old @nodes.size and node.entry == (old @nodes)[at].entry)
+        or (node.route() == route and node.entry == entry)
+    }
+  }
+
   var id = root
   for name in path.split('/') {
+    invariant id < @nodes.size and @nodes[id].route() + _rest.remaining() == route
+    invariant @is_safe(rules.style, rules.through_links) and @extends(old self)
+
     if not rules.is_safe(name) { fail TreeError.unsafe_name(entry.name) }
     if @nodes[id].entry is some(parent) and not rules.can_have_children(parent) {
       fail TreeError.not_a_directory(parent.name)
@@ -31,5 +58,33 @@ fn Tree.add_path(edit self, path: Str, entry: Entry, is_complete: Bool, rules: R
   if entry.kind == :directory {
     node.is_listed = true
     node.is_complete = is_complete
+  }
+}
+
+// Returns the steps of a listed path, with no ./ in front and no / at the end.
+spec fn steps_of(name: Str) -> List<List<u8>> {
+  end = if name.ends_with("/") { name.size - 1 } else { name.size }
+  start = if end >= 2 and name.starts_with("./") { 2 } else { 0 }
+  name.bytes[start..end].parts('/')
+}
+
+// Says whether the tree has just these entries, each at its path, apart from the root's and "..".
+pub spec fn Tree.holds_paths(self, entries: [Entry], has_bad_lines: Bool) -> Bool {
+  @root_path == "."
+    and @lists_directories(is_complete: not has_bad_lines)
+    and (every entry in entries {
+      entry.name is "." | "./" | "./." | "././" | ".." or any node in @nodes { node.entry == entry }
+    })
+    and every node in @nodes {
+      if node.entry is some(entry) { entries.has(entry) and node.route() == steps_of(entry.name) }
+    }
+}
+
+// Says whether just the root and the directories with entries are listed, and all or none of those
+// are complete.
+spec fn Tree.lists_directories(self, is_complete: Bool) -> Bool {
+  every id, node in @nodes {
+    node.is_listed == (id == root or node.entry?.kind == :directory)
+      and node.is_complete == (node.is_listed and is_complete)
   }
 }

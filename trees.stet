@@ -77,6 +77,10 @@ pub fn Tree.new(
 
   claim if succeeds and not has_paths { result.holds_all(listing.sections, layout) }
   claim if succeeds and not has_paths { result.holds_only(listing.sections, layout) }
+  claim if succeeds and has_paths {
+    result.holds_paths(listing.sections[0].entries, listing.sections[0].has_bad_lines)
+  }
+
   claim if succeeds { result.is_safe(layout.style, through_links) }
   claim if listing.sections.any(section => section.is_directory_unknown) {
     fails :unknown_directory
