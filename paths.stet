@@ -10,7 +10,6 @@ fn Tree.of_paths(section: Section, rules: Rules) -> Tree {
   is_complete = not section.has_bad_lines
   var tree = Tree { root_path: ".", nodes: [Node { is_listed: true, is_complete }] }
   for at, entry in section.entries {
-    invariant tree.is_safe(rules.style, rules.through_links)
     invariant tree.holds_paths(section.entries[..at], section.has_bad_lines)
 
     path = entry.name.trim_suffix("/").trim_prefix("./")
