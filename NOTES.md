@@ -3,6 +3,7 @@
 ## Open questions about the spec
 - With `names_are_paths`, should one reported line leave every directory incomplete? It does, by rule 13, since the line could have named a file in any of them. So one hard link in an archive, whose `h` line isn't read, leaves what's missing from its directories unconfirmed.
 - With `names_are_paths`, is the root listed if it has no line? It is, as in any listing with no headings. So against `tar -c a/1`, the folder's other top files look removed.
+- Should more of tar's lines be read? Its hard links, and its links with a second arrow, are reported, and the padding of `--full-time` on a pax archive joins the name. Each breaks rule 16, but reading them would change what's parsed with `names_are_paths` off.
 
 ## Rules that must always hold
 1. A date printed without a year gets the latest year that makes it a real date no later than the listing day plus the slack.

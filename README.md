@@ -38,7 +38,7 @@ demo/main.stet is a larger example. Build it with `stet build demo/main.stet -o 
 | `parse(text, listed_on)` | Returns a `Listing`, with a section for each directory. `entries()` gives all of their entries. It fails with a `BadLine`, which has the line's number, its text and the problem. |
 | `parse_lossy(text, listed_on)` | Carries on past bad lines, and returns `(listing, bad_lines)`. |
 | `parse_line(line, listed_on)` | Returns one `Entry`, or fails with a `Problem`. |
-| `Tree(listing)` | Builds a tree, or fails with a `TreeError`. It needs a heading for each subdirectory, which `rsync -r` doesn't print. It has `root_path`, `get("a/b")` and `walk(visit)`. A node has `entry`, `names()`, `is_listed`, which tells an empty directory from an unread one, and `is_complete`, which also says that no bad line counts against it. |
+| `Tree(listing)` | Builds a tree, or fails with a `TreeError`. It needs a heading for each subdirectory, or else `names_are_paths: true`. It has `root_path`, `get("a/b")` and `walk(visit)`. A node has `entry`, `names()`, `is_listed`, which tells an empty directory from an unread one, and `is_complete`, which also says that no bad line counts against it. |
 | `old_tree.compare(new_tree, visit)` | Calls `visit` with each `Difference`. It also takes `shift_minutes`. |
 
 The three parsers also take `slack_days`, which says how far past the listing day a date with no year may fall (1 by default), `date_order: :day_first`, for Windows dates such as 31/01/2027, and `unquote: true`, for what GNU `ls` printed on a terminal.
@@ -58,6 +58,36 @@ var listing = dirlisting.parse_lossy(text, listed_on).0
 listing.sections.retain(section => not section.is_directory_unknown)
 tree = dirlisting.Tree(listing)
 ```
+
+### Listings from rsync and tar
+`rsync -r --list-only` and `tar -tv` print no headings, and give each file's whole path as its name. Pass `names_are_paths: true` to build a tree from one. The option changes nothing for a listing that has a heading. Leave it off for a plain `ls -l`, whose subdirectories would look empty.
+
+```stet
+import local/dirlisting { Tree }
+import time { Date }
+
+fn main() {
+  text = """
+    drwxr-xr-x ann/staff    0 2027-01-05 12:00 ./
+    drwxr-xr-x ann/staff    0 2027-01-05 12:00 ./docs/
+    -rw-r--r-- ann/staff 2048 2027-01-05 12:00 ./docs/plan b.txt
+    """
+
+  listing = dirlisting.parse(text, Date { year: 2027, month: 1, day: 8 })
+  Tree(listing, names_are_paths: true).walk((path, _) => Console.print(path))
+}
+```
+```
+docs
+docs/plan b.txt
+```
+A `./` in front and a `/` at the end are ignored, though an entry keeps its name as it was listed. The `root_path` is `.`, and the root's own line is left out. The root is listed, and so is each directory that has a line, before or after its contents. One that only other paths mention has no entry and isn't listed. A path is refused if it's absolute, has a step that's empty, `.` or `..`, or lies under a file, or under a link without `through_links: true`. So is one that's given twice, as it can be after `tar -r` or `-u`.
+
+These are its limits:
+- A directory that the tool didn't enter looks empty, so its files look removed. So do files that were excluded, or left out of an archive's top directory.
+- These tools' escapes stay in a name, such as rsync's `\#012` and tar's `\\`, so that file looks renamed. GNU tar prints none with `--quoting-style=literal`.
+- A bad line may have named a file anywhere, so it leaves no directory complete. Among them are tar's lines for hard links, unless the archive was made with `--hard-dereference`, and for links with ` -> ` in their path or target.
+- Don't list a pax archive with `tar --full-time`. It pads the shorter fractions of a second with spaces, which silently become the start of the path.
 
 ## Comparing two listings
 ```stet
@@ -111,13 +141,13 @@ update notes.txt [size, newer]
 ```
 A `Difference` has a `path`, a `verdict`, and an `old_entry` and a `new_entry` where there are any. Paths start at each tree's own root, and match byte for byte. Each directory comes just before its contents, and names within it are in byte order, so go backward to delete. The roots and unchanged paths are left out. To get a list, push each difference onto one. demo/compare.stet compares two files of listings.
 
-A path in one tree only is `:added` or `:removed` if the deepest node that the other tree has on the way to it is complete, or is neither a directory nor a link. Otherwise it's `:unconfirmed`. A directory, or a link with a section, is complete if it's listed and no bad line counts against it. A bad line counts against the last heading read before it, or else against the first section whose directory is known, and sets that section's `has_bad_lines`.
+A path in one tree only is `:added` or `:removed` if the deepest node that the other tree has on the way to it is complete, or is neither a directory nor a link. Otherwise it's `:unconfirmed`. A directory, or a link with a section, is complete if it's listed and no bad line counts against it. A bad line counts against the last heading read before it, or else against the first section whose directory is known, and sets that section's `has_bad_lines`. Where names are paths, it counts against every directory.
 
 A path in both trees is `:changed`, with each of these reasons that applies:
 
 | Reason | When |
 |-|-|
-| `:kind` | The kinds differ, and then it's the only reason. What only a heading mentions is a directory or a link. |
+| `:kind` | The kinds differ, and then it's the only reason. What only a heading or another path mentions is a directory or a link. |
 | `:size` | No number of bytes fits both sizes of a plain file. 1.5K fits anything above 1.4K and below 1.6K. |
 | `:newer`, `:older` | A plain file's new time lies wholly after or before the old. A time stands for the whole day, minute or second that was printed, and one with a fraction for that nanosecond. |
 | `:target` | Both links show a target, and they differ. |
@@ -166,8 +196,9 @@ These hold for every input, on the calls that return.
 
 **A tree** that `Tree(listing)` has built:
 - Its listing has no section of unknown directory.
-- Every entry but `.` and `..` is under its own name, in the directory that its section's heading names. The tree has no other entries, and just those directories are `is_listed`. Of those, just the ones whose section doesn't have `has_bad_lines` are `is_complete`, and no other node is.
-- No step of a path is empty, is `.` or `..`, or has a slash, or a `\` or a `:` if the headings are read as Windows paths. Nothing is under a file, or under a link without `through_links`.
+- Unless its names are read as paths, every entry but `.` and `..` is under its own name, in the directory that its section's heading names. The tree has no other entries, and just those directories are `is_listed`. Of those, just the ones whose section doesn't have `has_bad_lines` are `is_complete`, and no other node is.
+- If its names are read as paths, every entry but the root's and `..` is at its path, unchanged, and there are no others. Its `root_path` is `.`. Just the root and the directories with an entry are `is_listed`. They're all `is_complete` if the listing's section doesn't have `has_bad_lines`, and otherwise no node is.
+- No step of a path is empty, is `.` or `..`, or has a slash, or a `\` or a `:` if the listing's paths are read as Windows paths. Nothing is under a file, or under a link without `through_links`.
 - `get` finds the node at a path if there is one, and never another.
 - `walk` gives each node's names from the root, joined by slashes. Unless the visitor fails, it visits every node but the root exactly once.
 
@@ -188,10 +219,11 @@ The claims begin in dirlisting.stet, trees.stet and differences.stet. printing.s
 - Whether a final CR is taken off when not every ending is CR LF.
 - That a heading isn't taken for an entry or a banner. NOTES.md lists the odd names for which it is. Also that a quoted heading is found with no blank line before it.
 - That totals and banners are recognized, and which lines count as a message or as a damaged Unix entry when headings are found.
-- Choosing a tree's root, its `root_path`, and whether its headings are Windows paths. The proofs place each entry relative to that root.
+- Choosing a tree's root and its `root_path` from headings, and whether a listing's paths are Windows paths. The proofs place each entry relative to that root.
 - That a good listing gives a tree, which error a bad one gets, and the order of `names`, `walk` and `compare`.
 - That a file which is really there is never called added or removed, when its listing has unreadable lines or lost headings. The proofs only go by which nodes are complete.
+- That one folder, listed whole by paths and by headings, gives two trees with no differences.
 
-The tests use examples, generated listings and drawn folders, which they print in the styles of `ls`, FTP servers, `dir` and IIS. test/real_ls.py compares what's read from GNU `ls` with the files themselves, both through a pipe and on a terminal. Comparisons are tested against a plain model, and test/compare.py runs them on GNU `ls` in several forms and on a million entries. The samples of the other programs' styles were written by hand.
+The tests use examples, generated listings and drawn folders, which they print in the styles of `ls`, FTP servers, `dir` and IIS, and with paths for names. test/real_ls.py compares what's read from GNU `ls` with the files themselves, both through a pipe and on a terminal. Comparisons are tested against a plain model, and test/compare.py runs them on GNU `ls` and `tar` in several forms and on a million entries. The samples of the other programs' styles were written by hand.
 
 `walk` and `compare` check two facts about their own bookkeeping at run time, and would panic if one were false.

@@ -13,6 +13,8 @@ fn Tree.of_paths(section: Section, rules: Rules) -> Tree {
     invariant tree.holds_paths(section.entries[..at], section.has_bad_lines)
 
     path = entry.name.trim_suffix("/").trim_prefix("./")
+
+    // ls -a lists "..", which is left out as it is under a heading.
     if path != "." and entry.name != ".." { tree.add_path(path, entry, is_complete, rules) }
   }
 
