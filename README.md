@@ -178,16 +178,19 @@ These can be misread without a report: `ls --si`, `-b` and `-Q`, sizes grouped b
 ## What's proved
 These hold for every input, on the calls that return.
 
+A name is meant to be kept whole, but **where it starts is only tested**. So the proofs don't rule out a name that loses its first word to the date, or gains a space of padding. Trees and comparisons are proved true to the entries as they were read, and not to the folder itself.
+
 **An entry,** whether it comes from `parse_line`, `parse` or `parse_lossy`:
-- Its name isn't empty, and with any link target it's the end of its line, byte for byte. That's with `unquote` off, and for a Windows entry with it on too.
-- With `unquote` on, a Unix entry's line ends in any padding, one word of the shell, and perhaps an arrow and one more word. Its name and its target are just what those words stand for, and neither is empty or has a zero byte.
-- Its month, day and time, any year and offset that were printed, and its size are what the words just before the name say. A size such as 1.5M is multiplied out in powers of 1024 (`k` is 1000), and is only as exact as it was printed. Only a device, or a Windows directory or link, has no size. A rounded size's `size_range` has just the sizes less than one step of its last digit away.
+- Its name isn't empty. The name and any link target are copied from the end of the line, byte for byte, unless they're unquoted.
+- With `unquote` on, a Unix entry's name and its target are each one word of the shell at the end of the line, and come out as just what that word stands for. Neither is empty or has a zero byte.
+- Its size, date, time and offset are what the words just before the name say. Only a device, or a Windows directory or link, has no size.
+- A size such as 1.5M is multiplied out in powers of 1024 (`k` is 1000). Its `size_range` has just the sizes less than one step of its last digit away.
 - Its `precision` and `year_source` say just which parts were printed, and nothing finer is filled in.
 - A `:restored` date is real, is no later than the listing day plus the slack, and has the latest year for which that's so. Restoring a year only fails if no year would do. A year of two digits is from 80 before the listing to 19 after it.
 - It's a link just if its mode or its tag says so. Only a link has a target, and a Unix link with an arrow always has one, unless `unquote` is on and the arrow is inside quotes.
 
 **A listing,** from `parse` or `parse_lossy`:
-- Splitting it loses no line, and takes nothing off one but a final CR, or a byte order mark off the first. If every ending is CR LF, each is taken off whole.
+- No line is lost. Nothing is taken off a line but its ending, a final CR, or the text's byte order mark. If every ending is CR LF, each is taken off whole.
 - Every line that `parse_line` accepts gives that entry, once and in order. There are no other entries.
 - An entry is under the last heading before it, unless a line that may have been a heading comes between them. Then it's in a section of unknown directory, with just the entries up to the next heading or such line. There are no other such sections.
 - Every other line is a heading, is passed over, or is a bad line with its own number, text and problem. `parse_lossy` returns all of the bad lines. `parse` fails with the first, and succeeds if there's none.
@@ -196,11 +199,13 @@ These hold for every input, on the calls that return.
 
 **A tree** that `Tree(listing)` has built:
 - Its listing has no section of unknown directory.
-- Unless its names are read as paths, every entry but `.` and `..` is under its own name, in the directory that its section's heading names. The tree has no other entries, and just those directories are `is_listed`. Of those, just the ones whose section doesn't have `has_bad_lines` are `is_complete`, and no other node is.
-- If its names are read as paths, every entry but the root's and `..` is at its path, unchanged, and there are no others. Its `root_path` is `.`. Just the root and the directories with an entry are `is_listed`. They're all `is_complete` if the listing's section doesn't have `has_bad_lines`, and otherwise no node is.
-- No step of a path is empty, is `.` or `..`, or has a slash, or a `\` or a `:` if the listing's paths are read as Windows paths. Nothing is under a file, or under a link without `through_links`.
-- `get` finds the node at a path if there is one, and never another.
-- `walk` gives each node's names from the root, joined by slashes. Unless the visitor fails, it visits every node but the root exactly once.
+- It has the listing's entries, unchanged, and no others. Only `.`, `..` and the root's own line are left out.
+- Each entry is under its own name, in its section's directory. Just the directories with a section are `is_listed`.
+- Where names are read as paths, each entry is at its path instead, and the `root_path` is `.`. Just the root and the directories with an entry are `is_listed`.
+- A node is `is_complete` just if it's listed and no bad line counts against it.
+- No step of a path is empty, is `.` or `..`, or has a slash, or a `\` or a `:` if the listing's paths are read as Windows paths. Nothing is under a file, or under a link without `through_links`. Links' targets and the `root_path` aren't checked, and may point anywhere.
+- `walk` gives each node's path, which is its names from the root joined by slashes. Unless the visitor fails, it visits every node but the root exactly once.
+- `get` finds the node at such a path if there is one, and never another. The root is at `""`, and `.` or `./a` finds nothing.
 
 **A comparison** of any two trees:
 - Each difference is for a path below the root that at least one tree has, with that path's entries, and the verdict and reasons that the rules above give. So nothing is called added or removed unless the other tree lacks it, and its deepest node on the way is complete or is neither a directory nor a link.
@@ -214,8 +219,9 @@ The claims begin in dirlisting.stet, trees.stet and differences.stet. printing.s
 
 ## What's only tested
 - That a good line is accepted, quoted or not, and which problem a bad one gets, so also whether it's in a known style. The proofs cover the lines that are accepted.
-- Where a name starts, and so which words are the date if a line has two readings. Also which of several arrows or brackets splits a link that isn't unquoted.
-- Permissions, link counts, owners, groups and the other Unix kinds, and that a link count of `?` changes nothing else.
+- Which words are the date if a line has two readings. Also which of several arrows or brackets splits a link that isn't unquoted.
+- Whether a Unix entry that isn't a link is a file, a directory or another kind.
+- Permissions, link counts, owners and groups, and that a link count of `?` changes nothing else.
 - Whether a final CR is taken off when not every ending is CR LF.
 - That a heading isn't taken for an entry or a banner. NOTES.md lists the odd names for which it is. Also that a quoted heading is found with no blank line before it.
 - That totals and banners are recognized, and which lines count as a message or as a damaged Unix entry when headings are found.
