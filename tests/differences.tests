@@ -118,3 +118,23 @@ test "very deep trees are compared" {
   known_tree([]).compare(known_tree(deep), _ => count += 1)
   expect count == 50_000
 }
+
+fn with_locked() -> List<Text> {
+  top: List<Text> = [".:", d("docs"), d("locked"), f("notes.txt")]
+  top + ["", "./docs:", f("1"), f("3"), "", "./locked:", f("2")]
+}
+
+// ls -lR * gives the directories in its top no lines of their own.
+test "a directory that ls -lR * couldn't read isn't called removed" {
+  now: List<Text> = [f("notes.txt"), "", "docs:", f("1")]
+  expect verdicts(with_locked(), now + ["ls: cannot open directory 'locked': Permission denied"])
+    == [("docs/3", :unconfirmed), ("locked", :unconfirmed), ("locked/2", :unconfirmed)]
+  expect verdicts(with_locked(), now)
+    == [("docs/3", :removed), ("locked", :unconfirmed), ("locked/2", :unconfirmed)]
+  expect known_tree(now).get("") is some(top) and top.is_listed and not top.is_complete
+}
+
+test "a top that has a line for each of its directories shows which are gone" {
+  expect verdicts(with_locked(), [d("docs"), f("notes.txt"), "", "./docs:", f("1"), f("3")])
+    == [("locked", :removed), ("locked/2", :removed)]
+}

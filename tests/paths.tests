@@ -56,6 +56,15 @@ test "a directory is listed just if it has a line, even after its contents" {
   expect marks(built, "a/b/1") == (true, false, false)
 }
 
+test "a directory is complete even if it holds one that only a path mentions" {
+  built = tree([
+    "drwxr-xr-x ann/staff 0 2027-01-05 12:00 a/",
+    "-rw-r--r-- ann/staff 5 2027-01-05 12:00 a/b/1",
+  ])
+
+  expect marks(built, "a") == (true, true, true)
+}
+
 test "the root is listed and has no entry, with or without a line" {
   built = tree([each("", d("."), d("./"), d("./."), "{d(".")}\n{d("..")}")])
   expect paths(built) == [] and marks(built, "") == (false, true, true)
