@@ -122,6 +122,26 @@ fn list_paths(files: [File], tool: Tool) -> Listed {
   Listed { tree: known_tree(lines, names_are_paths: true), known }
 }
 
+// ls -lR * gives its top no heading, and the directories in its top no lines. Here an :unlisted
+// directory couldn't be opened.
+fn star_lines(files: [File], has_messages: Bool) -> List<Text> {
+  loose = files.filter(file => file.route.size == 1 and file.shape != :directory)
+  var lines = loose.map(file => file.line())
+  for folder in files[1..].filter(file => file.shape == :directory) {
+    path = folder.route.join("/")
+    if folder.fate != :unlisted {
+      lines.push("\n{path}{if folder.has_heading() { ":" } else { "" }}")
+      for file in files.filter(file => file.is_in(folder)) { lines.push(file.line()) }
+    }
+
+    if has_messages and folder.fate is :unlisted | :has_message {
+      lines.push("ls: cannot open directory '{path}': Permission denied")
+    }
+  }
+
+  lines
+}
+
 // Lists the files under headings, and by paths as each tool would.
 fn list_each_way(files: [File]) -> Listed {
   if each(true, false) { list(files) } else { list_paths(files, each(Tool.all)) }
@@ -185,6 +205,22 @@ test "however a listing is damaged, what's there isn't called added or removed" 
     expect found.verdict != :added or was.all(file => file.route.join("/") != found.path)
     expect found.verdict != :removed or now.all(file => file.route.join("/") != found.path)
   }
+}
+
+test "whatever ls -lR * can't read, what's there isn't called added or removed" (steps: Steps) {
+  files = draw(steps)
+  has_messages = each(true, false)
+  var lines = star_lines(files, has_messages)
+
+  // With no message and no heading, nothing would show that the top has any directories.
+  if not has_messages { lines.push("\nother:") }
+  star = known_tree([file_line("loose")] + lines)
+
+  // README.md tells callers to compare only trees that have the same root.
+  if star.root_path != "." { return }
+  whole = list(draw(undamaged(steps))).tree
+  expect differences(whole, star).all(found => found.verdict != :removed)
+  expect differences(star, whole).all(found => found.verdict != :added)
 }
 
 test "one folder, listed whole by paths and by headings, has no differences" (steps: Steps) {
