@@ -60,7 +60,7 @@
 
 ### Rules for comparing
 - Paths start at each tree's own root, and match byte for byte. Each directory comes just before its contents, and names within it are in byte order. The roots and unchanged paths are left out.
-- A directory, or a link with a section, is complete if it's listed and no reported line counts against it. Every reported line counts against the last heading read before it, or else against the first section whose directory is known. So for `ls -lR bad b`, where `bad` has bad quoting, `b` isn't complete once `bad`'s section is dropped.
+- A directory, or a link with a section, is complete if it's listed and no reported line counts against it. Under headings, it also mustn't directly hold a directory that only a heading mentions, as the top of `ls -lR *` does. Every reported line counts against the last heading read before it, or else against the first section whose directory is known. So for `ls -lR bad b`, where `bad` has bad quoting, `b` isn't complete once `bad`'s section is dropped.
 - A complete link confirms that a path under it is missing, as a complete directory does.
 - For a path in one tree only, take the deepest node on the way to it that the other tree has. If that's complete, or is neither a directory nor a link, the path is added or removed. Otherwise it's unconfirmed. Each path under it gets its own verdict.
 - A path in both trees is changed for each of these reasons that applies, in this order: kind, size, newer or older, target, permissions. Owners, groups, link counts and how a year was found don't count.

@@ -38,7 +38,7 @@ demo/main.stet is a larger example. Build it with `stet build demo/main.stet -o 
 | `parse(text, listed_on)` | Returns a `Listing`, with a section for each directory. `entries()` gives all of their entries. It fails with a `BadLine`, which has the line's number, its text and the problem. |
 | `parse_lossy(text, listed_on)` | Carries on past bad lines, and returns `(listing, bad_lines)`. |
 | `parse_line(line, listed_on)` | Returns one `Entry`, or fails with a `Problem`. |
-| `Tree(listing)` | Builds a tree, or fails with a `TreeError`. It needs a heading for each subdirectory, or else `names_are_paths: true`. It has `root_path`, `get("a/b")` and `walk(visit)`. A node has `entry`, `names()`, `is_listed`, which tells an empty directory from an unread one, and `is_complete`, which also says that no bad line counts against it. |
+| `Tree(listing)` | Builds a tree, or fails with a `TreeError`. It needs a heading for each subdirectory, or else `names_are_paths: true`. It has `root_path`, `get("a/b")` and `walk(visit)`. A node has `entry`, `names()`, `is_listed`, which tells an empty directory from an unread one, and `is_complete`, which also says that the listing shows all that's inside. |
 | `old_tree.compare(new_tree, visit)` | Calls `visit` with each `Difference`. It also takes `shift_minutes`. |
 
 The three parsers also take `slack_days`, which says how far past the listing day a date with no year may fall (1 by default), `date_order: :day_first`, for Windows dates such as 31/01/2027, and `unquote: true`, for what GNU `ls` printed on a terminal.
@@ -141,7 +141,7 @@ update notes.txt [size, newer]
 ```
 A `Difference` has a `path`, a `verdict`, and an `old_entry` and a `new_entry` where there are any. Paths start at each tree's own root, and match byte for byte. Each directory comes just before its contents, and names within it are in byte order, so go backward to delete. The roots and unchanged paths are left out. To get a list, push each difference onto one. demo/compare.stet compares two files of listings.
 
-A path in one tree only is `:added` or `:removed` if the deepest node that the other tree has on the way to it is complete, or is neither a directory nor a link. Otherwise it's `:unconfirmed`. A directory, or a link with a section, is complete if it's listed and no bad line counts against it. A bad line counts against the last heading read before it, or else against the first section whose directory is known, and sets that section's `has_bad_lines`. Where names are paths, it counts against every directory.
+A path in one tree only is `:added` or `:removed` if the deepest node that the other tree has on the way to it is complete, or is neither a directory nor a link. Otherwise it's `:unconfirmed`. A directory, or a link with a section, is complete if it's listed and no bad line counts against it. Under headings, it also mustn't directly hold a directory that only a heading mentions, since its own lines then don't show everything. A bad line counts against the last heading read before it, or else against the first section whose directory is known, and sets that section's `has_bad_lines`. Where names are paths, it counts against every directory.
 
 A path in both trees is `:changed`, with each of these reasons that applies:
 
@@ -157,6 +157,7 @@ Two times that both show an offset are compared as instants. Otherwise offsets a
 
 A comparison only knows what the listings show:
 - A listing that's cut short or hides dot files makes files look removed. So does an empty text, which reads as an empty directory. Check that the listing succeeded before you delete anything. A line that's misread without a report can also make a file look removed.
+- `ls -lR *` gives the directories in its top no lines, so it can't confirm what's missing from its top. If its only directory is unreadable and the message is lost, that directory still looks removed.
 - A change too fine for a listing to show is missed, such as an edit in the same minute that keeps the size.
 - A damaged listing can have a deeper root, as when no line of a top directory with no heading can be read. If both listings were made in the same way, check that their trees have the same `root_path`.
 
@@ -202,7 +203,7 @@ A name is meant to be kept whole, but **where it starts is only tested**. So the
 - It has the listing's entries, unchanged, and no others. Only `.`, `..` and the root's own line are left out.
 - Each entry is under its own name, in its section's directory. Just the directories with a section are `is_listed`.
 - Where names are read as paths, each entry is at its path instead, and the `root_path` is `.`. Just the root and the directories with an entry are `is_listed`.
-- A node is `is_complete` just if it's listed and no bad line counts against it.
+- A node is `is_complete` just if it's listed, no bad line counts against it and, under headings, all that's directly inside it has an entry.
 - No step of a path is empty, is `.` or `..`, or has a slash, or a `\` or a `:` if the listing's paths are read as Windows paths. Nothing is under a file, or under a link without `through_links`. Links' targets and the `root_path` aren't checked, and may point anywhere.
 - `walk` gives each node's path, which is its names from the root joined by slashes. Unless the visitor fails, it visits every node but the root exactly once.
 - `get` finds the node at such a path if there is one, and never another. The root is at `""`, and `.` or `./a` finds nothing.

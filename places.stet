@@ -44,8 +44,7 @@ spec fn Layout.directory(self, section: Section) -> List<List<u8>> {
   names[min(@top.size, names.size)..]
 }
 
-// Says whether every section's directory is marked as listed, is complete just if no line counts
-// against it, and has all of its entries.
+// Says whether every section's directory is marked as listed, and has all of its entries.
 pub spec fn Tree.holds_all(self, sections: [Section], layout: Layout) -> Bool {
   every section in sections { @holds(section, layout) }
 }
@@ -53,10 +52,40 @@ pub spec fn Tree.holds_all(self, sections: [Section], layout: Layout) -> Bool {
 spec fn Tree.holds(self, section: Section, layout: Layout) -> Bool {
   route = layout.directory(section)
   (if section.path is some(heading) { layout.leads_to(heading.bytes, route) } else { true })
-    and (any node in @nodes {
-      node.route() == route and node.is_listed and node.is_complete != section.has_bad_lines
-    })
+    and (any node in @nodes { node.route() == route and node.is_listed })
     and @has_entries(route, section.entries)
+}
+
+// Says whether every section's directory is complete just if no line counts against it, and all
+// that's directly inside it has a line.
+pub spec fn Tree.marks_complete(self, sections: [Section], layout: Layout) -> Bool {
+  every section in sections {
+    any node in @nodes {
+      node.route() == layout.directory(section)
+        and node.is_complete == (not section.has_bad_lines and @has_lines_inside(node))
+    }
+  }
+}
+
+spec fn Tree.has_lines_inside(self, node: Node) -> Bool {
+  every _, child in node.children { @nodes.get(child)?.entry is not none }
+}
+
+// Until all the sections are in, only their reported lines count against them.
+spec fn Tree.marks_bad_lines(self, section: Section, layout: Layout) -> Bool {
+  any node in @nodes {
+    node.route() == layout.directory(section)
+      and node.is_listed
+      and node.is_complete != section.has_bad_lines
+  }
+}
+
+// Says whether this is `before`, but only still complete if all that's directly inside has a line.
+spec fn Node.is_settled(self, before: Node, tree: Tree) -> Bool {
+  identical(self, Node {
+    ..before,
+    is_complete: before.is_complete and tree.has_lines_inside(before),
+  })
 }
 
 spec fn Tree.has_entries(self, directory: [[u8]], entries: [Entry]) -> Bool {

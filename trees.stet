@@ -22,7 +22,8 @@ pub type Node {
   // Whether the listing shows what's inside. That tells an empty directory from an unread one.
   pub readonly is_listed: Bool = false,
 
-  // Whether it's listed and no reported line counts against it, so that it has nothing else inside.
+  // Whether it's known to have nothing else inside. It's listed, no reported line counts against
+  // it, and it doesn't directly hold a directory that only a heading mentions.
   pub readonly is_complete: Bool = false,
 
   children: Map<Text, NodeId> = Map(),
@@ -77,6 +78,7 @@ pub fn Tree.new(
 
   claim if succeeds and not has_paths { result.holds_all(listing.sections, layout) }
   claim if succeeds and not has_paths { result.holds_only(listing.sections, layout) }
+  claim if succeeds and not has_paths { result.marks_complete(listing.sections, layout) }
   claim if succeeds and has_paths {
     result.holds_paths(listing.sections[0].entries, listing.sections[0].has_bad_lines)
   }
@@ -99,10 +101,12 @@ pub fn Tree.new(
     // The tree has the sections so far, and nothing else.
     invariant tree.holds_all(listing.sections[..at], layout)
       and tree.holds_only(listing.sections[..at], layout)
+    invariant every done in listing.sections[..at] { tree.marks_bad_lines(done, layout) }
 
     tree.add_section(section, top, rules)
   }
 
+  tree.mark_partly_shown()
   tree
 }
 
@@ -126,7 +130,10 @@ fn Tree.add_section(edit self, section: Section, top: Route, rules: Rules) {
     @is_safe(rules.style, rules.through_links) and @keeps(old self)
   }
 
-  claim if succeeds { @holds(section, layout) }
+  claim if succeeds {
+    @holds(section, layout) and @marks_bad_lines(section, layout)
+  }
+
   claim if succeeds { @adds_only(old self, route, section.entries) }
 
   heading: Text = section.path else @root_path
@@ -144,6 +151,26 @@ fn Tree.add_section(edit self, section: Section, top: Route, rules: Rules) {
     invariant @adds_only(old self, route, section.entries)
 
     if entry.name is not "." | ".." { @add_entry(directory, prefix, entry, rules) }
+  }
+}
+
+// A section that has no line for one of its directories may have left out others, as the top of
+// ls -lR * does. That's only known at the end, since a line may come after its directory's section.
+fn Tree.mark_partly_shown(edit self) {
+  claim @root_path == old @root_path and @nodes.size == old @nodes.size
+  claim every id, node in old @nodes { @nodes[id].is_settled(node, old self) }
+  claim every id, node in old @nodes {
+    @has_lines_inside(@nodes[id]) == (old self).has_lines_inside(node)
+  }
+
+  for id in 0..@nodes.size {
+    invariant @nodes.size == old @nodes.size and every at, node in old @nodes {
+      if at < id { @nodes[at].is_settled(node, old self) } else { identical(@nodes[at], node) }
+    }
+
+    if @nodes[id].children.any((_, child) => @nodes[child].entry is none) {
+      @nodes[id].is_complete = false
+    }
   }
 }
 

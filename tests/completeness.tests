@@ -18,6 +18,7 @@ test "a directory or a link is complete if it has a section with no bad lines" {
     file_line("f"),
     link_line("l -> a"),
     link_line("unfollowed -> a"),
+    directory_line("x"),
     "./a:",
     "./l:",
     "./x/y:",
@@ -26,23 +27,36 @@ test "a directory or a link is complete if it has a section with no bad lines" {
   expect complete(tree) == ["", "a", "l", "x/y"]
 }
 
+test "a directory isn't complete if it directly holds one that only a heading mentions" {
+  line = each(directory_line("a"), link_line("a -> x"))
+  tree = known_tree([".:", line, "./a:", each("./a/b:", "./a/b/c:")])
+  expect complete(tree).filter(path => not path.starts_with("a/b")) == [""]
+  expect tree.get("a")?.is_listed == true
+}
+
+test "a directory's line counts even if it comes after its section" {
+  expect complete(known_tree(["./a:", "", ".:", directory_line("a")])) == ["", "a"]
+}
+
+fn top_with(names: [Str]) -> List<Text> { [".:"] + names.map(name => directory_line(name)) }
+
 test "a reported line counts against the last heading before it" {
   bad: Text = each(unreadable, message, "\n{message}")
-  tree = known_tree([".:", "./a:", file_line("1"), bad, "./b:"])
+  tree = known_tree(top_with(["a", "b"]) + ["./a:", file_line("1"), bad, "./b:"])
   expect complete(tree) == ["", "b"] and tree.get("a")?.is_listed == true
 }
 
 test "a line before any heading counts against the first section" {
-  expect complete(known_tree([file_line("f"), unreadable, "./a:"])) == ["a"]
-  expect complete(known_tree([message, ".:", "./a:"])) == ["a"]
+  expect complete(known_tree([directory_line("a"), unreadable, "./a:"])) == ["a"]
+  expect complete(known_tree([message, ".:", directory_line("a"), "./a:"])) == ["a"]
   expect complete(known_tree([message, "a:", "", "b:"])) == ["b"]
   expect complete(known_tree([each(message, unreadable)])) == []
 }
 
 test "a line still counts once the sections of unknown directory are dropped" {
   lost: List<Text> = ["", "./b", file_line("2"), unreadable, "./c:"]
-  expect complete(known_tree([".:", "./a:"] + lost)) == ["", "c"]
-  expect complete(known_tree([file_line("f")] + lost)) == ["c"]
+  expect complete(known_tree(top_with(["a", "c"]) + ["./a:"] + lost)) == ["", "c"]
+  expect complete(known_tree([directory_line("c")] + lost)) == ["c"]
 }
 
 test "a first heading with bad quoting counts against the first section that's left" {

@@ -86,6 +86,12 @@ fn list(files: [File]) -> Listed {
     }
   }
 
+  for route in known.keys() {
+    if not route.is_empty() and known.get(route)?.line is none {
+      known.get_or_insert(copy route[..route.size - 1], Known {}).is_complete = false
+    }
+  }
+
   Listed { tree: known_tree(lines), known }
 }
 
@@ -214,9 +220,9 @@ test "whatever ls -lR * can't read, what's there isn't called added or removed" 
 
   // With no message and no heading, nothing would show that the top has any directories.
   if not has_messages { lines.push("\nother:") }
-  star = known_tree([file_line("loose")] + lines)
 
-  // README.md tells callers to compare only trees that have the same root.
+  // A lost heading can move the root. README.md says to compare only trees that have the same one.
+  star = known_tree([file_line("loose")] + lines) catch :outside_root(_) { return }
   if star.root_path != "." { return }
   whole = list(draw(undamaged(steps))).tree
   expect differences(whole, star).all(found => found.verdict != :removed)
