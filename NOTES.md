@@ -1,9 +1,8 @@
 # Notes
 
 ## Open questions about the spec
-- With `names_are_paths`, should one reported line leave every directory incomplete? It does, by rule 13, since the line could have named a file in any of them. So one hard link in an archive, whose `h` line isn't read, leaves what's missing from its directories unconfirmed.
-- With `names_are_paths`, is the root listed if it has no line? It is, as in any listing with no headings. So against `tar -c a/1`, the folder's other top files look removed.
-- Should more of tar's lines be read? Its hard links, and its links with a second arrow, are reported, and the padding of `--full-time` on a pax archive joins the name. Each breaks rule 16, but reading them would change what's parsed with `names_are_paths` off.
+- With `names_are_paths`, should a root that's absolute or has `..` make paths under it safe? It doesn't, since unsafe paths are still refused. So `tar -P /srv/proj` gives no tree, and `tar -c /srv/proj`, which drops the first slash, needs the root `srv/proj`.
+- With `names_are_paths`, what if the line of a root that I give shows a file or a link? The tree is refused, by rule 13. Leaving that line out would call everything removed when `proj` is a link, which `tar -c proj` doesn't follow.
 
 ## Rules that must always hold
 1. A date printed without a year gets the latest year that makes it a real date no later than the listing day plus the slack.
@@ -11,7 +10,7 @@
 3. An arrow only gives a link target on an entry that's marked as a link. Anywhere else it's part of the name.
 4. A date never says more than the listing did: I can tell its precision, and whether its year was restored.
 5. No file goes missing silently. A line that can't be read is reported, with its number.
-6. In a tree, every file is in the directory that listed it, or that its path names with `names_are_paths`, and no path leads out of the tree's root.
+6. In a tree, every file is in the directory that listed it, or that its path names with `names_are_paths`, and no path leads out of the tree's root, whatever root I give.
 7. No listing, however damaged, crashes my program.
 8. A link count shown as `?` changes nothing about an entry but its link count.
 9. When every line ending in my listing is CR LF, no part of a line ending gets into a name or a link's target, whether or not the last line has one.
@@ -46,16 +45,19 @@
 - With `unquote`, a name is what its quoting stands for even where `ls` quoted it wrongly. GNU's 9.1 leaves out the first `$` of a name that has a `'` and both begins and ends with an escaped byte, as `é'é` does in the C locale. Its first escapes then silently stay in the name.
 - A listing keeps `.` and `..`, and a tree leaves them out.
 - A tree reads its headings as Windows paths if some heading begins as `.\`, `C:\` (with any letter) or `\\` does, and every other one does too or is `.`. It also does so if any entry is in a Windows style, or if there are no entries and some heading begins in one of those ways.
-- A tree's root is the deepest directory that holds every section. If the top section has no heading, the root is the parent of the shallowest heading that the top section lists as a directory or a link, provided that the first heading is under it. Otherwise it's `.`.
+- Unless the caller gives one, a tree's root is the deepest directory that holds every section. If the top section has no heading, the root is the parent of the shallowest heading that the top section lists as a directory or a link, provided that the first heading is under it. Otherwise it's `.`.
+- A root that the caller gives is read as a heading's path is, in the style of the listing's own paths, and isn't unquoted. It becomes the tree's root path. A top section with no heading is the root's, and under headings a root with no section isn't listed.
 - A tree refuses a name or a directory that's listed twice, a section outside the root or under a file, and a name with `\` or `:` if the headings are Windows paths. It refuses a section under a link unless the caller passes `through_links: true`.
 
 ### Rules for names that are paths
 - A tree's `names_are_paths` is off by default, and only applies to a listing with no headings. A section of unknown directory is refused even then, by rule 10.
-- A name is a path from the root, whose own path is `.`, with `/` between its steps. One `./` in front and one `/` at the end are ignored. A line for the root is left out, and so is one named just `..`, as `ls -a` prints.
+- A name is a path with `/` between its steps. One `./` in front and one `/` at the end are ignored. The root is `.` unless the caller gives one, whose steps are then taken off the front of each path. A line for the root is left out, and so is one named just `..`, as `ls -a` prints.
 - Any other path with a step that's empty, `.` or `..` is an unsafe name, as `/a`, `a//b` and `a/./b` are. So is one with `\` or `:` if any entry is in a Windows style.
+- A safe path that isn't under the root is refused as outside it, even if it's one of the root's parents, such as `./`. Every safe path is outside an absolute root.
+- The root is listed, even if it has no line. So against `tar -c a/1`, the folder's other top files look removed.
 - An entry keeps its name as it was listed. The tree's paths, and the names inside a directory, are made of the steps.
 - A directory with a line of its own is listed, whether that comes before or after its contents. One that only other paths mention has no entry and isn't listed. A link is never listed, even with paths under it.
-- Every reported line counts against every directory.
+- Every reported line counts against every directory, since it could have named a file in any of them. tar's hard links, and its links with a second arrow, are reported.
 - A path that's given twice is refused, and so is one under a file, or under a link without `through_links`. The error has the listed name of the second entry, or of that file or link.
 
 ### Rules for comparing
@@ -74,7 +76,9 @@
 - In `-rw-r--r-- 1 jan 20 2048 Mar 5 12:00 a`, "jan 20 2048" is read as the owner, the group and the size. So if a listing has no link count, owner or group at all, `2048 Mar  5  2019 2020-01-05 trip` is silently read as "trip", of 2019 bytes, and a name that's only a date is refused.
 - A damaged heading that's in a known style, or has lost both its colon and the blank line before it, or comes before any entry or heading that was read, leaves its files in the section before, against rule 6. So does a heading with no `./` or `/` in front that reads as a Unix entry, a padded Windows entry or one of `dir`'s banners, as for a directory named " Volume in drive C", and that isn't reported.
 - An unreadable entry is taken for a heading, against rule 5, if it ends in a colon, has no mode that can be read, and comes first or after a blank line. GNU's `ls` prints a total there, so it doesn't arise unless that was cut out.
-- If the top has no heading, and none of its subdirectories' lines could be read, the root is `.`, as for `ls -lR file pub/a`. So a heading `pub/a` puts its files under `pub/a` and not `a`, and an absolute one is refused.
+- A chosen root can be deeper than the folder, even in an undamaged listing, as for `ls -lR *` of one directory and no files. Untouched files then look removed, against rule 13.
+- `ls -lR *` can't confirm what's missing from its top. If its only directory is unreadable and the message is lost, that directory looks removed, against rule 13.
+- If no root is given, the top has no heading, and none of its subdirectories' lines could be read, the root is `.`, as for `ls -lR file pub/a`. So a heading `pub/a` puts its files under `pub/a` and not `a`, and an absolute one is refused.
 - In `ls -l` of a folder where most names end in a CR, they lose it, against rule 2.
 - A name that's printed with a line feed in it is cut there, against rule 2. The rest is a bad line, unless it's blank or reads as another kind of line. A listing with bare CRs for endings is one line.
 - With `names_are_paths`, a directory that the tool didn't enter looks empty, against rule 13. The escapes of rsync and tar stay in a name, against rule 16.
