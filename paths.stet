@@ -2,23 +2,70 @@
 
 part of trees
 
-fn Tree.of_paths(section: Section, rules: Rules) -> Tree {
+fn Tree.of_paths(section: Section, top: Route, rules: Rules) -> Tree {
+  spec layout = Layout.of(top, rules.style)
+
   claim if succeeds { result.is_safe(rules.style, rules.through_links) }
-  claim if succeeds { result.holds_paths(section.entries, section.has_bad_lines) }
+  claim if succeeds {
+    result.holds_paths_under(section.entries, section.has_bad_lines, layout.top)
+  }
+
+  claim if succeeds { result.root_path == top.to_path(rules.style) }
 
   // A line that couldn't be read may have named a file in any directory.
   is_complete = not section.has_bad_lines
-  var tree = Tree { root_path: ".", nodes: [Node { is_listed: true, is_complete }] }
-  for at, entry in section.entries {
-    invariant tree.holds_paths(section.entries[..at], section.has_bad_lines)
+  var tree = Tree {
+    root_path: top.to_path(rules.style),
+    nodes: [Node { is_listed: true, is_complete }],
+  }
 
-    path = entry.name.trim_suffix("/").trim_prefix("./")
+  for at, entry in section.entries {
+    invariant tree.holds_paths_under(section.entries[..at], section.has_bad_lines, layout.top)
 
     // ls -a lists "..", which is left out as it is under a heading.
-    if path != "." and entry.name != ".." { tree.add_path(path, entry, is_complete, rules) }
+    if entry.name != ".." and path_from_root(entry, top, rules) is some(path) {
+      tree.add_path(path, entry, is_complete, rules)
+    }
   }
 
   tree
+}
+
+// Returns an entry's path without the root's steps, or none if it's the root's own.
+fn path_from_root(entry: Entry, top: Route, rules: Rules) -> Str? {
+  from entry
+  spec steps = Layout.of(top, rules.style).top
+
+  claim if succeeds and result is some(path) {
+    steps_of(entry.name) == steps + path.bytes.parts('/')
+  }
+
+  claim if succeeds and result is none { names_root(entry.name, steps) }
+
+  path = entry.name.trim_suffix("/").trim_prefix("./")
+  if top.anchor.is_empty() and top.names.is_empty() {
+    return if path == "." { none } else { path }
+  }
+
+  // No root makes a path safe, so none is under an absolute root.
+  if path != "." and not path.split('/').all(name => rules.is_safe(name)) {
+    fail TreeError.unsafe_name(entry.name)
+  }
+
+  if not top.anchor.is_empty() { fail TreeError.outside_root(entry.name) }
+  var rest: Str? = path
+  for at, step in top.names {
+    invariant steps_of(entry.name)
+      == steps[..at] + (rest.map(left => left.bytes.parts('/')) else [])
+
+    (name, after) = (rest else fail TreeError.outside_root(entry.name)).cut('/')
+    if name != step { fail TreeError.outside_root(entry.name) }
+    rest = after
+  }
+
+  // tar doesn't follow a link, so as the root it would look like an empty directory.
+  if rest is none and entry.kind != :directory { fail TreeError.not_a_directory(entry.name) }
+  rest
 }
 
 // Puts an entry at a path, adding any directories that are missing on the way to it.
@@ -69,15 +116,32 @@ spec fn steps_of(name: Str) -> List<List<u8>> {
   name.bytes[start..end].parts('/')
 }
 
-// Says whether the tree has just these entries, each at its path, apart from the root's and "..".
+spec fn names_root(name: Str, top: [[u8]]) -> Bool {
+  if top.is_empty() { name is "." | "./" | "./." | "././" } else { steps_of(name) == top }
+}
+
 pub spec fn Tree.holds_paths(self, entries: [Entry], has_bad_lines: Bool) -> Bool {
-  @root_path == "."
-    and @lists_directories(is_complete: not has_bad_lines)
+  @root_path == "." and @holds_paths_under(entries, has_bad_lines, top: [])
+}
+
+// Says whether the tree has just these entries, apart from the root's and "..", each at what's left
+// of its path after the root's steps, which are `top`.
+pub spec fn Tree.holds_paths_under(
+  self,
+  entries: [Entry],
+  has_bad_lines: Bool,
+  top: [[u8]],
+) -> Bool {
+  @lists_directories(is_complete: not has_bad_lines)
     and (every entry in entries {
-      entry.name is "." | "./" | "./." | "././" | ".." or any node in @nodes { node.entry == entry }
+      entry.name == ".."
+        or names_root(entry.name, top)
+        or any node in @nodes { node.entry == entry }
     })
     and every node in @nodes {
-      if node.entry is some(entry) { entries.has(entry) and node.route() == steps_of(entry.name) }
+      if node.entry is some(entry) {
+        entries.has(entry) and top + node.route() == steps_of(entry.name)
+      }
     }
 }
 

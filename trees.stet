@@ -60,29 +60,42 @@ TreeError is Shown {
   }
 }
 
-// Puts each entry under its section's directory, leaving out "." and "..". The root is the deepest
-// directory that holds every section. `through_links` allows a section under a link, as dir /s
-// prints for a junction. Don't create the links of such a tree and then write files through them.
+// Puts each entry under its section's directory, leaving out "." and "..". `through_links` allows a
+// section under a link, as dir /s prints for a junction. Don't create the links of such a tree and
+// then write files through them.
 //
-// `names_are_paths` says that the listing is recursive, and each name is a path from the root, as
-// rsync -r and tar -tv print. It changes nothing for a listing that has a heading.
+// `names_are_paths` says that the listing is recursive, and each name is a whole path, as rsync -r
+// and tar -tv print. It changes nothing for a listing that has a heading.
+//
+// `root_path` is the root, as the listing's headings or paths would spell it. Without one, the root
+// is the deepest directory that holds every section.
 pub fn Tree.new(
   listing: Listing,
   through_links: Bool = false,
   names_are_paths: Bool = false,
+  root_path: Str? = none,
 ) -> Tree fails TreeError {
   spec has_paths =
     names_are_paths and listing.sections.size == 1 and listing.sections[0].path is none
-  spec layout =
-    Layout.of(routes.find_root(listing, routes.find_style(listing)), routes.find_style(listing))
+  spec spelling = routes.find_style(listing)
+  spec root_route = if root_path is some(path) {
+    Route(path, spelling)
+  } else {
+    routes.find_root(listing, spelling)
+  }
+
+  spec layout = Layout.of(root_route, spelling)
 
   claim if succeeds and not has_paths { result.holds_all(listing.sections, layout) }
   claim if succeeds and not has_paths { result.holds_only(listing.sections, layout) }
   claim if succeeds and not has_paths { result.marks_complete(listing.sections, layout) }
   claim if succeeds and has_paths {
-    result.holds_paths(listing.sections[0].entries, listing.sections[0].has_bad_lines)
+    only = listing.sections[0]
+    result.holds_paths_under(only.entries, only.has_bad_lines, layout.top)
+      and (root_path is not none or result.holds_paths(only.entries, only.has_bad_lines))
   }
 
+  claim if succeeds { result.root_path == root_route.to_path(spelling) }
   claim if succeeds { result.is_safe(layout.style, through_links) }
   claim if listing.sections.any(section => section.is_directory_unknown) {
     fails :unknown_directory
@@ -91,11 +104,11 @@ pub fn Tree.new(
   if listing.sections.any(section => section.is_directory_unknown) { fail :unknown_directory }
   style = routes.find_style(listing)
   rules = Rules { style, through_links }
+  top = if root_path is some(path) { Route(path, style) } else { routes.find_root(listing, style) }
   if names_are_paths and listing.sections is [only] and only.path is none {
-    return Tree.of_paths(only, rules)
+    return Tree.of_paths(only, top, rules)
   }
 
-  top = routes.find_root(listing, style)
   var tree = Tree { root_path: top.to_path(style), nodes: [Node {}] }
   for at, section in listing.sections {
     // The tree has the sections so far, and nothing else.

@@ -1,4 +1,4 @@
-import dirlisting { Difference, Entry, Tree }
+import dirlisting { Difference, Entry, Tree, Verdict }
 import time { Date }
 
 pub const today = Date { year: 2027, month: 1, day: 8 }
@@ -10,12 +10,19 @@ pub fn on(text: Str) -> Date { Date.parse(text) else panic("not a date") }
 pub fn file_line(name: Str) -> Text { "-rw-r--r-- 1 ann staff 5 Jan  5 12:00 {name}" }
 pub fn directory_line(name: Str) -> Text { "drwxr-xr-x 2 ann staff 0 Jan  5 12:00 {name}" }
 pub fn link_line(text: Str) -> Text { "lrwxrwxrwx 1 ann staff 1 Jan  5 12:00 {text}" }
+pub fn tar_file(path: Str) -> Text { "-rw-r--r-- ann/staff 5 2027-01-05 12:00 {path}" }
+pub fn tar_directory(path: Str) -> Text { "drwxr-xr-x ann/staff 0 2027-01-05 12:00 {path}" }
 
 // Carries on past bad lines, and drops the sections of unknown directory.
-pub fn known_tree(lines: [Text], unquote: Bool = false, names_are_paths: Bool = false) -> Tree {
+pub fn known_tree(
+  lines: [Text],
+  unquote: Bool = false,
+  names_are_paths: Bool = false,
+  root_path: Str? = none,
+) -> Tree {
   var listing = dirlisting.parse_lossy(lines.join("\n"), today, unquote: unquote).0
   listing.sections.retain(section => not section.is_directory_unknown)
-  Tree(listing, through_links: true, names_are_paths: names_are_paths)
+  Tree(listing, through_links: true, names_are_paths: names_are_paths, root_path: root_path)
 }
 
 pub fn paths(tree: Tree) -> List<Text> {
@@ -28,4 +35,8 @@ pub fn differences(old_tree: Tree, new_tree: Tree, shift_minutes: Int = 0) -> Li
   var found = List<Difference>()
   old_tree.compare(new_tree, difference => found.push(difference), shift_minutes)
   found
+}
+
+pub fn verdicts(was: Tree, now: Tree) -> List<(Text, Verdict)> {
+  differences(was, now).map(difference => (difference.path, difference.verdict))
 }

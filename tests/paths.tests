@@ -1,7 +1,7 @@
 // Trees from listings whose names are paths, as those of rsync and tar are.
 
-import dirlisting { Tree, Verdict }
-import ./helpers { differences, directory_line, file_line, known_tree, paths, today }
+import dirlisting { Tree }
+import ./helpers { directory_line, file_line, known_tree, paths, today, verdicts }
 
 fn f(name: Str) -> Text { "-rw-r--r-- 5 2027/01/05 12:00:00 {name}" }
 fn d(name: Str) -> Text { "drwxr-xr-x 0 2027/01/05 12:00:00 {name}" }
@@ -15,10 +15,6 @@ fn tree(lines: [Text], through_links: Bool = false) -> Tree {
 fn marks(built: Tree, path: Str) -> (Bool, Bool, Bool) {
   node = built.get(path) else panic("no such path")
   (node.entry is not none, node.is_listed, node.is_complete)
-}
-
-fn verdicts(was: Tree, now: Tree) -> List<(Text, Verdict)> {
-  differences(was, now).map(difference => (difference.path, difference.verdict))
 }
 
 fn under_headings() -> Tree {

@@ -1,0 +1,78 @@
+// Trees whose root the caller gives.
+
+import dirlisting { Tree }
+import ./helpers { directory_line, file_line, known_tree, paths, tar_directory, tar_file, verdicts }
+
+fn f(name: Str) -> Text { file_line(name) }
+fn d(name: Str) -> Text { directory_line(name) }
+
+fn archive(lines: [Text], root_path: Str) -> Tree {
+  known_tree(lines, names_are_paths: true, root_path: root_path)
+}
+
+// tar -cf a.tar proj
+fn proj() -> List<Text> {
+  [tar_directory("proj/"), tar_file("proj/a"), tar_directory("proj/d/"), tar_file("proj/d/1")]
+}
+
+test "the root's steps are taken off each path, and stay in each name" {
+  built = archive(proj(), each("proj", "./proj/"))
+  expect built.root_path == "proj" and paths(built) == ["a", "d", "d/1"]
+  expect built.get("d/1")?.entry?.name == "proj/d/1"
+  expect built.get("") is some(top) and top.entry is none and top.is_complete
+  expect verdicts(known_tree(["proj:", f("a"), d("d"), "", "proj/d:", f("1")]), built) == []
+}
+
+test "a root may have several steps, and no line" {
+  built = archive([tar_file("./srv/proj/a")], "srv//proj")
+  expect built.root_path == "srv/proj" and paths(built) == ["a"]
+  expect built.get("")?.is_listed == true
+}
+
+test "a path outside the root is refused as such" {
+  path = each("project/x", "pro", "x/proj/a", "./", ".")
+  expect archive(proj() + [tar_file(path)], "proj") fails :outside_root(path)
+  expect archive(proj(), each("proj/d", "/proj", "/", "../proj")) fails :outside_root("proj/")
+}
+
+test "an unsafe path is refused whatever the root is" {
+  path = each("proj/../x", "proj//x", "proj/.", "../proj/x", "/proj/x")
+  root_path = each("proj", ".", "/proj", "/", "../proj", "proj/..")
+  expect archive([tar_file(path)], root_path) fails :unsafe_name(path)
+}
+
+test "a root whose line shows a file or a link isn't taken for an empty directory" {
+  line = each(tar_file("proj"), "lrwxrwxrwx ann/staff 0 2027-01-05 12:00 proj -> /data")
+  expect archive(each([line], [line, tar_file("proj/a")]), "proj") fails :not_a_directory("proj")
+}
+
+test "a root keeps ls -lR * from moving into its only directory" {
+  was: List<Text> = [f("notes.txt"), "", "docs:", f("1")]
+  now: List<Text> = ["docs:", f("1")]
+  built = known_tree(now, root_path: ".")
+  expect verdicts(known_tree(was, root_path: "."), built) == [("notes.txt", :unconfirmed)]
+  expect built.root_path == "." and built.get("")?.is_listed == false
+  expect known_tree(now).root_path == "docs"
+  expect known_tree(now, root_path: "other") fails :outside_root("docs")
+}
+
+test "a top section with no heading is the root's" {
+  expect paths(known_tree(["d????????? ? ? ? ? ? a", "", "./a:", f("1")], root_path: "."))
+    == ["a", "a/1"]
+  expect paths(known_tree([d("a"), "", "/pub/a:", f("1")], root_path: "/pub")) == ["a", "a/1"]
+  built = known_tree([f("1")], root_path: "/pub/")
+  expect built.root_path == "/pub" and paths(built) == ["1"]
+  expect known_tree([f("1"), "", "pub:"], root_path: "pub") fails :duplicate("pub")
+}
+
+test "a root is spelled as the listing's headings are" {
+  lines: List<Text> = [` Directory of C:\work\a`, "", "01/05/2027  03:26 PM    <DIR>          b"]
+  built = known_tree(lines, root_path: each(`C:\work`, `C:\work\`, `C:\.\work/`))
+  expect built.root_path == `C:\work` and paths(built) == ["a", "a/b"]
+  expect known_tree(lines, root_path: each(`D:\work`, "work")) fails :outside_root(`C:\work\a`)
+}
+
+test "a heading can't climb out of the root" {
+  expect known_tree(["../x:", f("1")], root_path: ".") fails :unsafe_name("../x")
+  expect known_tree(["/pub/../etc:", f("1")], root_path: "/pub") fails :unsafe_name("/pub/../etc")
+}
