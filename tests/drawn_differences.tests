@@ -128,12 +128,13 @@ fn list_paths(files: [File], tool: Tool) -> Listed {
   Listed { tree: known_tree(lines, names_are_paths: true), known }
 }
 
-// ls -lR * gives its top no heading, and the directories in its top no lines. Here an :unlisted
-// directory couldn't be opened.
+// ls -lR * gives its top no heading, and the directories in its top no lines. It follows no link.
+// Here an :unlisted directory couldn't be opened.
 fn star_lines(files: [File], has_messages: Bool) -> List<Text> {
   loose = files.filter(file => file.route.size == 1 and file.shape != :directory)
   var lines = loose.map(file => file.line())
   for folder in files[1..].filter(file => file.shape == :directory) {
+    if files.any(file => file.shape == :link and folder.route.starts_with(file.route)) { continue }
     path = folder.route.join("/")
     if folder.fate != :unlisted {
       lines.push("\n{path}{if folder.has_heading() { ":" } else { "" }}")
@@ -221,9 +222,12 @@ test "whatever ls -lR * can't read, what's there isn't called added or removed" 
   // With no message and no heading, nothing would show that the top has any directories.
   if not has_messages { lines.push("\nother:") }
 
-  // A lost heading can move the root. README.md says to compare only trees that have the same one.
-  star = known_tree([file_line("loose")] + lines) catch :outside_root(_) { return }
-  if star.root_path != "." { return }
+  // A lost heading that comes before any entry is a limit that NOTES.md accepts.
+  if files.any(file => file.fate == :lost_heading) or each(true, false) {
+    lines.insert(0, file_line("loose"))
+  }
+
+  star = known_tree(lines, root_path: ".")
   whole = list(draw(undamaged(steps))).tree
   expect differences(whole, star).all(found => found.verdict != :removed)
   expect differences(star, whole).all(found => found.verdict != :added)
@@ -232,6 +236,26 @@ test "whatever ls -lR * can't read, what's there isn't called added or removed" 
 test "one folder, listed whole by paths and by headings, has no differences" (steps: Steps) {
   files = draw(undamaged(steps))
   expect differences(list(files).tree, list_paths(files, each(Tool.all)).tree) == []
+}
+
+test "an archive of a folder has no differences, given the folder as its root" (steps: Steps) {
+  files = draw(undamaged(steps))
+  tool = each(Tool.all)
+
+  // The folder's own name turns up inside it too.
+  top: List<Text> = each(["a"], ["a", "B"])
+  lines = files.map(file => {
+    ending = if file.shape == :directory { tool.after_directory } else { "" }
+    file.line_named("{tool.before}{(top + file.route).join("/")}{ending}")
+  })
+
+  archive = known_tree(
+    if tool.is_backward { lines.reversed() } else { lines },
+    names_are_paths: true,
+    root_path: top.join("/"),
+  )
+
+  expect differences(list(files).tree, archive) == []
 }
 
 table opposite(reason: Reason) -> Reason {

@@ -143,6 +143,15 @@ test "names_are_paths changes nothing if there's a heading" (steps: Steps) {
   expect tree.root_path == program.root_path
 }
 
+test "a folder reads back with its own root given" (steps: Steps) {
+  program = each(Program.all)
+  folders = draw([Step { parent: 0, name: :plain, shape: :directory }] + steps, program)
+  listing = dirlisting.parse(program.lines(folders).join("\n"), today)
+  tree = Tree(listing, root_path: program.root_path)
+  expect_folders(tree, folders)
+  expect tree.root_path == program.root_path
+}
+
 test "the order of sections doesn't decide where a file goes" (
   steps: Steps,
   swaps: List<(u8, u8)>,
@@ -284,6 +293,38 @@ test "no name that's a path leads out of the root or through a link" (link: Tric
   text = each(second, "{first}\n{second}", "{second}\n{first}")
   tree = Tree(dirlisting.parse(text, today), names_are_paths: true) catch _ { return }
   expect_safe(tree, program)
+}
+
+test "whatever root is given, a file is in its own directory, and inside that root" (
+  root: Tricks,
+  more: Tricks,
+) {
+  program = each(Program.gnu, Program.dir)
+  names_are_paths = each(true, false)
+  directory: Text = each(spell(root), "{spell(root)}/{spell(more)}", spell(more))
+  text: Text = if names_are_paths {
+    program.entry_line("{directory}/file", :file, 0)
+  } else {
+    "{directory}:\n{program.entry_line("file", :file, 0)}"
+  }
+
+  listing = dirlisting.parse(text, today)
+  tree = Tree(listing, names_are_paths: names_are_paths, root_path: spell(root)) catch _ { return }
+  expect_safe(tree, program)
+
+  var found = List<Text>()
+  tree.walk((path, node) => {
+    if node.entry is not none { found.push("{tree.root_path}/{path}") }
+  })
+
+  expect found.map(path => names_in(path)) == [names_in("{directory}/file")]
+}
+
+// This goes by either kind of slash, since a heading can make a listing's paths Windows paths.
+fn names_in(path: Str) -> List<Text> {
+  path.replace("C:", "C:/").split_in(ascii_set(`/\`)).filter_map(name => {
+    if name is "" | "." { none } else { "{name}" }
+  })
 }
 
 fn expect_safe(tree: Tree, program: Program) {
