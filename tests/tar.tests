@@ -1,0 +1,39 @@
+// Where the path starts in a line of tar's.
+
+import dirlisting
+import ./helpers { entry, tar_file, today }
+
+const padded_line = "-rw-r--r-- ann/staff 5 2027-01-05 12:00:01.12        ./c"
+
+test "a line of tar's is reported if its path would begin with a space" {
+  lines: List<Text> = [
+    "-rw-r--r-- ann/staff 5 58982-10-22 00:00 a",
+    "-rw-r--r-- ann/staff 5 2027-01-05 12:00  b",
+    padded_line,
+    tar_file("./ d"),
+  ]
+
+  (listing, bad_lines) = dirlisting.parse_lossy(lines.join("\n"), today)
+  expect bad_lines.map(bad => bad.number) == [1, 2, 3]
+  expect listing.entries().map(found => found.name) == ["./ d"]
+}
+
+test "with unquoting, tar's padding is dropped and a quoted space is kept" {
+  expect dirlisting.parse_line(padded_line, today, unquote: true).name == "./c"
+  expect dirlisting.parse_line(tar_file(" ' a'"), today, unquote: true).name == " a"
+}
+
+// Each of these has a link count, or no slash before its size.
+const other_tools: List<Text> = [
+  "-rw-r--r-- 1 ann staff",
+  "-rw-r--r-- 1 corp/ann staff",
+  "-rw-r--r-- ? corp/ann staff",
+  "-rw-r--r--1024 corp/ann staff",
+  "-rw-r--r-- ann staff",
+  "-rw-r--r--",
+]
+
+test "another tool's name may begin with a space" {
+  name = each(" e", " e/f")
+  expect entry("{each(other_tools)} 5 {each("2027-01-05", "2027/01/05")} 12:00 {name}").name == name
+}
