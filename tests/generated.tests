@@ -90,6 +90,33 @@ test "a Unix entry reads back" (
   expect found.modified.date == date and found.modified.time == shown_time
 }
 
+// What tar prints before the date, and after the path.
+table TarColumns | before: Str                     | after: Str {
+  file           | "-rw-r--r-- ann/staff        5" | ""
+  numeric        | "drwxr-xr-x 1000/20          0" | "/"
+  spaced_owner   | "-rw-r--r-- Ann Lee/staff    5" | ""
+  spaced_group   | "-rw-r--r-- ann/domain users 5" | ""
+  link           | "lrwxrwxrwx ann/staff        0" | " -> x"
+  device         | "crw-rw-rw- root/root      1,3" | ""
+}
+
+type Padding = Int where 1 <= it <= 10
+
+// tar pads each date to the width of the widest so far.
+test "a path of tar's starts just where it should, or its line is reported" (
+  name: Name,
+  columns: TarColumns,
+  padding: Padding,
+) {
+  clock = each("12:00", "12:00:01", "12:00:01.5", "12:00:01.123456789")
+  path = spell(name).replace(" -> ", "->")
+  start = "{columns.before} 2027-01-05 {clock} {" ".repeat(padding)}"
+  expect entry("{start}{path}{columns.after}") fails _
+
+  quoted = dirlisting.parse_line("{start}'{path}'{columns.after}", today, unquote: true)
+  expect quoted.name.trim_suffix("/") == path
+}
+
 test "an entry with only a size before its date reads back" (name: Name, style: DateStyle) {
   (printed, _) = print_date(style, today, try TimeOfDay.of(12, 0, 0))
   text = each("", "Jan 5 2020 ", "2020-01-05 ") + spell(name)
