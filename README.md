@@ -87,7 +87,7 @@ These are its limits:
 - A directory that the tool didn't enter looks empty, so its files look removed. So do files that were excluded, or left out of an archive's top directory.
 - These tools' escapes stay in a name, such as rsync's `\#012` and tar's `\\`, so that file looks renamed. GNU tar prints none with `--quoting-style=literal`.
 - A bad line may have named a file anywhere, so it leaves no directory complete. Among them are tar's lines for hard links, unless the archive was made with `--hard-dereference`, and for links with ` -> ` in their path or target.
-- Don't list a pax archive with `tar --full-time`. It pads the shorter fractions of a second with spaces, which silently become the start of the path.
+- tar pads its dates with spaces after one far-off date, and in a pax archive under `--full-time`. One line can't tell those from a name's own, so a line of tar's whose path would begin with a space is refused with `:padded_path`. List a padded archive with `--quoting-style=shell-escape`, and pass `unquote: true`. Do the same if a top name begins with a space. A line is tar's if it has no link count, and has a `/` between its mode and its size.
 
 ## Comparing two listings
 ```stet

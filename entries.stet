@@ -96,6 +96,7 @@ pub type Problem =
   | no_name
   | ambiguous_link
   | bad_quoting
+  | padded_path
 
 Problem is Shown {
   fn text(self) -> LogLine {
@@ -107,6 +108,7 @@ Problem is Shown {
       :no_name => "it has no name"
       :ambiguous_link => "it isn't clear where the link's name ends and its target begins"
       :bad_quoting => "its quoting is broken, or doesn't stand for a name in UTF-8"
+      :padded_path => "its path begins with a space, which may be tar's padding"
     }
   }
 }

@@ -15,7 +15,7 @@ import ./unix_dates { read_date }
 import ./words { Cursor, words_of, starts_with_digit }
 
 // `details` has the words between the mode and the size.
-data Columns { details: List<Str>, size: Str, date: PrintedDate, name: Str }
+data Columns { details: List<Str>, size: Str, date: PrintedDate, name: Str, is_from_tar: Bool }
 
 data Details { link_count: Int?, owner: Text?, group: Text? }
 
@@ -60,6 +60,11 @@ pub fn parse_line(line: Str, listed: ListingDay, unquote: Bool) -> Entry {
   }
 
   if named.name.is_empty() { fail Problem.no_name }
+
+  // tar pads each date to the width of the widest so far, so these spaces may not be the path's.
+  if columns.is_from_tar and not unquote and named.name.starts_with(" ") {
+    fail Problem.padded_path
+  }
 
   Entry {
     name: named.name,
@@ -107,7 +112,9 @@ fn find_columns(after_mode: Cursor, mode: Mode) -> Columns? {
     }
   }
 
-  var cursor = after_mode, details = List<Str>()
+  // tar prints owner/group, and no link count.
+  may_be_from_tar = not has_link_count(after_mode, mode)
+  var cursor = after_mode, details = List<Str>(), is_from_tar = false
   if not mode.link_count.is_empty() { details.push(mode.link_count) }
   loop {
     invariant cursor.follows(after_mode)
@@ -121,9 +128,11 @@ fn find_columns(after_mode: Cursor, mode: Mode) -> Columns? {
       if not is_lookalike {
         spec start = cursor.passed().size
         prove name.passed()[start - 1] == word.bytes and name.passed().size > start
-        return Columns { details, size: word, date, name: name.rest() }
+        return Columns { details, size: word, date, name: name.rest(), is_from_tar }
       }
     }
+
+    if may_be_from_tar and word.has('/') { is_from_tar = true }
 
     // The first half of a device's "8, 1" isn't an owner or a group.
     if not (is_device(mode.kind) and word.ends_with(",")) { details.push(word) }
@@ -150,6 +159,13 @@ fn size_of(kind: Kind, word: Str) -> FileSize? {
 fn has_unknown_link_count(after_mode: Cursor, mode: Mode) -> Bool {
   var cursor = after_mode
   mode.link_count.is_empty() and cursor.word() == "?"
+}
+
+// One that's shown as ? counts too.
+fn has_link_count(after_mode: Cursor, mode: Mode) -> Bool {
+  var cursor = after_mode
+  word = cursor.word()
+  not mode.link_count.is_empty() or word == "?" or word.parse_digits(10) is not none
 }
 
 // Owners may have spaces and a number, as in "Ann Lee 197121". But two numbers that run on past the

@@ -1,18 +1,24 @@
 // Prints what differs between two listings that were made today. Pass the old one's file, the new
 // one's, and perhaps how many minutes the new listing's clock is ahead. Pass --paths if a listing
-// is from rsync or tar.
+// is from rsync or tar, and --unquote if both have their names quoted for the shell.
 
 import dirlisting { Tree }
 import io
 import time
 
+data Options { names_are_paths: Bool, unquote: Bool }
+
 fn main() {
-  names_are_paths = Env.args().any(arg => arg == "--paths")
-  arguments = Env.args().filter(arg => arg != "--paths")
+  options = Options {
+    names_are_paths: Env.args().any(arg => arg == "--paths"),
+    unquote: Env.args().any(arg => arg == "--unquote"),
+  }
+
+  arguments = Env.args().filter(arg => not "{arg}".starts_with("--"))
   [old_file, new_file, ..] = arguments else fail Usage {}
   shift = if arguments.get(2) is some(minutes) { minutes.to_int() else fail Usage {} } else { 0 }
-  old_tree = read_tree("{old_file}", names_are_paths)
-  old_tree.compare(read_tree("{new_file}", names_are_paths), difference => {
+  old_tree = read_tree("{old_file}", options)
+  old_tree.compare(read_tree("{new_file}", options), difference => {
     verdict: Text = match difference.verdict {
       :changed(reasons) => reasons.map(reason => reason.name).join(",")
       else => "{difference.verdict}"
@@ -22,15 +28,17 @@ fn main() {
   }, shift)
 }
 
-fn read_tree(file: Path, names_are_paths: Bool) -> Tree {
-  var (listing, bad_lines) = dirlisting.parse_lossy(io.read_text(file), time.date(Clock.now()))
+fn read_tree(file: Path, options: Options) -> Tree {
+  today = time.date(Clock.now())
+  var (listing, bad_lines) =
+    dirlisting.parse_lossy(io.read_text(file), today, unquote: options.unquote)
   for bad in bad_lines { Log.line("{file}: {bad}") }
   listing.sections.retain(section => not section.is_directory_unknown)
-  Tree(listing, names_are_paths: names_are_paths)
+  Tree(listing, names_are_paths: options.names_are_paths)
 }
 
 type Usage {}
 
 Usage is Shown {
-  fn text(self) -> LogLine { "usage: compare OLD NEW [SHIFT] [--paths]" }
+  fn text(self) -> LogLine { "usage: compare OLD NEW [SHIFT] [--paths] [--unquote]" }
 }

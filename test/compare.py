@@ -74,6 +74,11 @@ def real_archives(work):
     def check(what, archive, expected):
         expect(work, what, archive, run("ls", "-laR").decode(), expected, flags=["--paths"])
 
+    def check_quoted(what, *members, form=()):
+        quoted = "--quoting-style=shell-escape"
+        expect(work, what, tar(*members, form=[quoted, *form]), run("ls", "-laR", quoted).decode(),
+               [], flags=["--paths", "--unquote"])
+
     top, moment = f"{work}/archived", time.time_ns() - 86_400 * 10**9
     names = ["a", ".hidden", " two  spaces ", "a -> b", "7 Feb  3  2020 x", "colon:", "é日本"]
     for name in names:
@@ -83,8 +88,21 @@ def real_archives(work):
             os.symlink("../a/", f"{top}/{name}/link")
         for size, inner in enumerate(names):
             make_file(f"{top}/{name}/{inner}", size * 1001, moment)
-    for members, form in itertools.product([["."], names], [[], ["--full-time", "--numeric-owner"]]):
-        check(f"untouched, {members} {form}", tar("--format=gnu", *members, form=form), [])
+    spaced = [f"unconfirmed\t two  spaces {path}"
+              for path in ["", *sorted(f"/{name}" for name in [*names, "empty", "fifo", "link"])]]
+    for form in [[], ["--full-time", "--numeric-owner"]]:
+        check(f"untouched, {form}", tar("--format=gnu", ".", form=form), [])
+        check(f"a top name with a space, {form}", tar("--format=gnu", *names, form=form), spaced)
+        check_quoted(f"a quoted top name, {form}", "--format=gnu", *names, form=form)
+
+    # The paths after a longer fraction of a second are padded.
+    second = moment - moment % 10**9
+    make_file(f"{top}/long", 0, second + 123_456_789)
+    make_file(f"{top}/short", 0, second + 500_000_000)
+    padded = tar("--format=pax", "long", "short", form=["--full-time"])
+    expect(work, "padded", padded, run("ls", "-l", "long", "short").decode(), ["unconfirmed\tshort"],
+           flags=["--paths"])
+    check_quoted("padded and quoted", "--format=pax", "--sort=name", ".", form=["--full-time"])
 
     before = tar(".")
     os.rename(f"{top}/a/a", f"{top}/a/empty/a")

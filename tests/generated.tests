@@ -109,9 +109,11 @@ test "a path of tar's starts just where it should, or its line is reported" (
   padding: Padding,
 ) {
   clock = each("12:00", "12:00:01", "12:00:01.5", "12:00:01.123456789")
-  path = spell(name).replace(" -> ", "->")
+
+  // A link with a second arrow is reported for that.
+  path = if columns == :link { spell(name).replace("->", "to") } else { spell(name) }
   start = "{columns.before} 2027-01-05 {clock} {" ".repeat(padding)}"
-  expect entry("{start}{path}{columns.after}") fails _
+  expect entry("{start}{path}{columns.after}") fails :padded_path
 
   quoted = dirlisting.parse_line("{start}'{path}'{columns.after}", today, unquote: true)
   expect quoted.name.trim_suffix("/") == path
@@ -157,6 +159,7 @@ table Detail | text: Str {
   month      | "jan"
   unknown    | "?"
   major      | "8,"
+  like_tar   | "ann/staff"
 }
 
 type Details = List<Detail> where it.size <= 4

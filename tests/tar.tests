@@ -15,6 +15,8 @@ test "a line of tar's is reported if its path would begin with a space" {
 
   (listing, bad_lines) = dirlisting.parse_lossy(lines.join("\n"), today)
   expect bad_lines.map(bad => bad.number) == [1, 2, 3]
+  expect bad_lines.map(bad => bad.problem) == [:no_date, :padded_path, :padded_path]
+  expect "{bad_lines[1]}".contains("begins with a space")
   expect listing.entries().map(found => found.name) == ["./ d"]
 }
 
