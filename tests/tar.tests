@@ -39,3 +39,14 @@ test "another tool's name may begin with a space" {
   name = each(" e", " e/f")
   expect entry("{each(other_tools)} 5 {each("2027-01-05", "2027/01/05")} 12:00 {name}").name == name
 }
+
+test "a line of tar's has no offset" {
+  (clock, name) = each(("12:00:01", "+1000 recipes.txt"), ("12:00:01.5", "-0500 x"))
+  found = entry("-rw-r--r-- ann/staff 5 2027-01-05 {clock} {name}")
+  expect found.name == name and found.modified.utc_offset is none
+}
+
+test "another tool's line keeps its offset" {
+  found = entry("{each(other_tools)} 5 2027-01-05 12:00:01 +1000 recipes.txt")
+  expect found.name == "recipes.txt" and found.modified.utc_offset == 600
+}
