@@ -100,23 +100,29 @@ table TarColumns | before: Str                     | after: Str {
   device         | "crw-rw-rw- root/root      1,3" | ""
 }
 
-type Padding = Int where 1 <= it <= 10
+type Padding = Int where 0 <= it <= 10
 
 // tar pads each date to the width of the widest so far.
 test "a path of tar's starts just where it should, or its line is reported" (
   name: Name,
   columns: TarColumns,
-  padding: Padding,
+  widest: Padding,
 ) {
   clock = each("12:00", "12:00:01", "12:00:01.5", "12:00:01.123456789")
 
   // A link with a second arrow is reported for that.
   path = if columns == :link { spell(name).replace("->", "to") } else { spell(name) }
+  padding = each(0, widest)
   start = "{columns.before} 2027-01-05 {clock} {" ".repeat(padding)}"
-  expect entry("{start}{path}{columns.after}") fails :padded_path
-
   quoted = dirlisting.parse_line("{start}'{path}'{columns.after}", today, unquote: true)
-  expect quoted.name.trim_suffix("/") == path
+  expect quoted.name.trim_suffix("/") == path and quoted.modified.utc_offset is none
+
+  line = "{start}{path}{columns.after}"
+  if padding > 0 or path.starts_with(" ") {
+    expect entry(line) fails :padded_path
+  } else {
+    expect entry(line) == quoted
+  }
 }
 
 test "an entry with only a size before its date reads back" (name: Name, style: DateStyle) {
