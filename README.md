@@ -171,6 +171,7 @@ Each line's style is found from the line itself. Month names and banners have to
 | its other dates | `5 Jan 12:00`, `01-05 12:00`, `2019-01-05`, `2019-01-05 12:00`, `2019-01-05 12:00:01 +0100` (with or without a fraction), `Jan  5 12:00:01 2019` |
 | OpenSSH's `sftp`, whose `?` gives no `link_count` | `-rw-r--r--    ? 0        0            2048 Jan  5 12:00 a` |
 | rsync | `-rw-r--r--  2,048 2019/01/05 12:00:01 a` |
+| tar, which has no link count and never an offset | `-rw-r--r-- ann/staff 2048 2019-01-05 12:00:01 a` |
 | IIS | `01-05-27  03:26PM       <DIR>          a` |
 | `dir` and `dir /s` | `01/05/2027  03:26 PM    <JUNCTION>     a [C:\b]` |
 

@@ -121,10 +121,10 @@ fn find_columns(after_mode: Cursor, mode: Mode) -> Columns? {
 
     word = cursor.word()
     if word.is_empty() { return none }
-    if read_date(cursor) is some((date, name)) {
+    if read_date(cursor, is_from_tar) is some((date, name)) {
       is_lookalike = details.is_empty()
         and could_be_other_columns(word, cursor, date)
-        and read_date(name) is not none
+        and read_date(name, is_from_tar) is not none
       if not is_lookalike {
         spec start = cursor.passed().size
         prove name.passed()[start - 1] == word.bytes and name.passed().size > start

@@ -6,7 +6,7 @@ import ./printing
 import ./words { Cursor, digits }
 
 // Reads a date if one comes next, and returns it with a cursor at the start of the name.
-pub fn read_date(start: Cursor) -> (PrintedDate, Cursor)? {
+pub fn read_date(start: Cursor, is_from_tar: Bool) -> (PrintedDate, Cursor)? {
   claim if result is some((_, name)) { name.line == start.line }
   claim if result is some((date, name)) {
     name.follows(start)
@@ -23,7 +23,7 @@ pub fn read_date(start: Cursor) -> (PrintedDate, Cursor)? {
     month = try month_number(cursor.word())
     try read_year_or_time(edit cursor, month, day)
   } else {
-    try read_numeric_date(edit cursor, first)
+    try read_numeric_date(edit cursor, first, is_from_tar)
   }
 
   cursor.skip_padding(1)
@@ -69,7 +69,7 @@ fn read_year_or_time(edit cursor: Cursor, month: Int, day: Int) -> PrintedDate? 
 }
 
 // Reads YYYY-MM-DD or rsync's YYYY/MM/DD, with or without a time, or MM-DD with one.
-fn read_numeric_date(edit cursor: Cursor, word: Str) -> PrintedDate? {
+fn read_numeric_date(edit cursor: Cursor, word: Str, is_from_tar: Bool) -> PrintedDate? {
   claim if result is some(date) {
     cursor.follows(old cursor)
       and printing.shows_numeric_date([word.bytes] + cursor.since(old cursor), date)
@@ -101,8 +101,9 @@ fn read_numeric_date(edit cursor: Cursor, word: Str) -> PrintedDate? {
   var printed = read_optional(edit cursor, read_time) else return date
 
   // GNU prints an offset after a fraction, and BusyBox after whole seconds. rsync's seconds have
-  // none, and its dates have slashes.
-  if printed.nanosecond is not none or (printed.second is not none and word.has('-')) {
+  // none, and its dates have slashes. tar never prints one.
+  may_have_offset = printed.nanosecond is not none or (printed.second is not none and word.has('-'))
+  if may_have_offset and not is_from_tar {
     printed.utc_offset = read_optional(edit cursor, read_offset)
   }
 

@@ -80,7 +80,8 @@ def real_archives(work):
                [], flags=["--paths", "--unquote"])
 
     top, moment = f"{work}/archived", time.time_ns() - 86_400 * 10**9
-    names = ["a", ".hidden", " two  spaces ", "a -> b", "7 Feb  3  2020 x", "colon:", "é日本"]
+    names = ["a", ".hidden", " two  spaces ", "a -> b", "7 Feb  3  2020 x", "colon:", "é日本",
+             "+1000 recipes"]
     for name in names:
         os.makedirs(f"{top}/{name}/empty")
         os.mkfifo(f"{top}/{name}/fifo")
