@@ -50,3 +50,9 @@ test "another tool's line keeps its offset" {
   found = entry("{each(other_tools)} 5 2027-01-05 12:00:01 +1000 recipes.txt")
   expect found.name == "recipes.txt" and found.modified.utc_offset == 600
 }
+
+// GNU tar prints such a line for a member whose name is empty.
+test "a line of tar's with no path is reported, and its time isn't taken for one" {
+  expect entry(tar_file("")) fails :no_name
+  expect entry("-rw-r--r-- 1 ann staff 5 2027-01-05 12:00").name == "12:00"
+}
