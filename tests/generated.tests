@@ -104,7 +104,7 @@ type Padding = Int where 0 <= it <= 10
 
 // tar pads each date to the width of the widest so far.
 test "a path of tar's starts just where it should, or its line is reported" (
-  name: Name,
+  name: List<Piece>,
   columns: TarColumns,
   widest: Padding,
 ) {
@@ -114,6 +114,11 @@ test "a path of tar's starts just where it should, or its line is reported" (
   path = if columns == :link { spell(name).replace("->", "to") } else { spell(name) }
   padding = each(0, widest)
   start = "{columns.before} 2027-01-05 {clock} {" ".repeat(padding)}"
+  if path.is_empty() {
+    expect entry(start) fails _
+    return
+  }
+
   quoted = dirlisting.parse_line("{start}'{path}'{columns.after}", today, unquote: true)
   expect quoted.name.trim_suffix("/") == path and quoted.modified.utc_offset is none
 
