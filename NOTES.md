@@ -34,7 +34,7 @@
 - A line has bad quoting if a word has an open quote, any other escape or a space outside quotes, or if it comes out empty, with a zero byte or not as UTF-8. Spaces before a name are padding, and are dropped. Those after it, or before a target or a heading's path, are bad quoting. A heading with bad quoting counts as a line that may have been a heading, even if it comes first. So `ls -lR bad` gives no tree.
 - Lines end in CR LF if most of those that have an ending do. Otherwise a final CR belongs to the name. An empty line that ends in a bare LF doesn't count either way, and nor does a last line with no ending. That last line loses a final CR if the others end in CR LF, or if it's the only line.
 - One space ends a Unix date, and any more begin the name. A year or an ISO date with no time may be followed by one space of padding too.
-- A line is tar's if it's in the Unix style, has no link count, and has a `/` between its mode and its size. A link count shown as `?` is still one, by rule 8. A line of tar's never has an offset. Without `unquote`, it's refused if its path would begin with a space, since that may be padding.
+- A line is tar's if it's in the Unix style, has no link count, and has a `/` between its mode and its size. A link count shown as `?` is still one, by rule 8. A line of tar's never has an offset, and is refused if no path follows its time. Without `unquote`, it's also refused if its path would begin with a space, since that may be padding.
 - Only a lone `?` right after the mode is an unknown link count. Anywhere else it's an ordinary character. If the date comes straight after it, the line is refused for its size.
 - A lone owner column is reported as the owner, though `ls -g` puts the group there. All the words after the owner are the group, even if the owner's name has a space. If the third or a later word of the two columns begins with a digit, and another does too, the line is refused, since they may be a size and a date in an unknown form.
 - A device has no size, and its numbers aren't kept. Nor does a Windows directory or link have one.

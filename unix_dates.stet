@@ -98,12 +98,19 @@ fn read_numeric_date(edit cursor: Cursor, word: Str, is_from_tar: Bool) -> Print
     return date
   }
 
+  // tar's date ends with its time, even if there's no path after it.
+  if is_from_tar {
+    var ahead = cursor
+    date.time = read_time(ahead.word()) else return date
+    cursor = ahead
+    return date
+  }
+
   var printed = read_optional(edit cursor, read_time) else return date
 
   // GNU prints an offset after a fraction, and BusyBox after whole seconds. rsync's seconds have
-  // none, and its dates have slashes. tar never prints one.
-  may_have_offset = printed.nanosecond is not none or (printed.second is not none and word.has('-'))
-  if may_have_offset and not is_from_tar {
+  // none, and its dates have slashes.
+  if printed.nanosecond is not none or (printed.second is not none and word.has('-')) {
     printed.utc_offset = read_optional(edit cursor, read_offset)
   }
 
