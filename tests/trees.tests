@@ -1,5 +1,5 @@
 import dirlisting { Tree }
-import ./helpers { paths, today }
+import ./helpers { paths, tar_file, today }
 
 fn line(kind: Str, name: Str) -> Text { "{kind}rwxr-xr-x 1 ann staff 1 Jan  5 12:00 {name}\n" }
 fn file(name: Str) -> Text { line("-", name) }
@@ -139,6 +139,17 @@ test "nothing can lead out of the root" {
   expect tree([".:\n\n{each("..", "./a/../..")}:\n", file("x")]) fails :unsafe_name(_)
   expect tree([".:\n\n/etc:\n", file("x")]) fails :outside_root("/etc")
   expect tree([folder("a"), "\n/pub/a:\n\n/etc:\n"]) fails :outside_root("/etc")
+}
+
+test "a name with a zero byte is parsed, and gives no tree" {
+  (text, at_fault) = each(
+    (file("..\0"), "./..\0"),
+    (".:\n{file("a")}\n./x\0/etc:\n{file("passwd")}", "./x\0/etc"),
+    (tar_file("x\0/etc/passwd"), "x\0/etc/passwd"),
+  )
+
+  listing = dirlisting.parse(text, today)
+  expect Tree(listing, names_are_paths: text.contains("ann/")) fails :unsafe_name(at_fault)
 }
 
 test "nothing is listed twice" {
