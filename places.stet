@@ -126,6 +126,7 @@ spec fn is_plain(name: [u8], style: Style) -> Bool {
     and name != ".".bytes
     and name != "..".bytes
     and not name.has('/')
+    and not name.has(0)
     and (style != :windows or not (name.has('\\') or name.has(':')))
 }
 

@@ -263,6 +263,7 @@ table Trick | text: Str {
   slash     | "/"
   backslash | `\`
   drive     | "C:"
+  zero      | "\0"
 }
 
 type Tricks = List<Trick> where 1 <= it.size <= 4
@@ -330,6 +331,7 @@ fn names_in(path: Str) -> List<Text> {
 fn expect_safe(tree: Tree, program: Program) {
   tree.walk((path, node) => {
     expect path.split('/').all(name => name is not "" | "." | "..")
+    expect not path.has('\0')
     expect not program.is_windows or not (path.has('\\') or path.has(':'))
     expect node.entry?.kind != :link or node.names().is_empty()
   })
