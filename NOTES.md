@@ -49,12 +49,13 @@
 - A tree reads its headings as Windows paths if some heading begins as `.\`, `C:\` (with any letter) or `\\` does, and every other one does too or is `.`. It also does so if any entry is in a Windows style, or if there are no entries and some heading begins in one of those ways.
 - Unless the caller gives one, a tree's root is the deepest directory that holds every section. If the top section has no heading, the root is the parent of the shallowest heading that the top section lists as a directory or a link, provided that the first heading is under it. Otherwise it's `.`.
 - A root that the caller gives is read as a heading's path is, in the style of the listing's own paths, and isn't unquoted. It becomes the tree's root path. A top section with no heading is the root's, and under headings a root with no section isn't listed.
+- A tree refuses any step below its root that has a zero byte as an unsafe name, whether it's from an entry, a heading or a path. Parsing keeps such a name, unless `unquote` is on.
 - A tree refuses a name or a directory that's listed twice, a section outside the root or under a file, and a name with `\` or `:` if the headings are Windows paths. It refuses a section under a link unless the caller passes `through_links: true`.
 
 ### Rules for names that are paths
 - A tree's `names_are_paths` is off by default, and only applies to a listing with no headings. A section of unknown directory is refused even then, by rule 10.
 - A name is a path with `/` between its steps. One `./` in front and one `/` at the end are ignored. The root is `.` unless the caller gives one, whose steps are then taken off the front of each path. A line for the root is left out, and so is one named just `..`, as `ls -a` prints.
-- Any other path with a step that's empty, `.` or `..` is an unsafe name, as `/a`, `a//b` and `a/./b` are. So is one with `\` or `:` if any entry is in a Windows style.
+- Any other path with a step that's empty, `.` or `..` is an unsafe name, as `/a`, `a//b` and `a/./b` are. So is one with a zero byte, or with `\` or `:` if any entry is in a Windows style.
 - A safe path that isn't under the root is refused as outside it, even if it's one of the root's parents, such as `./`. Every safe path is outside an absolute root.
 - The root is listed, even if it has no line. So against `tar -c a/1`, the folder's other top files look removed.
 - An entry keeps its name as it was listed. The tree's paths, and the names inside a directory, are made of the steps.

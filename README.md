@@ -45,7 +45,7 @@ The three parsers also take `slack_days`, which says how far past the listing da
 
 An `Entry` has a `name`, a `kind`, a `size` (`:exact` or `:rounded`), a `link_target` and `modified`, with `permissions`, `link_count`, `owner` and `group` where they were shown. A rounded size comes with a `size_range` of the bytes that it fits. `modified` has a `date`, perhaps a `time`, a `precision` (day, minute, second or subsecond) and a `year_source`. Times are on the clock of the machine that made the listing. entries.stet describes each field.
 
-An entry's name is whatever the server sent, and may be `../x`. If you'll save files under these names, take the paths from a `Tree`, which refuses such names. It doesn't know your own file system's rules, so on Windows also check for `\`, `:` and reserved names.
+An entry's name is whatever the server sent, and may be `../x` or have a zero byte. If you'll save files under these names, take the paths from a `Tree`, which refuses such names. It doesn't know your own file system's rules, so on Windows also check for `\`, `:` and reserved names.
 
 ### Listings from a terminal
 On a terminal, as under `ssh -t`, GNU `ls` prints names as the shell would need them, such as `'old photos'`, `"it's"` and `'x'$'\n''y'`, and pads the others with a space. Pass `unquote: true` to read those in Unix entries, link targets and headings. A line whose quoting is broken, or stands for a name that isn't UTF-8, is then refused with `:bad_quoting`, and the files under such a heading have an unknown directory. Leave the option off for any other listing, where a quote or a space is part of the name. Colors aren't taken off, so use `--color=never` if `ls` has them on.
@@ -81,7 +81,7 @@ fn main() {
 docs
 docs/plan b.txt
 ```
-A `./` in front and a `/` at the end are ignored, though an entry keeps its name as it was listed. The `root_path` is `.`, and the root's own line is left out. The root is listed, and so is each directory that has a line, before or after its contents. One that only other paths mention has no entry and isn't listed. A path is refused if it's absolute, has a step that's empty, `.` or `..`, or lies under a file, or under a link without `through_links: true`. So is one that's given twice, as it can be after `tar -r` or `-u`.
+A `./` in front and a `/` at the end are ignored, though an entry keeps its name as it was listed. The `root_path` is `.`, and the root's own line is left out. The root is listed, and so is each directory that has a line, before or after its contents. One that only other paths mention has no entry and isn't listed. A path is refused if it's absolute, has a zero byte or a step that's empty, `.` or `..`, or lies under a file, or under a link without `through_links: true`. So is one that's given twice, as it can be after `tar -r` or `-u`.
 
 These are its limits:
 - A directory that the tool didn't enter looks empty, so its files look removed. So do files that were excluded, or left out of an archive's top directory.
@@ -205,7 +205,7 @@ A name is meant to be kept whole, but **where it starts is only tested**. So the
 - Each entry is under its own name, in its section's directory. Just the directories with a section are `is_listed`.
 - Where names are read as paths, each entry is at its path instead, and the `root_path` is `.`. Just the root and the directories with an entry are `is_listed`.
 - A node is `is_complete` just if it's listed, no bad line counts against it and, under headings, all that's directly inside it has an entry.
-- No step of a path is empty, is `.` or `..`, or has a slash, or a `\` or a `:` if the listing's paths are read as Windows paths. Nothing is under a file, or under a link without `through_links`. Links' targets and the `root_path` aren't checked, and may point anywhere.
+- No step of a path is empty, is `.` or `..`, or has a slash or a zero byte, or a `\` or a `:` if the listing's paths are read as Windows paths. Nothing is under a file, or under a link without `through_links`. Links' targets and the `root_path` aren't checked, and may point anywhere.
 - `walk` gives each node's path, which is its names from the root joined by slashes. Unless the visitor fails, it visits every node but the root exactly once.
 - `get` finds the node at such a path if there is one, and never another. The root is at `""`, and `.` or `./a` finds nothing.
 

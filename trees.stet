@@ -1,8 +1,9 @@
 // Builds a tree from a recursive listing.
 //
 // Callers will join its paths to a local folder, and the listing may come from a hostile server. So
-// whatever could lead them out of that folder is refused: a name with a slash, a heading or a path
-// that goes through .., and a name that's both a link and a directory.
+// whatever could lead them out of that folder is refused: a name with a slash, or with a zero byte,
+// where C would end it, a heading or a path that goes through .., and a name that's both a link and
+// a directory.
 
 part differences, paths, places, verdicts
 
@@ -126,7 +127,7 @@ pub fn Tree.new(
 data Rules { style: Style, through_links: Bool }
 
 fn Rules.is_safe(self, name: Str) -> Bool {
-  if name is "" | "." | ".." or name.has('/') { return false }
+  if name is "" | "." | ".." or name.has('/') or name.has('\0') { return false }
   @style == :unix or not (name.has('\\') or name.has(':'))
 }
 
