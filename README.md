@@ -38,7 +38,7 @@ demo/main.stet is a larger example. Build it with `stet build demo/main.stet -o 
 | `parse(text, listed_on)` | Returns a `Listing`, with a section for each directory. `entries()` gives all of their entries. It fails with a `BadLine`, which has the line's number, its text and the problem. |
 | `parse_lossy(text, listed_on)` | Carries on past bad lines, and returns `(listing, bad_lines)`. |
 | `parse_line(line, listed_on)` | Returns one `Entry`, or fails with a `Problem`. |
-| `Tree(listing)` | Builds a tree, or fails with a `TreeError`. It needs a heading for each subdirectory, or else `names_are_paths: true`. It has `root_path`, `get("a/b")` and `walk(visit)`. A node has `entry`, `names()`, `is_listed`, which tells an empty directory from an unread one, and `is_complete`, which also says that the listing shows all that's inside. |
+| `Tree(listing)` | Builds a tree, or fails with a `TreeError`. It needs a heading for each subdirectory, or else `names_are_paths: true`, and may be given a `root_path`. It has `root_path`, `get("a/b")` and `walk(visit)`. A node has `entry`, `names()`, `is_listed`, which tells an empty directory from an unread one, and `is_complete`, which also says that the listing shows all that's inside. |
 | `old_tree.compare(new_tree, visit)` | Calls `visit` with each `Difference`. It also takes `shift_minutes`. |
 
 The three parsers also take `slack_days`, which says how far past the listing day a date with no year may fall (1 by default), `date_order: :day_first`, for Windows dates such as 31/01/2027, and `unquote: true`, for what GNU `ls` printed on a terminal.
@@ -81,7 +81,7 @@ fn main() {
 docs
 docs/plan b.txt
 ```
-A `./` in front and a `/` at the end are ignored, though an entry keeps its name as it was listed. The `root_path` is `.`, and the root's own line is left out. The root is listed, and so is each directory that has a line, before or after its contents. One that only other paths mention has no entry and isn't listed. A path is refused if it's absolute, has a zero byte or a step that's empty, `.` or `..`, or lies under a file, or under a link without `through_links: true`. So is one that's given twice, as it can be after `tar -r` or `-u`.
+A `./` in front and a `/` at the end are ignored, though an entry keeps its name as it was listed. The `root_path` is `.` unless you give one, and the root's own line is left out. The root is listed, and so is each directory that has a line, before or after its contents. One that only other paths mention has no entry and isn't listed. A path is refused if it's absolute, has a zero byte or a step that's empty, `.` or `..`, or lies under a file, or under a link without `through_links: true`. So is one that's given twice, as it can be after `tar -r` or `-u`.
 
 These are its limits:
 - A directory that the tool didn't enter looks empty, so its files look removed. So do files that were excluded, or left out of an archive's top directory.
@@ -159,7 +159,50 @@ A comparison only knows what the listings show:
 - A listing that's cut short or hides dot files makes files look removed. So does an empty text, which reads as an empty directory. Check that the listing succeeded before you delete anything. A line that's misread without a report can also make a file look removed.
 - `ls -lR *` gives the directories in its top no lines, so it can't confirm what's missing from its top. If its only directory is unreadable and the message is lost, that directory still looks removed.
 - A change too fine for a listing to show is missed, such as an edit in the same minute that keeps the size.
-- A damaged listing can have a deeper root, as when no line of a top directory with no heading can be read. If both listings were made in the same way, check that their trees have the same `root_path`.
+- Unless you give the root, a listing can get a deeper one. That happens to a damaged listing if no line of a top with no heading can be read, and to an undamaged `ls -lR *` of one directory and no files. If you can't give it, and both listings were made in the same way, check that their trees have the same `root_path`.
+
+### Giving the root
+A listing can't always say which directory it's of, and two trees with different roots make untouched files look removed. So pass `root_path` whenever you know it: `"."` for `ls -lR *`, and `"proj"` to compare the archive from `tar -cf a.tar proj` with its folder.
+
+```stet
+import local/dirlisting { Tree }
+import time { Date }
+
+fn main() {
+  // tar -tvf a.tar
+  archive_text = """
+    drwxr-xr-x ann/staff 0 2027-01-05 12:00 proj/
+    -rw-r--r-- ann/staff 5 2027-01-05 12:00 proj/a
+    drwxr-xr-x ann/staff 0 2027-01-05 12:00 proj/d/
+    -rw-r--r-- ann/staff 5 2027-01-05 12:00 proj/d/1
+    """
+
+  // ls -laR proj
+  folder_text = """
+    proj:
+    -rw-r--r-- 1 ann staff    5 Jan  5 12:00 a
+    drwxr-xr-x 2 ann staff 4096 Jan  7 09:30 d
+
+    proj/d:
+    -rw-r--r-- 1 ann staff    5 Jan  5 12:00 1
+    -rw-r--r-- 1 ann staff    5 Jan  7 09:30 2
+    """
+
+  day = Date { year: 2027, month: 1, day: 8 }
+  archive = Tree(dirlisting.parse(archive_text, day), names_are_paths: true, root_path: "proj")
+  folder = Tree(dirlisting.parse(folder_text, day), root_path: "proj")
+  archive.compare(folder, difference => {
+    if difference.verdict == :added { Console.print("not archived: {difference.path}") }
+  })
+}
+```
+```
+not archived: d/2
+```
+The root is read as a heading's path is, so `./proj/` is the same as `proj`, and it becomes the tree's `root_path`. A section or a path that isn't under it is refused with `:outside_root`.
+- Under headings, a top section with no heading is the root's. A root with no section isn't listed.
+- Where names are paths, the root's steps are taken off the front of each, and entries keep their names. The root is listed. Its own line is left out, unless that shows a file or a link, which is refused.
+- An unsafe path is refused whatever the root is. So for `tar -cf a.tar /srv/proj`, which drops the first slash, give `srv/proj`.
 
 ## Styles
 Each line's style is found from the line itself. Month names and banners have to be in English.
@@ -175,7 +218,7 @@ Each line's style is found from the line itself. Month names and banners have to
 | IIS | `01-05-27  03:26PM       <DIR>          a` |
 | `dir` and `dir /s` | `01/05/2027  03:26 PM    <JUNCTION>     a [C:\b]` |
 
-These can be misread without a report: `ls --si`, `-b` and `-Q`, sizes grouped by plain spaces, dates in seconds since 1970, and a listing where most names end in a CR. NOTES.md has the details.
+These can be misread without a report: `ls --si`, `-b` and `-Q`, sizes grouped by plain spaces, dates in seconds since 1970, dates in other formats that stop early or run on, a link from `sftp` with an arrow in its name, one from tar whose target ends in an arrow, and a listing where most names end in a CR. NOTES.md has the details.
 
 ## What's proved
 These hold for every input, on the calls that return.
@@ -203,7 +246,7 @@ A name is meant to be kept whole, but **where it starts is only tested**. So the
 - Its listing has no section of unknown directory.
 - It has the listing's entries, unchanged, and no others. Only `.`, `..` and the root's own line are left out.
 - Each entry is under its own name, in its section's directory. Just the directories with a section are `is_listed`.
-- Where names are read as paths, each entry is at its path instead, and the `root_path` is `.`. Just the root and the directories with an entry are `is_listed`.
+- Where names are read as paths, each entry is at its path instead, less the root's steps, and the `root_path` is `.` unless one was given. Just the root and the directories with an entry are `is_listed`.
 - A node is `is_complete` just if it's listed, no bad line counts against it and, under headings, all that's directly inside it has an entry.
 - No step of a path is empty, is `.` or `..`, or has a slash or a zero byte, or a `\` or a `:` if the listing's paths are read as Windows paths. Nothing is under a file, or under a link without `through_links`. Links' targets and the `root_path` aren't checked, and may point anywhere.
 - `walk` gives each node's path, which is its names from the root joined by slashes. Unless the visitor fails, it visits every node but the root exactly once.
@@ -227,9 +270,11 @@ The claims begin in dirlisting.stet, trees.stet and differences.stet. printing.s
 - Whether a final CR is taken off when not every ending is CR LF.
 - That a heading isn't taken for an entry or a banner. NOTES.md lists the odd names for which it is. Also that a quoted heading is found with no blank line before it.
 - That totals and banners are recognized, and which lines count as a message or as a damaged Unix entry when headings are found.
-- Choosing a tree's root and its `root_path` from headings, and whether a listing's paths are Windows paths. The proofs place each entry relative to that root.
+- Which lines are tar's, and that a path of tar's starts just where it should or its line is reported.
+- Choosing a tree's root from headings when none is given, how its `root_path` is spelled, and whether a listing's paths are Windows paths. The proofs place each entry relative to the root, whether that was chosen or given.
+- Where names are paths, that none is accepted under an absolute root, and that a given root's own line has to be a directory's.
 - That a good listing gives a tree, which error a bad one gets, and the order of `names`, `walk` and `compare`.
-- That a file which is really there is never called added or removed, when its listing has unreadable lines or lost headings. The proofs only go by which nodes are complete.
+- That a file which is really there is never called added or removed, when its listing has unreadable lines or lost headings, or is from `ls -lR *`. The proofs only go by which nodes are complete.
 - That one folder, listed whole by paths and by headings, gives two trees with no differences.
 
 The tests use examples, generated listings and drawn folders, which they print in the styles of `ls`, FTP servers, `dir` and IIS, and with paths for names. test/real_ls.py compares what's read from GNU `ls` with the files themselves, both through a pipe and on a terminal. Comparisons are tested against a plain model, and test/compare.py runs them on GNU `ls` and `tar` in several forms and on a million entries. The samples of the other programs' styles were written by hand.

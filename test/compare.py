@@ -124,6 +124,24 @@ def real_archives(work):
     check("no escapes", tar(".", form=["--quoting-style=literal"]), [])
 
 
+def real_roots(work):
+    def run(command):
+        env = {"PATH": os.environ["PATH"], "LC_ALL": "C", "TZ": "UTC0"}
+        return subprocess.check_output(command, shell=True, cwd=work, env=env, text=True)
+
+    os.makedirs(f"{work}/proj/docs")
+    for name in ["notes.txt", "docs/1"]:
+        make_file(f"{work}/proj/{name}", 5, time.time_ns() - 86_400 * 10**9)
+    archive, star = run("tar -cf - proj | tar -tvf -"), run("cd proj && ls -lR *")
+    flags = ["--paths", "--root=proj"]
+    expect(work, "an archive of a folder", archive, run("ls -lR proj"), [], flags=flags)
+
+    os.remove(f"{work}/proj/notes.txt")
+    expect(work, "an older archive", archive, run("ls -lR proj"), ["removed\tnotes.txt"], flags=flags)
+    expect(work, "no loose files", star, run("cd proj && ls -lR *"), ["unconfirmed\tnotes.txt"],
+           flags=["--root=."])
+
+
 def large_listings(work):
     names = [f"file {number}" for number in range(MILLION)]
     random.Random(1).shuffle(names)
@@ -140,6 +158,10 @@ def large_listings(work):
                     for name in names[:MILLION // 2])
     expect(work, "many paths", paths + FILE.format(1, "y"), full, ["removed\ty"], flags=["--paths"])
 
+    under = [text.replace(" ./", " ./top/").replace("\n./", "\ntop/") for text in [paths, full[1:]]]
+    expect(work, "many paths under a root", under[0] + FILE.format(1, "top/y"), f"top{under[1]}",
+           ["removed\ty"], flags=["--paths", "--root=top"])
+
     deep = f".:\n\n./{'a/' * MILLION}:\n"
     expect(work, "deep", deep + FILE.format(1, "x"), deep, [f"removed\t{'a/' * MILLION}x"])
     expect(work, "a deep path", FILE.format(1, f"{'a/' * MILLION}x"), deep,
@@ -150,7 +172,7 @@ def main():
     with tempfile.TemporaryDirectory() as work:
         subprocess.run(["stet", "build", "demo/compare.stet", "-o", f"{work}/compare"], check=True)
         large_listings(work)
-        for tool, compare in [("ls", real_listings), ("tar", real_archives)]:
+        for tool, compare in [("ls", real_listings), ("tar", real_archives), ("tar", real_roots)]:
             if b"GNU" in subprocess.run([tool, "--version"], capture_output=True).stdout:
                 compare(work)
             else:
