@@ -78,13 +78,19 @@
 ### Limits that the owner has accepted
 - In `-rw-r--r-- 1 jan 20 2048 Mar 5 12:00 a`, "jan 20 2048" is read as the owner, the group and the size. So if a listing has no link count, owner or group at all, `2048 Mar  5  2019 2020-01-05 trip` is silently read as "trip", of 2019 bytes, and a name that's only a date is refused.
 - A damaged heading that's in a known style, or has lost both its colon and the blank line before it, or comes before any entry or heading that was read, leaves its files in the section before, against rule 6. So does a heading with no `./` or `/` in front that reads as a Unix entry, a padded Windows entry or one of `dir`'s banners, as for a directory named " Volume in drive C", and that isn't reported.
+- Under `ls -lR -- *`, the heading of a directory whose name begins like a mode, as `---------- old` does, is reported, and its files go in the section before, against rules 6 and 10.
+- A server's greeting whose first line ends in a colon is taken for a heading, and so turns `names_are_paths` off.
+- If BSD's `ls` prints its message before a locked directory's heading, that directory looks empty, against rule 13.
 - An unreadable entry is taken for a heading, against rule 5, if it ends in a colon, has no mode that can be read, and comes first or after a blank line. GNU's `ls` prints a total there, so it doesn't arise unless that was cut out.
 - A chosen root can be deeper than the folder, even in an undamaged listing, as for `ls -lR *` of one directory and no files. Untouched files then look removed, against rule 13.
 - `ls -lR *` can't confirm what's missing from its top. If its only directory is unreadable and the message is lost, that directory looks removed, against rule 13.
 - If no root is given, the top has no heading, and none of its subdirectories' lines could be read, the root is `.`, as for `ls -lR file pub/a`. So a heading `pub/a` puts its files under `pub/a` and not `a`, and an absolute one is refused.
 - In `ls -l` of a folder where most names end in a CR, they lose it, against rule 2.
-- A name that's printed with a line feed in it is cut there, against rule 2. The rest is a bad line, unless it's blank or reads as another kind of line. A listing with bare CRs for endings is one line.
+- A name that's printed with a line feed in it is cut there, against rule 2. The rest is a bad line, unless it's blank or reads as another kind of line. If it reads as a heading, the files after it silently go in a made-up directory. A listing with bare CRs for endings is one line, and endings of CR CR LF leave a CR on every name.
 - With `names_are_paths`, a directory that the tool didn't enter looks empty, against rule 13. The escapes of rsync and tar stay in a name, against rule 16.
+- A link of tar's whose target ends in ` -> ` is silently split at that arrow. `sftp` shows no targets, so a link named `from -> to` is read as `from`.
+- A date in another format may stop early or run on, which silently changes the name. Under `ls --time-style=+%F`, `10:30 standup.txt` loses its first word, and under `+%F %T %Z`, every name gains the zone.
+- No one shift fits a zone with summer time.
 - The escapes of `ls -b` and `-Q` aren't read.
 - Only the `k` of `ls --si` can be told from `-h`, so its 1.5G is read as 7% too large.
 - A size that's grouped by plain spaces isn't recognized. Of `1 024`, a Windows entry takes 1 and a Unix one may take 24, and the rest silently joins the name or the group.
