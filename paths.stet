@@ -20,6 +20,7 @@ fn Tree.of_paths(section: Section, top: Route, rules: Rules) -> Tree {
   }
 
   for at, entry in section.entries {
+    // The tree has the entries so far, and nothing else.
     invariant tree.holds_paths_under(section.entries[..at], section.has_bad_lines, layout.top)
 
     // ls -a lists "..", which is left out as it is under a heading.
