@@ -1,9 +1,5 @@
 # Notes
 
-## Open questions about the spec
-- With `names_are_paths`, should a root that's absolute or has `..` make paths under it safe? It doesn't, since unsafe paths are still refused. So `tar -P /srv/proj` gives no tree, and `tar -c /srv/proj`, which drops the first slash, needs the root `srv/proj`.
-- With `names_are_paths`, what if the line of a root that I give shows a file or a link? The tree is refused, by rule 13. Leaving that line out would call everything removed when `proj` is a link, which `tar -c proj` doesn't follow.
-
 ## Rules that must always hold
 1. A date printed without a year gets the latest year that makes it a real date no later than the listing day plus the slack.
 2. With `unquote` off, I get a file's name exactly as it was listed, with all of its spaces, even if it looks like a date or another column.
@@ -56,6 +52,8 @@
 - A tree's `names_are_paths` is off by default, and only applies to a listing with no headings. A section of unknown directory is refused even then, by rule 10.
 - A name is a path with `/` between its steps. One `./` in front and one `/` at the end are ignored. The root is `.` unless the caller gives one, whose steps are then taken off the front of each path. A line for the root is left out, and so is one named just `..`, as `ls -a` prints.
 - Any other path with a step that's empty, `.` or `..` is an unsafe name, as `/a`, `a//b` and `a/./b` are. So is one with a zero byte, or with `\` or `:` if any entry is in a Windows style.
+- No root makes an unsafe path safe. So `tar -P /srv/proj` gives no tree, and `tar -c /srv/proj`, which drops the first slash, needs the root `srv/proj`.
+- A given root whose line shows a file or a link is refused. tar doesn't follow a link, so leaving that line out would call all of its files removed.
 - A safe path that isn't under the root is refused as outside it, even if it's one of the root's parents, such as `./`. Every safe path is outside an absolute root.
 - The root is listed, even if it has no line. So against `tar -c a/1`, the folder's other top files look removed.
 - An entry keeps its name as it was listed. The tree's paths, and the names inside a directory, are made of the steps.
