@@ -1,4 +1,4 @@
-fn on(text: Str) -> Date { Date.parse(text) else panic("not a date") }
+import ./tests/helpers { on }
 
 test "a day that has passed is in this year, and one that hasn't is in the last" {
   expect restore_year(1, 7, on("2027-01-08"), 0) == on("2027-01-07")

@@ -3,17 +3,31 @@
 import dirlisting { Difference, TreeError, Verdict }
 import ./helpers { differences, directory_line, entry, file_line, known_tree, link_line }
 
-fn f(name: Str) -> Text { file_line(name) }
-fn d(name: Str) -> Text { directory_line(name) }
-
 fn verdicts(was: [Text], now: [Text], shift_minutes: Int = 0) -> List<(Text, Verdict)> {
   found = differences(known_tree(was), known_tree(now), shift_minutes)
   found.map(difference => (difference.path, difference.verdict))
 }
 
 test "paths start at each tree's root, and come in byte order with a directory's contents after it" {
-  was: List<Text> = [".:", f("keep"), f("z"), d("a"), f("a.txt"), "", "./a:", f("1")]
-  now: List<Text> = ["/pub:", d("b"), f("keep"), f("Z"), "", "/pub/b:", f("2")]
+  was: List<Text> = [
+    ".:",
+    file_line("keep"),
+    file_line("z"),
+    directory_line("a"),
+    file_line("a.txt"),
+    "",
+    "./a:",
+    file_line("1"),
+  ]
+  now: List<Text> = [
+    "/pub:",
+    directory_line("b"),
+    file_line("keep"),
+    file_line("Z"),
+    "",
+    "/pub/b:",
+    file_line("2"),
+  ]
   expect verdicts(was, now) == [
     ("Z", :added),
     ("a", :removed),
@@ -28,17 +42,19 @@ test "paths start at each tree's root, and come in byte order with a directory's
 }
 
 test "names match byte for byte" {
-  expect verdicts([f("é"), f("a ")], [f("e\u{301}"), f("a"), f("z")])
-    == [("a", :added), ("a ", :removed), ("e\u{301}", :added), ("z", :added), ("é", :removed)]
+  expect verdicts(
+    [file_line("é"), file_line("a ")],
+    [file_line("e\u{301}"), file_line("a"), file_line("z")],
+  ) == [("a", :added), ("a ", :removed), ("e\u{301}", :added), ("z", :added), ("é", :removed)]
 }
 
 test "a changed path has its reasons and both entries" {
-  was: List<Text> = [d("d"), link_line("l -> x"), f("f"), f("g")]
+  was: List<Text> = [directory_line("d"), link_line("l -> x"), file_line("f"), file_line("g")]
   now: List<Text> = [
     "drwxr-xr-x 9 bob wheel 4096 Jan  7 09:00 d",
     "lrwxrwxrwx 1 ann staff 2 Jan  7 09:00 l -> yy",
     "-rwxr-xr-x 1 ann staff 6 Jan  7 09:00 f",
-    d("g"),
+    directory_line("g"),
   ]
 
   expect verdicts(was, now) == [
@@ -53,48 +69,105 @@ test "a changed path has its reasons and both entries" {
 }
 
 test "the shift reaches the times" {
-  expect verdicts([f("f")], [f("f")], 120) == [("f", :changed([:older]))]
-  expect verdicts([f("f")], [f("f")], -120) == [("f", :changed([:newer]))]
+  expect verdicts([file_line("f")], [file_line("f")], 120) == [("f", :changed([:older]))]
+  expect verdicts([file_line("f")], [file_line("f")], -120) == [("f", :changed([:newer]))]
 }
 
 test "the deepest node on the way to a missing path decides its verdict" {
-  was: List<Text> = [".:", d("a"), "", "./a:", f("1")]
-  expect differences(known_tree(was), known_tree([".:", d("a")])) == [
-    Difference { path: "a/1", verdict: :unconfirmed, old_entry: entry(f("1")), new_entry: none },
+  was: List<Text> = [".:", directory_line("a"), "", "./a:", file_line("1")]
+  expect differences(known_tree(was), known_tree([".:", directory_line("a")])) == [
+    Difference {
+      path: "a/1",
+      verdict: :unconfirmed,
+      old_entry: entry(file_line("1")),
+      new_entry: none,
+    },
   ]
-  expect verdicts(was, [".:", d("a"), "", "./a:", "total 0"]) == [("a/1", :removed)]
-  expect verdicts(was, [".:", f("a")]) == [("a", :changed([:kind])), ("a/1", :removed)]
+  expect verdicts(was, [".:", directory_line("a"), "", "./a:", "total 0"]) == [("a/1", :removed)]
+  expect verdicts(was, [".:", file_line("a")]) == [("a", :changed([:kind])), ("a/1", :removed)]
   expect verdicts(was, [".:", link_line("a -> x")])
     == [("a", :changed([:kind])), ("a/1", :unconfirmed)]
 }
 
 test "a link with a section shows what isn't under it" {
   link: List<Text> = [".:", link_line("a -> x"), "", "./a:"]
-  expect verdicts(link + [f("1")], link) == [("a/1", :removed)]
-  expect verdicts(link + [f("1")], link + ["?"]) == [("a/1", :unconfirmed)]
+  expect verdicts(link + [file_line("1")], link) == [("a/1", :removed)]
+  expect verdicts(link + [file_line("1")], link + ["?"]) == [("a/1", :unconfirmed)]
 }
 
 test "a file whose line may have been reported isn't called removed" {
-  was: List<Text> = [".:", d("a"), f("f"), f("g"), "", "./a:", f("1")]
-  expect verdicts(was, [".:", d("a"), f("f"), "-????????? ? ? ? ? ? g", "", "./a:"])
-    == [("a/1", :removed), ("g", :unconfirmed)]
+  was: List<Text> = [
+    ".:",
+    directory_line("a"),
+    file_line("f"),
+    file_line("g"),
+    "",
+    "./a:",
+    file_line("1"),
+  ]
+  expect verdicts(was, [
+    ".:",
+    directory_line("a"),
+    file_line("f"),
+    "-????????? ? ? ? ? ? g",
+    "",
+    "./a:",
+  ]) == [("a/1", :removed), ("g", :unconfirmed)]
 
-  denied: List<Text> = [".:", d("a"), f("f"), "", "./a:", "ls: a: Permission denied"]
+  denied: List<Text> = [
+    ".:",
+    directory_line("a"),
+    file_line("f"),
+    "",
+    "./a:",
+    "ls: a: Permission denied",
+  ]
   expect verdicts(was, denied) == [("a/1", :unconfirmed), ("g", :removed)]
   expect known_tree(denied).get("a") is some(node) and node.is_listed and not node.is_complete
 }
 
 fn two_directories() -> List<Text> {
-  [".:", d("a"), d("b"), "", "./a:", f("1"), f("3"), "", "./b:", f("2")]
+  [
+    ".:",
+    directory_line("a"),
+    directory_line("b"),
+    "",
+    "./a:",
+    file_line("1"),
+    file_line("3"),
+    "",
+    "./b:",
+    file_line("2"),
+  ]
 }
 
 test "nor is one on either side of a lost heading" {
-  now: List<Text> = [".:", d("a"), d("b"), "", "./a:", f("1"), "", "./b", f("2")]
+  now: List<Text> = [
+    ".:",
+    directory_line("a"),
+    directory_line("b"),
+    "",
+    "./a:",
+    file_line("1"),
+    "",
+    "./b",
+    file_line("2"),
+  ]
   expect verdicts(two_directories(), now) == [("a/3", :unconfirmed), ("b/2", :unconfirmed)]
 }
 
 test "a directory that only a heading mentions is there" {
-  now: List<Text> = [".:", d("b"), "", "./a:", f("1"), f("3"), "", "./b:", f("2")]
+  now: List<Text> = [
+    ".:",
+    directory_line("b"),
+    "",
+    "./a:",
+    file_line("1"),
+    file_line("3"),
+    "",
+    "./b:",
+    file_line("2"),
+  ]
   expect verdicts(two_directories(), now) == []
   expect differences(known_tree([".:"]), known_tree([".:", "./a:"]))
     == [Difference { path: "a", verdict: :added, old_entry: none, new_entry: none }]
@@ -102,7 +175,7 @@ test "a directory that only a heading mentions is there" {
 
 test "a comparison stops when its visitor fails" {
   var count = 0
-  expect known_tree([]).compare(known_tree([f("b"), f("a")]), difference => {
+  expect known_tree([]).compare(known_tree([file_line("b"), file_line("a")]), difference => {
     count += 1
     fail TreeError.duplicate(difference.path)
   }) fails :duplicate("a")
@@ -112,7 +185,7 @@ test "a comparison stops when its visitor fails" {
 
 test "very deep trees are compared" {
   deep: List<Text> = [".:", ".{"/a".repeat(50_000)}:"]
-  expect verdicts(deep + [f("x")], deep) == [("{"a/".repeat(50_000)}x", :removed)]
+  expect verdicts(deep + [file_line("x")], deep) == [("{"a/".repeat(50_000)}x", :removed)]
 
   var count = 0
   known_tree([]).compare(known_tree(deep), _ => count += 1)
@@ -120,13 +193,13 @@ test "very deep trees are compared" {
 }
 
 fn with_locked() -> List<Text> {
-  top: List<Text> = [".:", d("docs"), d("locked"), f("notes.txt")]
-  top + ["", "./docs:", f("1"), f("3"), "", "./locked:", f("2")]
+  top: List<Text> = [".:", directory_line("docs"), directory_line("locked"), file_line("notes.txt")]
+  top + ["", "./docs:", file_line("1"), file_line("3"), "", "./locked:", file_line("2")]
 }
 
 // ls -lR * gives the directories in its top no lines of their own.
 test "a directory that ls -lR * couldn't read isn't called removed" {
-  now: List<Text> = [f("notes.txt"), "", "docs:", f("1")]
+  now: List<Text> = [file_line("notes.txt"), "", "docs:", file_line("1")]
   expect verdicts(with_locked(), now + ["ls: cannot open directory 'locked': Permission denied"])
     == [("docs/3", :unconfirmed), ("locked", :unconfirmed), ("locked/2", :unconfirmed)]
   expect verdicts(with_locked(), now)
@@ -135,6 +208,12 @@ test "a directory that ls -lR * couldn't read isn't called removed" {
 }
 
 test "a top that has a line for each of its directories shows which are gone" {
-  expect verdicts(with_locked(), [d("docs"), f("notes.txt"), "", "./docs:", f("1"), f("3")])
-    == [("locked", :removed), ("locked/2", :removed)]
+  expect verdicts(with_locked(), [
+    directory_line("docs"),
+    file_line("notes.txt"),
+    "",
+    "./docs:",
+    file_line("1"),
+    file_line("3"),
+  ]) == [("locked", :removed), ("locked/2", :removed)]
 }

@@ -1,3 +1,5 @@
+// What the tests share: a listing day, lines in each style, and ways to build and read trees.
+
 import dirlisting { Difference, Entry, Tree, Verdict }
 import time { Date }
 
@@ -10,8 +12,13 @@ pub fn on(text: Str) -> Date { Date.parse(text) else panic("not a date") }
 pub fn file_line(name: Str) -> Text { "-rw-r--r-- 1 ann staff 5 Jan  5 12:00 {name}" }
 pub fn directory_line(name: Str) -> Text { "drwxr-xr-x 2 ann staff 0 Jan  5 12:00 {name}" }
 pub fn link_line(text: Str) -> Text { "lrwxrwxrwx 1 ann staff 1 Jan  5 12:00 {text}" }
+
 pub fn tar_file(path: Str) -> Text { "-rw-r--r-- ann/staff 5 2027-01-05 12:00 {path}" }
 pub fn tar_directory(path: Str) -> Text { "drwxr-xr-x ann/staff 0 2027-01-05 12:00 {path}" }
+
+pub fn rsync_file(path: Str) -> Text { "-rw-r--r-- 5 2027/01/05 12:00:00 {path}" }
+pub fn rsync_directory(path: Str) -> Text { "drwxr-xr-x 0 2027/01/05 12:00:00 {path}" }
+pub fn rsync_link(path: Str) -> Text { "lrwxrwxrwx 1 2027/01/05 12:00:00 {path} -> x" }
 
 // Carries on past bad lines, and drops the sections of unknown directory.
 pub fn known_tree(

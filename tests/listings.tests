@@ -1,5 +1,5 @@
 import dirlisting { BadLine }
-import ./helpers { on, today }
+import ./helpers { file_line, on, today }
 
 // Returns each section's heading and the names under it.
 fn outline(text: Str) -> List<(Text?, List<Text>)> {
@@ -7,10 +7,8 @@ fn outline(text: Str) -> List<(Text?, List<Text>)> {
   listing.sections.map(section => (section.path, section.entries.map(entry => entry.name)))
 }
 
-fn file(name: Str) -> Text { "-rw-r--r-- 1 ann staff 1 Jan  5 12:00 {name}" }
-
 test "a plain listing is one section, whatever its line endings" {
-  lines: List<Text> = ["total {each("8", "4.0K")}", file("a "), file("b:")]
+  lines: List<Text> = ["total {each("8", "4.0K")}", file_line("a "), file_line("b:")]
   ending = each("\n", "\r\n")
   text = each("", "\u{feff}") + lines.join(ending) + if each(true, false) { ending } else { "" }
   expect outline(text) == [(none, ["a ", "b:"])]
@@ -21,9 +19,9 @@ test "an empty directory has no entries" {
 }
 
 test "a name keeps its own carriage return" {
-  expect outline("total 0\n{file("Icon\r")}\n") == [(none, ["Icon\r"])]
-  expect outline("total 0\r\n{file("Icon\r")}\r\n") == [(none, ["Icon\r"])]
-  expect outline("total 0\n{file("a")}\r\n{file("b")}\r\n") == [(none, ["a", "b"])]
+  expect outline("total 0\n{file_line("Icon\r")}\n") == [(none, ["Icon\r"])]
+  expect outline("total 0\r\n{file_line("Icon\r")}\r\n") == [(none, ["Icon\r"])]
+  expect outline("total 0\n{file_line("a")}\r\n{file_line("b")}\r\n") == [(none, ["a", "b"])]
 }
 
 test "a link's target has no carriage return when the second line has no ending" {
@@ -40,29 +38,29 @@ test "a name has no carriage return when the second line has no ending" {
 }
 
 test "a last line with no ending doesn't count toward CR LF" {
-  expect outline("total 0\n{file("Icon")}\r\n") == [(none, ["Icon\r"])]
-  expect outline("total 0\n{file("a\r")}\n{file("b\r")}") == [(none, ["a\r", "b\r"])]
+  expect outline("total 0\n{file_line("Icon")}\r\n") == [(none, ["Icon\r"])]
+  expect outline("total 0\n{file_line("a\r")}\n{file_line("b\r")}") == [(none, ["a\r", "b\r"])]
 }
 
 test "empty lines don't count against CR LF" {
-  expect outline("{file("a")}\r\n\n\n") == [(none, ["a"])]
+  expect outline("{file_line("a")}\r\n\n\n") == [(none, ["a"])]
 }
 
 test "a CR LF that has lost its LF stays out of the last name" {
-  expect outline("{each("", "total 0\r\n")}{file("a")}\r") == [(none, ["a"])]
+  expect outline("{each("", "total 0\r\n")}{file_line("a")}\r") == [(none, ["a"])]
 }
 
 test "each heading begins a section" {
-  text = ".:\ntotal 4\n{file("a")}\n\n./x: y:\ntotal 0\n\n2020-01-05 trip:\n{file("b")}\n./z:\n"
+  text = ".:\ntotal 4\n{file_line("a")}\n\n./x: y:\ntotal 0\n\n2020-01-05 trip:\n{file_line("b")}\n./z:\n"
   expect outline(text) == [(".", ["a"]), ("./x: y", []), ("2020-01-05 trip", ["b"]), ("./z", [])]
   expect dirlisting.parse(text, today).entries().map(entry => entry.name) == ["a", "b"]
 }
 
 test "an entry that ends in a colon isn't a heading" {
-  expect outline("{file("a:")}\n\n{file("b:")}") == [(none, ["a:", "b:"])]
+  expect outline("{file_line("a:")}\n\n{file_line("b:")}") == [(none, ["a:", "b:"])]
   expect outline("01-05-27  03:26PM  1 a:") == [(none, ["a:"])]
   expect outline("-rw-r--r-- 1 ann staff 1 Okt  5 12:00 a:") fails BadLine { problem: :no_date, .. }
-  expect outline(file("two\nlines:")) fails BadLine { number: 2, .. }
+  expect outline(file_line("two\nlines:")) fails BadLine { number: 2, .. }
 }
 
 test "dir's banners and totals are passed over" {
@@ -86,14 +84,14 @@ test "dir's banners and totals are passed over" {
 
 test "a bad line fails the listing, unless the caller chooses to carry on" {
   denied = "ls: cannot open directory 'x': Permission denied"
-  text = "total 8\n{file("a")}\n{denied}\n{file("")}\n{file("b")}\n"
+  text = "total 8\n{file_line("a")}\n{denied}\n{file_line("")}\n{file_line("b")}\n"
   expect dirlisting.parse(text, today) fails BadLine { number: 3, problem: :unknown_format, .. }
 
   (listing, skipped) = dirlisting.parse_lossy(text, today)
   expect listing.entries().map(entry => entry.name) == ["a", "b"]
   expect skipped == [
     BadLine { number: 3, line: denied, problem: :unknown_format },
-    BadLine { number: 4, line: file(""), problem: :no_name },
+    BadLine { number: 4, line: file_line(""), problem: :no_name },
   ]
 
   expect "{skipped[1]}" == "line 4 of the listing can't be read: it has no name"
@@ -107,9 +105,9 @@ test "the slack and the date order reach every line" {
 }
 
 test "only a message can come between a blank line and a heading" {
-  (listing, skipped) = dirlisting.parse_lossy("{file("a")}\n\nls: b: gone\nc:\n", today)
+  (listing, skipped) = dirlisting.parse_lossy("{file_line("a")}\n\nls: b: gone\nc:\n", today)
   expect listing.sections.map(section => section.path) == [none, "c"] and skipped.size == 1
 
-  before = each("{file("a")}\nls: b: gone", "\nhalf of a name")
+  before = each("{file_line("a")}\nls: b: gone", "\nhalf of a name")
   expect dirlisting.parse_lossy("{before}\nc:\n", today).1.last()?.line == "c:"
 }

@@ -1,11 +1,10 @@
 // Trees from listings whose names are paths, as those of rsync and tar are.
 
 import dirlisting { Tree }
-import ./helpers { directory_line, file_line, known_tree, paths, today, verdicts }
-
-fn f(name: Str) -> Text { "-rw-r--r-- 5 2027/01/05 12:00:00 {name}" }
-fn d(name: Str) -> Text { "drwxr-xr-x 0 2027/01/05 12:00:00 {name}" }
-fn link(name: Str) -> Text { "lrwxrwxrwx 1 2027/01/05 12:00:00 {name} -> x" }
+import ./helpers {
+  directory_line, file_line, known_tree, paths, rsync_directory, rsync_file, rsync_link, today,
+  verdicts,
+}
 
 fn tree(lines: [Text], through_links: Bool = false) -> Tree {
   Tree(dirlisting.parse(lines.join("\n"), today), through_links, names_are_paths: true)
@@ -22,7 +21,14 @@ fn under_headings() -> Tree {
 }
 
 test "rsync's names are paths, if the caller says so" {
-  lines = [d("."), d("docs"), f("docs/plan b.txt"), d("docs/old"), f("docs/old/1"), f("z")]
+  lines = [
+    rsync_directory("."),
+    rsync_directory("docs"),
+    rsync_file("docs/plan b.txt"),
+    rsync_directory("docs/old"),
+    rsync_file("docs/old/1"),
+    rsync_file("z"),
+  ]
   built = tree(lines)
   expect paths(built) == ["docs", "docs/plan b.txt", "docs/old", "docs/old/1", "z"]
   expect built.root_path == "."
@@ -45,7 +51,7 @@ test "tar's ./ and final slash stay in an entry's name, and out of its path" {
 }
 
 test "a directory is listed just if it has a line, even after its contents" {
-  built = tree([f("a/b/1"), d("a"), d("e")])
+  built = tree([rsync_file("a/b/1"), rsync_directory("a"), rsync_directory("e")])
   expect paths(built) == ["a", "a/b", "a/b/1", "e"]
   expect marks(built, each("a", "e")) == (true, true, true)
   expect marks(built, "a/b") == (false, false, false)
@@ -62,24 +68,35 @@ test "a directory is complete even if it holds one that only a path mentions" {
 }
 
 test "the root is listed and has no entry, with or without a line" {
-  built = tree([each("", d("."), d("./"), d("./."), "{d(".")}\n{d("..")}")])
+  built = tree([
+    each(
+      "",
+      rsync_directory("."),
+      rsync_directory("./"),
+      rsync_directory("./."),
+      "{rsync_directory(".")}\n{rsync_directory("..")}",
+    ),
+  ])
   expect paths(built) == [] and marks(built, "") == (false, true, true)
 }
 
 test "a path can't be given twice" {
-  expect tree([d("a"), d("./a/")]) fails :duplicate("./a/")
-  expect tree([f("a/1"), each(f("a/1"), d("a/1"), link("a/1"))]) fails :duplicate("a/1")
+  expect tree([rsync_directory("a"), rsync_directory("./a/")]) fails :duplicate("./a/")
+  expect tree([
+    rsync_file("a/1"),
+    each(rsync_file("a/1"), rsync_directory("a/1"), rsync_link("a/1")),
+  ]) fails :duplicate("a/1")
 }
 
 test "no path lies under a file, whichever comes first" {
-  below = each(f("a/1"), d("a/b/c"))
+  below = each(rsync_file("a/1"), rsync_directory("a/b/c"))
   through_links = each(false, true)
-  expect tree([f("a"), below], through_links) fails :not_a_directory("a")
-  expect tree([below, f("a")], through_links) fails :not_a_directory("a")
+  expect tree([rsync_file("a"), below], through_links) fails :not_a_directory("a")
+  expect tree([below, rsync_file("a")], through_links) fails :not_a_directory("a")
 }
 
 test "a path lies under a link only if the caller allows it, and the link isn't listed" {
-  lines = each([link("a"), f("a/2")], [f("a/2"), link("a")])
+  lines = each([rsync_link("a"), rsync_file("a/2")], [rsync_file("a/2"), rsync_link("a")])
   expect tree(lines) fails :not_a_directory("a")
   built = tree(lines, through_links: true)
   expect paths(built) == ["a", "a/2"] and marks(built, "a") == (true, false, false)
@@ -87,14 +104,14 @@ test "a path lies under a link only if the caller allows it, and the link isn't 
 
 test "a path's steps can't be empty, . or .." {
   name = each("/", "/etc/passwd", ".//a", "a//b", "a//", "././a", "a/.", "../", "./..", "a/../../x")
-  expect tree([d(name)]) fails :unsafe_name(name)
+  expect tree([rsync_directory(name)]) fails :unsafe_name(name)
 }
 
 test "quoting doesn't hide a path's steps" {
-  expect paths(known_tree([f(`'a b'$'\057'c`)], unquote: true, names_are_paths: true))
+  expect paths(known_tree([rsync_file(`'a b'$'\057'c`)], unquote: true, names_are_paths: true))
     == ["a b", "a b/c"]
   expect known_tree(
-    [f(`$'\056\056\057'x`)],
+    [rsync_file(`$'\056\056\057'x`)],
     unquote: true,
     names_are_paths: true,
   ) fails :unsafe_name("../x")
@@ -102,19 +119,19 @@ test "quoting doesn't hide a path's steps" {
 
 test "a backslash or a colon stays in a Unix step, and is refused in a Windows one" {
   name = each(`a/..\x`, `a/\#012`, "a/C:")
-  expect paths(tree([f(name)])) == ["a", name]
+  expect paths(tree([rsync_file(name)])) == ["a", name]
   expect tree(["01/05/2027  03:26 PM    <DIR>          {name}"]) fails :unsafe_name(name)
 }
 
 test "a listing of paths is compared with one that has headings" {
   was = under_headings()
-  expect verdicts(was, tree([d("a"), f("a/1")])) == []
-  expect verdicts(was, tree([d("a")])) == [("a/1", :removed)]
-  expect verdicts(was, tree([f("a/2")])) == [("a/1", :unconfirmed), ("a/2", :added)]
+  expect verdicts(was, tree([rsync_directory("a"), rsync_file("a/1")])) == []
+  expect verdicts(was, tree([rsync_directory("a")])) == [("a/1", :removed)]
+  expect verdicts(was, tree([rsync_file("a/2")])) == [("a/1", :unconfirmed), ("a/2", :added)]
 }
 
 test "a reported line counts against every directory, wherever it comes" {
-  var lines: List<Text> = [d("a"), d("e")]
+  var lines: List<Text> = [rsync_directory("a"), rsync_directory("e")]
   lines.insert(each(0..=2), "hrw-r--r-- ann/staff 0 2027-01-05 12:00 a/1 link to z")
   built = known_tree(lines, names_are_paths: true)
   expect marks(built, "") == (false, true, false) and marks(built, "e") == (true, true, false)
@@ -122,7 +139,7 @@ test "a reported line counts against every directory, wherever it comes" {
 }
 
 test "paths after what may have been a heading are refused, and unconfirmed once dropped" {
-  lines: List<Text> = [d("a"), "", "./a", f("a/1")]
+  lines: List<Text> = [rsync_directory("a"), "", "./a", rsync_file("a/1")]
   (listing, _) = dirlisting.parse_lossy(lines.join("\n"), today)
   expect Tree(listing, names_are_paths: true) fails :unknown_directory
   expect verdicts(under_headings(), known_tree(lines, names_are_paths: true))
@@ -130,7 +147,7 @@ test "paths after what may have been a heading are refused, and unconfirmed once
 }
 
 test "names aren't paths in a listing that has a heading" {
-  expect marks(tree([".:", d("a")]), "a") == (true, false, false)
-  expect tree([".:", f("a/1")]) fails :unsafe_name("./a/1")
-  expect tree([f("a/1"), "", "./b:"]) fails :unsafe_name("./a/1")
+  expect marks(tree([".:", rsync_directory("a")]), "a") == (true, false, false)
+  expect tree([".:", rsync_file("a/1")]) fails :unsafe_name("./a/1")
+  expect tree([rsync_file("a/1"), "", "./b:"]) fails :unsafe_name("./a/1")
 }

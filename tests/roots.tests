@@ -3,9 +3,6 @@
 import dirlisting { Tree }
 import ./helpers { directory_line, file_line, known_tree, paths, tar_directory, tar_file, verdicts }
 
-fn f(name: Str) -> Text { file_line(name) }
-fn d(name: Str) -> Text { directory_line(name) }
-
 fn archive(lines: [Text], root_path: Str) -> Tree {
   known_tree(lines, names_are_paths: true, root_path: root_path)
 }
@@ -20,7 +17,10 @@ test "the root's steps are taken off each path, and stay in each name" {
   expect built.root_path == "proj" and paths(built) == ["a", "d", "d/1"]
   expect built.get("d/1")?.entry?.name == "proj/d/1"
   expect built.get("") is some(top) and top.entry is none and top.is_complete
-  expect verdicts(known_tree(["proj:", f("a"), d("d"), "", "proj/d:", f("1")]), built) == []
+  expect verdicts(
+    known_tree(["proj:", file_line("a"), directory_line("d"), "", "proj/d:", file_line("1")]),
+    built,
+  ) == []
 }
 
 test "a root may have several steps, and no line" {
@@ -47,8 +47,8 @@ test "a root whose line shows a file or a link isn't taken for an empty director
 }
 
 test "a root keeps ls -lR * from moving into its only directory" {
-  was: List<Text> = [f("notes.txt"), "", "docs:", f("1")]
-  now: List<Text> = ["docs:", f("1")]
+  was: List<Text> = [file_line("notes.txt"), "", "docs:", file_line("1")]
+  now: List<Text> = ["docs:", file_line("1")]
   built = known_tree(now, root_path: ".")
   expect verdicts(known_tree(was, root_path: "."), built) == [("notes.txt", :unconfirmed)]
   expect built.root_path == "." and built.get("")?.is_listed == false
@@ -57,12 +57,13 @@ test "a root keeps ls -lR * from moving into its only directory" {
 }
 
 test "a top section with no heading is the root's" {
-  expect paths(known_tree(["d????????? ? ? ? ? ? a", "", "./a:", f("1")], root_path: "."))
+  expect paths(known_tree(["d????????? ? ? ? ? ? a", "", "./a:", file_line("1")], root_path: "."))
     == ["a", "a/1"]
-  expect paths(known_tree([d("a"), "", "/pub/a:", f("1")], root_path: "/pub")) == ["a", "a/1"]
-  built = known_tree([f("1")], root_path: "/pub/")
+  expect paths(known_tree([directory_line("a"), "", "/pub/a:", file_line("1")], root_path: "/pub"))
+    == ["a", "a/1"]
+  built = known_tree([file_line("1")], root_path: "/pub/")
   expect built.root_path == "/pub" and paths(built) == ["1"]
-  expect known_tree([f("1"), "", "pub:"], root_path: "pub") fails :duplicate("pub")
+  expect known_tree([file_line("1"), "", "pub:"], root_path: "pub") fails :duplicate("pub")
 }
 
 test "a root is spelled as the listing's headings are" {
@@ -73,6 +74,8 @@ test "a root is spelled as the listing's headings are" {
 }
 
 test "a heading can't climb out of the root" {
-  expect known_tree(["../x:", f("1")], root_path: ".") fails :unsafe_name("../x")
-  expect known_tree(["/pub/../etc:", f("1")], root_path: "/pub") fails :unsafe_name("/pub/../etc")
+  expect known_tree(["../x:", file_line("1")], root_path: ".") fails :unsafe_name("../x")
+  expect known_tree(["/pub/../etc:", file_line("1")], root_path: "/pub") fails :unsafe_name(
+    "/pub/../etc"
+  )
 }

@@ -1,11 +1,9 @@
 // Reads listings that GNU's ls printed on a terminal.
 
 import dirlisting { BadLine, Entry, Problem, Section, Tree }
-import ./helpers { directory_line, entry, file_line, paths, today }
+import ./helpers { directory_line, entry, file_line, link_line, paths, today }
 
 fn unquoted(line: Str) -> Entry { dirlisting.parse_line(line, today, unquote: true) }
-
-fn link_line(text: Str) -> Text { "lrwxrwxrwx 1 ann staff 6 Jan  5 12:00 {text}" }
 
 test "a name is what its quoting stands for, and nothing else changes" {
   cases: List<(Str, Str)> = [
