@@ -12,24 +12,27 @@ fn complete(tree: Tree) -> List<Text> {
 }
 
 test "a directory or a link is complete if it has a section with no bad lines" {
-  tree = known_tree([
-    directory_line("a"),
-    directory_line("unread"),
-    file_line("f"),
-    link_line("l -> a"),
-    link_line("unfollowed -> a"),
-    directory_line("x"),
-    "./a:",
-    "./l:",
-    "./x/y:",
-  ])
+  tree = known_tree(
+    [
+      directory_line("a"),
+      directory_line("unread"),
+      file_line("f"),
+      link_line("l -> a"),
+      link_line("unfollowed -> a"),
+      directory_line("x"),
+      "./a:",
+      "./l:",
+      "./x/y:",
+    ],
+    through_links: true,
+  )
 
   expect complete(tree) == ["", "a", "l", "x/y"]
 }
 
 test "a directory isn't complete if it directly holds one that only a heading mentions" {
   line = each(directory_line("a"), link_line("a -> x"))
-  tree = known_tree([".:", line, "./a:", each("./a/b:", "./a/b/c:")])
+  tree = known_tree([".:", line, "./a:", each("./a/b:", "./a/b/c:")], through_links: true)
   expect complete(tree).filter(path => not path.starts_with("a/b")) == [""]
   expect tree.get("a")?.is_listed == true
 }

@@ -1,33 +1,19 @@
 // What's reported when two listings are compared.
 
-import dirlisting { Difference, TreeError, Verdict }
-import ./helpers { differences, directory_line, entry, file_line, known_tree, link_line }
-
-fn verdicts(was: [Text], now: [Text], shift_minutes: Int = 0) -> List<(Text, Verdict)> {
-  found = differences(known_tree(was), known_tree(now), shift_minutes)
-  found.map(difference => (difference.path, difference.verdict))
-}
+import dirlisting { Difference, Tree, TreeError }
+import ./helpers { differences, directory_line, entry, file_line, known_tree, link_line, verdicts }
 
 test "paths start at each tree's root, and come in byte order with a directory's contents after it" {
-  was: List<Text> = [
-    ".:",
-    file_line("keep"),
-    file_line("z"),
-    directory_line("a"),
-    file_line("a.txt"),
-    "",
-    "./a:",
-    file_line("1"),
-  ]
-  now: List<Text> = [
-    "/pub:",
-    directory_line("b"),
-    file_line("keep"),
-    file_line("Z"),
-    "",
-    "/pub/b:",
-    file_line("2"),
-  ]
+  was = known_tree(
+    [".:", file_line("keep"), file_line("z"), directory_line("a"), file_line("a.txt")]
+      + ["", "./a:", file_line("1")]
+  )
+
+  now = known_tree(
+    ["/pub:", directory_line("b"), file_line("keep"), file_line("Z")]
+      + ["", "/pub/b:", file_line("2")]
+  )
+
   expect verdicts(was, now) == [
     ("Z", :added),
     ("a", :removed),
@@ -42,10 +28,10 @@ test "paths start at each tree's root, and come in byte order with a directory's
 }
 
 test "names match byte for byte" {
-  expect verdicts(
-    [file_line("é"), file_line("a ")],
-    [file_line("e\u{301}"), file_line("a"), file_line("z")],
-  ) == [("a", :added), ("a ", :removed), ("e\u{301}", :added), ("z", :added), ("é", :removed)]
+  was = known_tree([file_line("é"), file_line("a ")])
+  now = known_tree([file_line("e\u{301}"), file_line("a"), file_line("z")])
+  expect verdicts(was, now)
+    == [("a", :added), ("a ", :removed), ("e\u{301}", :added), ("z", :added), ("é", :removed)]
 }
 
 test "a changed path has its reasons and both entries" {
@@ -57,7 +43,7 @@ test "a changed path has its reasons and both entries" {
     directory_line("g"),
   ]
 
-  expect verdicts(was, now) == [
+  expect verdicts(known_tree(was), known_tree(now)) == [
     ("f", :changed([:size, :newer, :permissions])),
     ("g", :changed([:kind])),
     ("l", :changed([:target])),
@@ -69,106 +55,56 @@ test "a changed path has its reasons and both entries" {
 }
 
 test "the shift reaches the times" {
-  expect verdicts([file_line("f")], [file_line("f")], 120) == [("f", :changed([:older]))]
-  expect verdicts([file_line("f")], [file_line("f")], -120) == [("f", :changed([:newer]))]
+  tree = known_tree([file_line("f")])
+  expect verdicts(tree, tree, 120) == [("f", :changed([:older]))]
+  expect verdicts(tree, tree, -120) == [("f", :changed([:newer]))]
 }
 
 test "the deepest node on the way to a missing path decides its verdict" {
-  was: List<Text> = [".:", directory_line("a"), "", "./a:", file_line("1")]
-  expect differences(known_tree(was), known_tree([".:", directory_line("a")])) == [
-    Difference {
-      path: "a/1",
-      verdict: :unconfirmed,
-      old_entry: entry(file_line("1")),
-      new_entry: none,
-    },
-  ]
-  expect verdicts(was, [".:", directory_line("a"), "", "./a:", "total 0"]) == [("a/1", :removed)]
-  expect verdicts(was, [".:", file_line("a")]) == [("a", :changed([:kind])), ("a/1", :removed)]
-  expect verdicts(was, [".:", link_line("a -> x")])
+  line = file_line("1")
+  was = known_tree([".:", directory_line("a"), "", "./a:", line])
+  expect differences(was, known_tree([".:", directory_line("a")]))
+    == [Difference { path: "a/1", verdict: :unconfirmed, old_entry: entry(line), new_entry: none }]
+  expect verdicts(was, known_tree([".:", directory_line("a"), "", "./a:", "total 0"]))
+    == [("a/1", :removed)]
+  expect verdicts(was, known_tree([".:", file_line("a")]))
+    == [("a", :changed([:kind])), ("a/1", :removed)]
+  expect verdicts(was, known_tree([".:", link_line("a -> x")]))
     == [("a", :changed([:kind])), ("a/1", :unconfirmed)]
 }
 
 test "a link with a section shows what isn't under it" {
   link: List<Text> = [".:", link_line("a -> x"), "", "./a:"]
-  expect verdicts(link + [file_line("1")], link) == [("a/1", :removed)]
-  expect verdicts(link + [file_line("1")], link + ["?"]) == [("a/1", :unconfirmed)]
+  was = known_tree(link + [file_line("1")], through_links: true)
+  expect verdicts(was, known_tree(link, through_links: true)) == [("a/1", :removed)]
+  expect verdicts(was, known_tree(link + ["?"], through_links: true)) == [("a/1", :unconfirmed)]
 }
 
 test "a file whose line may have been reported isn't called removed" {
-  was: List<Text> = [
-    ".:",
-    directory_line("a"),
-    file_line("f"),
-    file_line("g"),
-    "",
-    "./a:",
-    file_line("1"),
-  ]
-  expect verdicts(was, [
-    ".:",
-    directory_line("a"),
-    file_line("f"),
-    "-????????? ? ? ? ? ? g",
-    "",
-    "./a:",
-  ]) == [("a/1", :removed), ("g", :unconfirmed)]
+  top: List<Text> = [".:", directory_line("a"), file_line("f")]
+  was = known_tree(top + [file_line("g"), "", "./a:", file_line("1")])
+  expect verdicts(was, known_tree(top + ["-????????? ? ? ? ? ? g", "", "./a:"]))
+    == [("a/1", :removed), ("g", :unconfirmed)]
 
-  denied: List<Text> = [
-    ".:",
-    directory_line("a"),
-    file_line("f"),
-    "",
-    "./a:",
-    "ls: a: Permission denied",
-  ]
+  denied = known_tree(top + ["", "./a:", "ls: a: Permission denied"])
   expect verdicts(was, denied) == [("a/1", :unconfirmed), ("g", :removed)]
-  expect known_tree(denied).get("a") is some(node) and node.is_listed and not node.is_complete
+  expect denied.get("a") is some(node) and node.is_listed and not node.is_complete
 }
 
-fn two_directories() -> List<Text> {
-  [
-    ".:",
-    directory_line("a"),
-    directory_line("b"),
-    "",
-    "./a:",
-    file_line("1"),
-    file_line("3"),
-    "",
-    "./b:",
-    file_line("2"),
-  ]
+fn a_and_b() -> List<Text> {
+  ["", "./a:", file_line("1"), file_line("3"), "", "./b:", file_line("2")]
 }
 
 test "nor is one on either side of a lost heading" {
-  now: List<Text> = [
-    ".:",
-    directory_line("a"),
-    directory_line("b"),
-    "",
-    "./a:",
-    file_line("1"),
-    "",
-    "./b",
-    file_line("2"),
-  ]
-  expect verdicts(two_directories(), now) == [("a/3", :unconfirmed), ("b/2", :unconfirmed)]
+  top: List<Text> = [".:", directory_line("a"), directory_line("b")]
+  now = known_tree(top + ["", "./a:", file_line("1"), "", "./b", file_line("2")])
+  expect verdicts(known_tree(top + a_and_b()), now)
+    == [("a/3", :unconfirmed), ("b/2", :unconfirmed)]
 }
 
 test "a directory that only a heading mentions is there" {
-  now: List<Text> = [
-    ".:",
-    directory_line("b"),
-    "",
-    "./a:",
-    file_line("1"),
-    file_line("3"),
-    "",
-    "./b:",
-    file_line("2"),
-  ]
-  expect verdicts(two_directories(), now) == []
+  was = known_tree([".:", directory_line("a"), directory_line("b")] + a_and_b())
+  expect verdicts(was, known_tree([".:", directory_line("b")] + a_and_b())) == []
   expect differences(known_tree([".:"]), known_tree([".:", "./a:"]))
     == [Difference { path: "a", verdict: :added, old_entry: none, new_entry: none }]
 }
@@ -185,35 +121,34 @@ test "a comparison stops when its visitor fails" {
 
 test "very deep trees are compared" {
   deep: List<Text> = [".:", ".{"/a".repeat(50_000)}:"]
-  expect verdicts(deep + [file_line("x")], deep) == [("{"a/".repeat(50_000)}x", :removed)]
+  expect verdicts(known_tree(deep + [file_line("x")]), known_tree(deep))
+    == [("{"a/".repeat(50_000)}x", :removed)]
 
   var count = 0
   known_tree([]).compare(known_tree(deep), _ => count += 1)
   expect count == 50_000
 }
 
-fn with_locked() -> List<Text> {
-  top: List<Text> = [".:", directory_line("docs"), directory_line("locked"), file_line("notes.txt")]
-  top + ["", "./docs:", file_line("1"), file_line("3"), "", "./locked:", file_line("2")]
+fn with_locked() -> Tree {
+  known_tree(
+    [".:", directory_line("docs"), directory_line("locked"), file_line("notes.txt")]
+      + ["", "./docs:", file_line("1"), file_line("3"), "", "./locked:", file_line("2")]
+  )
 }
 
 // ls -lR * gives the directories in its top no lines of their own.
 test "a directory that ls -lR * couldn't read isn't called removed" {
   now: List<Text> = [file_line("notes.txt"), "", "docs:", file_line("1")]
-  expect verdicts(with_locked(), now + ["ls: cannot open directory 'locked': Permission denied"])
+  denied = known_tree(now + ["ls: cannot open directory 'locked': Permission denied"])
+  expect verdicts(with_locked(), denied)
     == [("docs/3", :unconfirmed), ("locked", :unconfirmed), ("locked/2", :unconfirmed)]
-  expect verdicts(with_locked(), now)
+  expect verdicts(with_locked(), known_tree(now))
     == [("docs/3", :removed), ("locked", :unconfirmed), ("locked/2", :unconfirmed)]
   expect known_tree(now).get("") is some(top) and top.is_listed and not top.is_complete
 }
 
 test "a top that has a line for each of its directories shows which are gone" {
-  expect verdicts(with_locked(), [
-    directory_line("docs"),
-    file_line("notes.txt"),
-    "",
-    "./docs:",
-    file_line("1"),
-    file_line("3"),
-  ]) == [("locked", :removed), ("locked/2", :removed)]
+  top: List<Text> = [directory_line("docs"), file_line("notes.txt")]
+  now = known_tree(top + ["", "./docs:", file_line("1"), file_line("3")])
+  expect verdicts(with_locked(), now) == [("locked", :removed), ("locked/2", :removed)]
 }

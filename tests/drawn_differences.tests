@@ -92,7 +92,7 @@ fn list(files: [File]) -> Listed {
     }
   }
 
-  Listed { tree: known_tree(lines), known }
+  Listed { tree: known_tree(lines, through_links: true), known }
 }
 
 table Tool       | before: Str | after_directory: Str | is_backward: Bool {
@@ -125,7 +125,7 @@ fn list_paths(files: [File], tool: Tool) -> Listed {
     (route, _) => shown.any(file => not file.is_unreadable and file.route.starts_with(route))
   )
   if tool.is_backward { lines.reverse() }
-  Listed { tree: known_tree(lines, names_are_paths: true), known }
+  Listed { tree: known_tree(lines, through_links: true, names_are_paths: true), known }
 }
 
 // ls -lR * gives its top no heading, and the directories in its top no lines. It follows no link.
@@ -251,6 +251,7 @@ test "an archive of a folder has no differences, given the folder as its root" (
 
   archive = known_tree(
     if tool.is_backward { lines.reversed() } else { lines },
+    through_links: true,
     names_are_paths: true,
     root_path: top.join("/"),
   )

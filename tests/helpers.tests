@@ -24,12 +24,13 @@ pub fn rsync_link(path: Str) -> Text { "lrwxrwxrwx 1 2027/01/05 12:00:00 {path} 
 pub fn known_tree(
   lines: [Text],
   unquote: Bool = false,
+  through_links: Bool = false,
   names_are_paths: Bool = false,
   root_path: Str? = none,
 ) -> Tree {
   var listing = dirlisting.parse_lossy(lines.join("\n"), today, unquote: unquote).0
   listing.sections.retain(section => not section.is_directory_unknown)
-  Tree(listing, through_links: true, names_are_paths: names_are_paths, root_path: root_path)
+  Tree(listing, through_links, names_are_paths, root_path)
 }
 
 pub fn paths(tree: Tree) -> List<Text> {
@@ -44,6 +45,6 @@ pub fn differences(old_tree: Tree, new_tree: Tree, shift_minutes: Int = 0) -> Li
   found
 }
 
-pub fn verdicts(was: Tree, now: Tree) -> List<(Text, Verdict)> {
-  differences(was, now).map(difference => (difference.path, difference.verdict))
+pub fn verdicts(was: Tree, now: Tree, shift_minutes: Int = 0) -> List<(Text, Verdict)> {
+  differences(was, now, shift_minutes).map(difference => (difference.path, difference.verdict))
 }

@@ -43,7 +43,12 @@ test "an unsafe path is refused whatever the root is" {
 
 test "a root whose line shows a file or a link isn't taken for an empty directory" {
   line = each(tar_file("proj"), "lrwxrwxrwx ann/staff 0 2027-01-05 12:00 proj -> /data")
-  expect archive(each([line], [line, tar_file("proj/a")]), "proj") fails :not_a_directory("proj")
+  expect known_tree(
+    each([line], [line, tar_file("proj/a")]),
+    through_links: each(false, true),
+    names_are_paths: true,
+    root_path: "proj",
+  ) fails :not_a_directory("proj")
 }
 
 test "a root keeps ls -lR * from moving into its only directory" {
