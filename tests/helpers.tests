@@ -20,6 +20,13 @@ pub fn rsync_file(path: Str) -> Text { "-rw-r--r-- 5 2027/01/05 12:00:00 {path}"
 pub fn rsync_directory(path: Str) -> Text { "drwxr-xr-x 0 2027/01/05 12:00:00 {path}" }
 pub fn rsync_link(path: Str) -> Text { "lrwxrwxrwx 1 2027/01/05 12:00:00 {path} -> x" }
 
+pub fn windows_directory(name: Str) -> Text { "01/05/2027  03:26 PM    <DIR>          {name}" }
+
+// Fails at a bad line.
+pub fn strict_tree(lines: [Text], through_links: Bool = false) -> Tree {
+  Tree(dirlisting.parse(lines.join("\n") + "\n", today), through_links)
+}
+
 // Carries on past bad lines, and drops the sections of unknown directory.
 pub fn known_tree(
   lines: [Text],

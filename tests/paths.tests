@@ -3,10 +3,10 @@
 import dirlisting { Tree }
 import ./helpers {
   directory_line, file_line, known_tree, paths, rsync_directory, rsync_file, rsync_link, today,
-  verdicts,
+  verdicts, windows_directory,
 }
 
-fn tree(lines: [Text], through_links: Bool = false) -> Tree {
+fn tree_of_paths(lines: [Text], through_links: Bool = false) -> Tree {
   Tree(dirlisting.parse(lines.join("\n"), today), through_links, names_are_paths: true)
 }
 
@@ -29,7 +29,7 @@ test "rsync's names are paths, if the caller says so" {
     rsync_file("docs/old/1"),
     rsync_file("z"),
   ]
-  built = tree(lines)
+  built = tree_of_paths(lines)
   expect paths(built) == ["docs", "docs/plan b.txt", "docs/old", "docs/old/1", "z"]
   expect built.root_path == "."
   expect built.get("docs")?.names() == ["plan b.txt", "old"]
@@ -38,7 +38,7 @@ test "rsync's names are paths, if the caller says so" {
 }
 
 test "tar's ./ and final slash stay in an entry's name, and out of its path" {
-  built = tree([
+  built = tree_of_paths([
     "drwxr-xr-x ann/staff 0 2027-01-05 12:00 ./",
     "drwxr-xr-x ann/staff 0 2027-01-05 12:00 ./a/",
     "-rw-r--r-- ann/staff 5 2027-01-05 12:00 ./a/1",
@@ -51,7 +51,7 @@ test "tar's ./ and final slash stay in an entry's name, and out of its path" {
 }
 
 test "a directory is listed just if it has a line, even after its contents" {
-  built = tree([rsync_file("a/b/1"), rsync_directory("a"), rsync_directory("e")])
+  built = tree_of_paths([rsync_file("a/b/1"), rsync_directory("a"), rsync_directory("e")])
   expect paths(built) == ["a", "a/b", "a/b/1", "e"]
   expect marks(built, each("a", "e")) == (true, true, true)
   expect marks(built, "a/b") == (false, false, false)
@@ -59,7 +59,7 @@ test "a directory is listed just if it has a line, even after its contents" {
 }
 
 test "a directory is complete even if it holds one that only a path mentions" {
-  built = tree([
+  built = tree_of_paths([
     "drwxr-xr-x ann/staff 0 2027-01-05 12:00 a/",
     "-rw-r--r-- ann/staff 5 2027-01-05 12:00 a/b/1",
   ])
@@ -68,7 +68,7 @@ test "a directory is complete even if it holds one that only a path mentions" {
 }
 
 test "the root is listed and has no entry, with or without a line" {
-  built = tree([
+  built = tree_of_paths([
     each(
       "",
       rsync_directory("."),
@@ -81,8 +81,8 @@ test "the root is listed and has no entry, with or without a line" {
 }
 
 test "a path can't be given twice" {
-  expect tree([rsync_directory("a"), rsync_directory("./a/")]) fails :duplicate("./a/")
-  expect tree([
+  expect tree_of_paths([rsync_directory("a"), rsync_directory("./a/")]) fails :duplicate("./a/")
+  expect tree_of_paths([
     rsync_file("a/1"),
     each(rsync_file("a/1"), rsync_directory("a/1"), rsync_link("a/1")),
   ]) fails :duplicate("a/1")
@@ -91,20 +91,20 @@ test "a path can't be given twice" {
 test "no path lies under a file, whichever comes first" {
   below = each(rsync_file("a/1"), rsync_directory("a/b/c"))
   through_links = each(false, true)
-  expect tree([rsync_file("a"), below], through_links) fails :not_a_directory("a")
-  expect tree([below, rsync_file("a")], through_links) fails :not_a_directory("a")
+  expect tree_of_paths([rsync_file("a"), below], through_links) fails :not_a_directory("a")
+  expect tree_of_paths([below, rsync_file("a")], through_links) fails :not_a_directory("a")
 }
 
 test "a path lies under a link only if the caller allows it, and the link isn't listed" {
   lines = each([rsync_link("a"), rsync_file("a/2")], [rsync_file("a/2"), rsync_link("a")])
-  expect tree(lines) fails :not_a_directory("a")
-  built = tree(lines, through_links: true)
+  expect tree_of_paths(lines) fails :not_a_directory("a")
+  built = tree_of_paths(lines, through_links: true)
   expect paths(built) == ["a", "a/2"] and marks(built, "a") == (true, false, false)
 }
 
 test "a path's steps can't be empty, . or .." {
   name = each("/", "/etc/passwd", ".//a", "a//b", "a//", "././a", "a/.", "../", "./..", "a/../../x")
-  expect tree([rsync_directory(name)]) fails :unsafe_name(name)
+  expect tree_of_paths([rsync_directory(name)]) fails :unsafe_name(name)
 }
 
 test "quoting doesn't hide a path's steps" {
@@ -119,15 +119,16 @@ test "quoting doesn't hide a path's steps" {
 
 test "a backslash or a colon stays in a Unix step, and is refused in a Windows one" {
   name = each(`a/..\x`, `a/\#012`, "a/C:")
-  expect paths(tree([rsync_file(name)])) == ["a", name]
-  expect tree(["01/05/2027  03:26 PM    <DIR>          {name}"]) fails :unsafe_name(name)
+  expect paths(tree_of_paths([rsync_file(name)])) == ["a", name]
+  expect tree_of_paths([windows_directory(name)]) fails :unsafe_name(name)
 }
 
 test "a listing of paths is compared with one that has headings" {
   was = under_headings()
-  expect verdicts(was, tree([rsync_directory("a"), rsync_file("a/1")])) == []
-  expect verdicts(was, tree([rsync_directory("a")])) == [("a/1", :removed)]
-  expect verdicts(was, tree([rsync_file("a/2")])) == [("a/1", :unconfirmed), ("a/2", :added)]
+  expect verdicts(was, tree_of_paths([rsync_directory("a"), rsync_file("a/1")])) == []
+  expect verdicts(was, tree_of_paths([rsync_directory("a")])) == [("a/1", :removed)]
+  expect verdicts(was, tree_of_paths([rsync_file("a/2")]))
+    == [("a/1", :unconfirmed), ("a/2", :added)]
 }
 
 test "a reported line counts against every directory, wherever it comes" {
@@ -147,7 +148,7 @@ test "paths after what may have been a heading are refused, and unconfirmed once
 }
 
 test "names aren't paths in a listing that has a heading" {
-  expect marks(tree([".:", rsync_directory("a")]), "a") == (true, false, false)
-  expect tree([".:", rsync_file("a/1")]) fails :unsafe_name("./a/1")
-  expect tree([rsync_file("a/1"), "", "./b:"]) fails :unsafe_name("./a/1")
+  expect marks(tree_of_paths([".:", rsync_directory("a")]), "a") == (true, false, false)
+  expect tree_of_paths([".:", rsync_file("a/1")]) fails :unsafe_name("./a/1")
+  expect tree_of_paths([rsync_file("a/1"), "", "./b:"]) fails :unsafe_name("./a/1")
 }

@@ -1,7 +1,10 @@
 // Trees whose root the caller gives.
 
 import dirlisting { Tree }
-import ./helpers { directory_line, file_line, known_tree, paths, tar_directory, tar_file, verdicts }
+import ./helpers {
+  directory_line, file_line, known_tree, paths, tar_directory, tar_file, verdicts,
+  windows_directory,
+}
 
 fn archive(lines: [Text], root_path: Str) -> Tree {
   known_tree(lines, names_are_paths: true, root_path: root_path)
@@ -72,7 +75,7 @@ test "a top section with no heading is the root's" {
 }
 
 test "a root is spelled as the listing's headings are" {
-  lines: List<Text> = [` Directory of C:\work\a`, "", "01/05/2027  03:26 PM    <DIR>          b"]
+  lines: List<Text> = [` Directory of C:\work\a`, "", windows_directory("b")]
   built = known_tree(lines, root_path: each(`C:\work`, `C:\work\`, `C:\.\work/`))
   expect built.root_path == `C:\work` and paths(built) == ["a", "a/b"]
   expect known_tree(lines, root_path: each(`D:\work`, "work")) fails :outside_root(`C:\work\a`)
