@@ -2,6 +2,7 @@
 
 import dirlisting { Kind, Tree }
 import ./helpers { entry, today }
+import ./odd_names
 
 // There are few names, so that the same one turns up in several directories.
 table Name | unix: Str    | windows: Str {
@@ -133,6 +134,35 @@ test "a folder reads back, whichever program printed it" (steps: Steps, has_last
   // With no heading at all, nothing says where the listing was made.
   is_named = program.top is not none or folders.size > 1
   expect tree.root_path == if is_named { program.root_path } else { "." }
+}
+
+// Each step adds a directory under one of those that came before it.
+test "a tree reads back, however odd its names are" (
+  steps: List<(u8, odd_names.Name)>,
+  has_top_heading: Bool,
+) {
+  var folders: List<(Text, List<Text>)> = [(".", [])]
+  for (pick, pieces) in steps {
+    name = odd_names.spell(pieces)
+    parent = Int(pick) % folders.size
+    if folders[parent].1.has(name) { continue }
+    folders[parent].1.push(name)
+    folders.push(("{folders[parent].0}/{name}", []))
+  }
+
+  var text = ""
+  for (path, names) in folders {
+    if path != "." or has_top_heading { text.add("\n{path}:\n") }
+    for name in names {
+      text.add("drwxr-xr-x 2 ann staff 4096 Jan  5 12:00 {name}\n")
+    }
+  }
+
+  tree = Tree(dirlisting.parse(text, today))
+  var walked = List<Text>()
+  tree.walk((path, _) => walked.push("./{path}"))
+  expect walked.sorted() == folders[1..].map(folder => folder.0).sorted()
+  for (path, names) in folders { expect tree.get(path[1..])?.names() == names }
 }
 
 test "names_are_paths changes nothing if there's a heading" (steps: Steps) {

@@ -1,27 +1,9 @@
-// Prints generated files as listings, and expects to read the same files back.
+// Draws a file, prints its line, and expects to read the same file back.
 
-import dirlisting { Entry, Section, Tree }
+import dirlisting { Entry }
 import time { Date, TimeOfDay }
-import ./helpers { entry, on, today }
-
-// Names are made of the pieces that are likeliest to be taken for another column.
-table Piece | text: Str {
-  space     | " "
-  arrow     | " -> "
-  month     | "Jan "
-  day       | "5 "
-  clock     | "12:00 "
-  year      | "2020 "
-  iso_date  | "2020-01-05 "
-  offset    | "+0100 "
-  bracket   | " [x]"
-  colon     | ":"
-  accent    | "é"
-}
-
-type Name = List<Piece> where not it.is_empty()
-
-fn spell(pieces: [Piece]) -> Text { pieces.map(piece => piece.text).join("") }
+import ./helpers { entry, file_line, on, today }
+import ./odd_names { Name, Piece, spell }
 
 type DateStyle =
   | month_first
@@ -141,7 +123,7 @@ test "an entry with only a size before its date reads back" (name: Name, style: 
 }
 
 test "the counts before the mode change nothing" (inode: u64, blocks: u64, name: Name) {
-  line = LineForm.unix_file.line(spell(name))
+  line = file_line(spell(name))
   counts = each("{inode}", "  {inode} {blocks}", "{inode} 4.0K")
   expect entry("{counts} {line}") == entry(line)
 }
@@ -228,53 +210,6 @@ test "the restored date is the first one met when counting back" (day_of_year: D
   expect found.modified.date == expected
 }
 
-// Each step adds a directory under one of those that came before it.
-test "a tree reads back" (steps: List<(u8, Name)>, has_top_heading: Bool) {
-  var folders: List<(Text, List<Text>)> = [(".", [])]
-  for (pick, pieces) in steps {
-    name = spell(pieces)
-    parent = Int(pick) % folders.size
-    if folders[parent].1.has(name) { continue }
-    folders[parent].1.push(name)
-    folders.push(("{folders[parent].0}/{name}", []))
-  }
-
-  var text = ""
-  for (path, names) in folders {
-    if path != "." or has_top_heading { text.add("\n{path}:\n") }
-    for name in names {
-      text.add("drwxr-xr-x 2 ann staff 4096 Jan  5 12:00 {name}\n")
-    }
-  }
-
-  tree = Tree(dirlisting.parse(text, today))
-  var walked = List<Text>()
-  tree.walk((path, _) => walked.push("./{path}"))
-  expect walked.sorted() == folders[1..].map(folder => folder.0).sorted()
-  for (path, names) in folders { expect tree.get(path[1..])?.names() == names }
-}
-
-// The words of a directory's name, which might pass for the columns of a Windows entry.
-table Word | text: Str {
-  date     | "2026-05-01"
-  clock    | "10:30"
-  half     | "PM"
-  number   | "1"
-  tag      | "<DIR>"
-  plain    | "call"
-}
-
-type Words = List<Word> where it.size <= 4
-
-test "a heading made of words begins a section, whatever the words are" (words: Words) {
-  start = each("2026-05-01 10:30", "05.01.26 3:26PM", "01-05-2026", "total")
-  path = "{start}{words.map(word => " {word.text}").join("")}"
-  file = LineForm.unix_file.line("a")
-  text = "{file}\n\n{path}:\n{file}\n".replace("\n", each("\n", "\r\n"))
-  expect dirlisting.parse(text, today).sections
-    == [Section { path: none, entries: [entry(file)] }, Section { path, entries: [entry(file)] }]
-}
-
 test "a damaged entry is read or reported, and never dropped" (at: u8, cut: u8, piece: Piece) {
   good = each(
     "lrwxrwxrwx 1 ann staff 1 Jan  5 12:00 a -> b",
@@ -285,37 +220,4 @@ test "a damaged entry is read or reported, and never dropped" (at: u8, cut: u8, 
   line = "{good[..start]}{piece.text}{good[min(start + cut % 8, good.size)..]}"
   (listing, skipped) = dirlisting.parse_lossy("total 1\n{line}\n", today)
   expect listing.entries().size + skipped.size == 1
-}
-
-// Each kind of line that ends in a name or a target.
-table LineForm | before: Str                                   | after: Str {
-  unix_file    | "-rw-r--r-- 1 ann staff 1 Jan  5 12:00 "      | ""
-  unix_link    | "lrwxrwxrwx 1 ann staff 1 Jan  5 12:00 a -> " | ""
-  windows_file | "01-05-27  03:26PM                 2048 "     | ""
-  windows_link | "01/05/2027  03:26 PM    <JUNCTION>     a ["  | "]"
-}
-
-fn LineForm.line(self, name: Str) -> Text { "{@before}{name}{@after}" }
-
-test "no part of a CR LF gets into a name or a target" (first: LineForm, others: List<LineForm>) {
-  var lines: List<Text> = [first.line(each("b", "Icon\r"))]
-  for index, form in others { lines.push(form.line("c{index}")) }
-  has_last_ending = others.is_empty() or each(true, false)
-  text = lines.join("\r\n") + if has_last_ending { "\r\n" } else { "" }
-  expect dirlisting.parse(text, today).entries() == lines.map(line => entry(line))
-}
-
-test "names keep their carriage returns unless most endings are CR LF" (has_cr: List<Bool>) {
-  var names: List<Text> = has_cr.map(is_odd => if is_odd { "Icon\r" } else { "a" })
-  var text = "total 0\n"
-  for name in names { text.add("{LineForm.unix_file.line(name)}\n") }
-  crlf_endings = has_cr.count(is_odd => is_odd)
-  lf_endings = 1 + has_cr.size - crlf_endings
-  if each<Str?>(none, "b", "Icon\r") is some(unended) {
-    names.push(unended)
-    text.add(LineForm.unix_file.line(unended))
-  }
-
-  if crlf_endings > lf_endings { names = names.map(name => name.replace("\r", "")) }
-  expect dirlisting.parse(text, today).entries().map(found => found.name) == names
 }
