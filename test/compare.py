@@ -26,6 +26,12 @@ def expect(work, what, old, new, expected, shift=0, flags=()):
         sys.exit(f"{what}: found and expected {str(wrong)[:400]}")
 
 
+def run(command, folder, locale="C", zone="UTC0", **options):
+    """Returns what a command prints, in an environment that doesn't depend on the machine's."""
+    env = {"PATH": os.environ["PATH"], "LC_ALL": locale, "TZ": zone}
+    return subprocess.check_output(command, cwd=folder, env=env, **options)
+
+
 def make_file(path, size, moment):
     with open(path, "wb") as file:
         file.truncate(size)
@@ -35,8 +41,7 @@ def make_file(path, size, moment):
 
 def real_listings(work):
     def ls(form, zone="UTC0"):
-        env = {"PATH": os.environ["PATH"], "LC_ALL": "C", "TZ": zone}
-        return subprocess.check_output(["ls", "-R", *form], cwd=top, env=env, text=True)
+        return run(["ls", "-R", *form], top, zone=zone).decode()
 
     top, now, day = f"{work}/top", time.time_ns(), 86_400 * 10**9
     os.makedirs(f"{top}/same")
@@ -64,20 +69,20 @@ def real_listings(work):
 
 
 def real_archives(work):
-    def run(*command, **options):
-        env = {"PATH": os.environ["PATH"], "LC_ALL": "C.UTF-8", "TZ": "UTC0"}
-        return subprocess.check_output(command, cwd=top, env=env, **options)
+    def ls(*arguments):
+        return run(["ls", *arguments], top, "C.UTF-8").decode()
 
     def tar(*members, form=()):
-        return run("tar", "-tvf", "-", *form, input=run("tar", "-cf", "-", *members)).decode()
+        archive = run(["tar", "-cf", "-", *members], top, "C.UTF-8")
+        return run(["tar", "-tvf", "-", *form], top, "C.UTF-8", input=archive).decode()
 
     def check(what, archive, expected):
-        expect(work, what, archive, run("ls", "-laR").decode(), expected, flags=["--paths"])
+        expect(work, what, archive, ls("-laR"), expected, flags=["--paths"])
 
     def check_quoted(what, *members, form=()):
         quoted = "--quoting-style=shell-escape"
-        expect(work, what, tar(*members, form=[quoted, *form]), run("ls", "-laR", quoted).decode(),
-               [], flags=["--paths", "--unquote"])
+        expect(work, what, tar(*members, form=[quoted, *form]), ls("-laR", quoted), [],
+               flags=["--paths", "--unquote"])
 
     top, moment = f"{work}/archived", time.time_ns() - 86_400 * 10**9
     names = ["a", ".hidden", " two  spaces ", "a -> b", "7 Feb  3  2020 x", "colon:", "é日本",
@@ -101,7 +106,7 @@ def real_archives(work):
     make_file(f"{top}/long", 0, second + 123_456_789)
     make_file(f"{top}/short", 0, second + 500_000_000)
     padded = tar("--format=pax", "long", "short", form=["--full-time"])
-    expect(work, "padded", padded, run("ls", "-l", "long", "short").decode(), ["unconfirmed\tshort"],
+    expect(work, "padded", padded, ls("-l", "long", "short"), ["unconfirmed\tshort"],
            flags=["--paths"])
     check_quoted("padded and quoted", "--format=pax", "--sort=name", ".", form=["--full-time"])
 
@@ -125,20 +130,19 @@ def real_archives(work):
 
 
 def real_roots(work):
-    def run(command):
-        env = {"PATH": os.environ["PATH"], "LC_ALL": "C", "TZ": "UTC0"}
-        return subprocess.check_output(command, shell=True, cwd=work, env=env, text=True)
+    def sh(command):
+        return run(command, work, shell=True).decode()
 
     os.makedirs(f"{work}/proj/docs")
     for name in ["notes.txt", "docs/1"]:
         make_file(f"{work}/proj/{name}", 5, time.time_ns() - 86_400 * 10**9)
-    archive, star = run("tar -cf - proj | tar -tvf -"), run("cd proj && ls -lR *")
+    archive, star = sh("tar -cf - proj | tar -tvf -"), sh("cd proj && ls -lR *")
     flags = ["--paths", "--root=proj"]
-    expect(work, "an archive of a folder", archive, run("ls -lR proj"), [], flags=flags)
+    expect(work, "an archive of a folder", archive, sh("ls -lR proj"), [], flags=flags)
 
     os.remove(f"{work}/proj/notes.txt")
-    expect(work, "an older archive", archive, run("ls -lR proj"), ["removed\tnotes.txt"], flags=flags)
-    expect(work, "no loose files", star, run("cd proj && ls -lR *"), ["unconfirmed\tnotes.txt"],
+    expect(work, "an older archive", archive, sh("ls -lR proj"), ["removed\tnotes.txt"], flags=flags)
+    expect(work, "no loose files", star, sh("cd proj && ls -lR *"), ["unconfirmed\tnotes.txt"],
            flags=["--root=."])
 
 
