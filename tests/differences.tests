@@ -152,3 +152,19 @@ test "a top that has a line for each of its directories shows which are gone" {
   now = known_tree(top + ["", "./docs:", file_line("1"), file_line("3")])
   expect verdicts(with_locked(), now) == [("locked", :removed), ("locked/2", :removed)]
 }
+
+test "a listing from dir is compared with one from ls" {
+  was = known_tree([
+    ` Directory of C:\work`,
+    "",
+    "01/05/2027  12:00 PM    <DIR>          d",
+    "",
+    ` Directory of C:\work\d`,
+    "",
+    "01/05/2027  12:00 PM                 5 1",
+    "01/05/2027  12:01 PM                 6 2",
+  ])
+
+  now = known_tree([".:", directory_line("d"), "", "./d:", file_line("1"), file_line("2")])
+  expect verdicts(was, now) == [("d/2", :changed([:size, :older]))]
+}

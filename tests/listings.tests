@@ -111,3 +111,22 @@ test "only a message can come between a blank line and a heading" {
   before = each("{file_line("a")}\nls: b: gone", "\nhalf of a name")
   expect dirlisting.parse_lossy("{before}\nc:\n", today).1.last()?.line == "c:"
 }
+
+test "a bad line is shown with its number and its problem" {
+  lines: List<Str> = [
+    "?",
+    "-rw-r--r-- 1 ann staff 5 a",
+    "-rw-r--r-- 1 ann staff 5 Feb 30 12:00 a",
+    "-rw-r--r-- 1.23M 2027/01/05 12:00:00 a",
+    "lrwxrwxrwx ann/staff 0 2027-01-05 12:00 a -> b -> c",
+  ]
+
+  expect dirlisting.parse_lossy(lines.join("\n"), today).1.map(bad => "{bad}") == [
+    "line 1 of the listing can't be read: it isn't in a known listing style",
+    "line 2 of the listing can't be read: it has no date in a known form",
+    "line 3 of the listing can't be read: its date or time doesn't exist",
+    "line 4 of the listing can't be read: its size can't be read",
+    "line 5 of the listing can't be read: "
+      + "it isn't clear where the link's name ends and its target begins",
+  ]
+}

@@ -2,7 +2,7 @@
 
 import dirlisting { Tree }
 import ./helpers {
-  directory_line, file_line, known_tree, paths, tar_directory, tar_file, verdicts,
+  directory_line, file_line, known_tree, paths, tar_directory, tar_file, today, verdicts,
   windows_directory,
 }
 
@@ -86,4 +86,43 @@ test "a heading can't climb out of the root" {
   expect known_tree(["/pub/../etc:", file_line("1")], root_path: "/pub") fails :unsafe_name(
     "/pub/../etc"
   )
+}
+
+test "a root is matched against unquoted paths and headings, and isn't unquoted itself" {
+  (lines, names_are_paths): (List<Text>, Bool) = each(
+    ([tar_directory("'my proj/'"), tar_file("'my proj/a b'")], true),
+    (["'my proj':", file_line("'a b'")], false),
+  )
+
+  listing = dirlisting.parse(lines.join("\n"), today, unquote: true)
+  built = Tree(listing, names_are_paths: names_are_paths, root_path: "my proj")
+  expect built.root_path == "my proj" and paths(built) == ["a b"]
+  expect Tree(listing, false, names_are_paths, root_path: "'my proj'") fails :outside_root(_)
+}
+
+test "a message of tar's leaves a given root listed, but not complete" {
+  folder = known_tree(
+    ["proj:", file_line("a"), directory_line("d"), "", "proj/d:", file_line("1")],
+    root_path: "proj",
+  )
+
+  lines = [tar_directory("proj/"), tar_directory("proj/d/")]
+  expect verdicts(folder, archive(lines, "proj")) == [("a", :removed), ("d/1", :removed)]
+
+  damaged = archive(lines[..] + ["tar: Skipping to next header"], "proj")
+  expect verdicts(folder, damaged) == [("a", :unconfirmed), ("d/1", :unconfirmed)]
+  expect damaged.get("") is some(top) and top.is_listed and not top.is_complete
+}
+
+test "an empty root is ." {
+  built = known_tree(["docs:", file_line("1")], root_path: "")
+  expect built.root_path == "." and paths(built) == ["docs", "docs/1"]
+}
+
+test "an absolute heading is under the root /, and under no relative one" {
+  lines: List<Text> = ["/srv/pub:", file_line("1")]
+  built = known_tree(lines, root_path: "/")
+  expect paths(built) == ["srv", "srv/pub", "srv/pub/1"] and built.get("")?.is_listed == false
+  expect ([""] + paths(built)).filter(path => built.get(path)?.is_complete == true) == ["srv/pub"]
+  expect known_tree(lines, root_path: "srv") fails :outside_root("/srv/pub")
 }

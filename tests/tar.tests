@@ -56,3 +56,8 @@ test "a line of tar's with no path is reported, and its time isn't taken for one
   expect entry(tar_file("")) fails :no_name
   expect entry("-rw-r--r-- 1 ann staff 5 2027-01-05 12:00").name == "12:00"
 }
+
+test "tar's owner and group are read as one owner" {
+  found = entry(tar_file("./a"))
+  expect found.owner == "ann/staff" and found.group is none and found.link_count is none
+}

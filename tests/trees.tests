@@ -2,7 +2,8 @@
 
 import dirlisting { Tree }
 import ./helpers {
-  directory_line, file_line, link_line, paths, strict_tree, tar_file, today, windows_directory,
+  directory_line, entry, file_line, link_line, paths, strict_tree, tar_file, today,
+  windows_directory,
 }
 
 test "entries go under their headings, however the top directory is named" {
@@ -202,4 +203,18 @@ test "a very deep tree is built and walked" {
   var count = 0
   strict_tree([".:", "", ".{"/a".repeat(50_000)}:", file_line("x")]).walk((_, _) => count += 1)
   expect count == 50_001
+}
+
+test "get ignores empty steps, and follows nothing but names" {
+  built = strict_tree([".:", directory_line("a"), "", "./a:", file_line("1")])
+  expect built.get(each("a/1", "/a/1", "a//1/"))?.entry == entry(file_line("1"))
+  expect built.get("/") is some(top) and top.entry is none and top.names() == ["a"]
+  expect built.get(each(".", "./a", "a/..", "a/1/x", "A/1")) is none
+}
+
+test "a byte order mark and CR LF endings stay out of the headings" {
+  text = "\u{feff}.:\r\n{directory_line("a")}\r\n\r\n./a:\r\n{file_line("1")}\r\n"
+  built = Tree(dirlisting.parse(text, today))
+  expect built.root_path == "." and paths(built) == ["a", "a/1"]
+  expect built.get(each("", "a"))?.is_complete == true
 }

@@ -128,3 +128,10 @@ test "the link count may run into the mode" {
   found = entry("drwxr-xr-x{each("", "+")}1024 1000 20 12 Jan  5 12:00 a")
   expect found.link_count == 1024 and found.owner == "1000" and found.group == "20"
 }
+
+// ls -lZ prints this.
+test "a security context joins the group" {
+  found = entry("-rw-r--r-- 1 ann staff system_u:object_r:etc_t:s0 5 Jan  5 12:00 a")
+  expect found.kind == :file and found.name == "a" and found.size == :exact(5)
+  expect found.owner == "ann" and found.group == "staff system_u:object_r:etc_t:s0"
+}
