@@ -130,3 +130,10 @@ test "a bad line is shown with its number and its problem" {
       + "it isn't clear where the link's name ends and its target begins",
   ]
 }
+
+test "a stray CR doesn't hide a heading, a total or a message" {
+  text = "total 0\r\n{file_line("a")}\n\nls: b: gone\r\nc:\r\n{file_line("d")}\n{file_line("e")}\n"
+  (listing, skipped) = dirlisting.parse_lossy("{text}{file_line("f")}\n", today)
+  expect listing.sections.map(section => section.path) == [none, "c"]
+  expect skipped.map(bad => bad.line) == ["ls: b: gone\r"]
+}

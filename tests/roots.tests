@@ -126,3 +126,15 @@ test "an absolute heading is under the root /, and under no relative one" {
   expect ([""] + paths(built)).filter(path => built.get(path)?.is_complete == true) == ["srv/pub"]
   expect known_tree(lines, root_path: "srv") fails :outside_root("/srv/pub")
 }
+
+test "a line for . is left out whatever it shows, even if . is given as the root" {
+  expect paths(archive([tar_file("."), tar_file("a")], ".")) == ["a"]
+}
+
+test "a file on the way to an unsafe step is the fault, unless the root has steps" {
+  lines = [tar_file("proj/a"), tar_file("proj/a/b/..")]
+  expect archive(lines, ".") fails :not_a_directory("proj/a")
+  expect archive(lines, "proj") fails :unsafe_name("proj/a/b/..")
+  expect archive([tar_file("a"), tar_file("a/..")], ".") fails :unsafe_name("a/..")
+  expect known_tree([".:", file_line("a"), "./a/..:"]) fails :not_a_directory("./a/..")
+}

@@ -61,3 +61,9 @@ test "tar's owner and group are read as one owner" {
   found = entry(tar_file("./a"))
   expect found.owner == "ann/staff" and found.group is none and found.link_count is none
 }
+
+test "only a count that follows the mode keeps a line from being tar's, however large it is" {
+  rest = "ann/staff 5 2027-01-05 12:00  a"
+  expect entry("-rw-r--r--99999999999999999999 {rest}").name == " a"
+  expect entry("crw-r--r-- 8, 1 {rest}") fails :padded_path
+}
