@@ -13,33 +13,34 @@ pub spec type Role =
 // What a listing has in it, in order.
 pub spec type Item = entry(Entry) | heading(Text) | unknown_directory
 
-// Returns the role of each line of a listing, in order.
-pub spec fn roles(
-  text: Str,
-  parse_entry: fn(Str) -> Entry fails Problem,
-  unquote: Bool,
-) -> List<Role> {
-  lines = split_lines(text)
-  range_list(0, lines.size).map(at => role(lines, at, parse_entry, unquote))
+// Says whether the listing has just this text's entries, each under its heading and true to a line,
+// and whether each bad line has left its mark.
+pub spec fn is_listing_of(listing: Listing, text: Str, options: Options) -> Bool {
+  all = roles(text, options)
+  listing.holds(all)
+    and listing.counts_bad_lines(all)
+    and listing.entries() == entries_in(all)
+    and are_true_to(listing.entries(), split_lines(text), options)
 }
 
-spec fn role(
-  lines: [Str],
-  at: Int,
-  parse_entry: fn(Str) -> Entry fails Problem,
-  unquote: Bool,
-) -> Role {
+// Returns the role of each line of a listing, in order.
+pub spec fn roles(text: Str, options: Options) -> List<Role> {
+  lines = split_lines(text)
+  range_list(0, lines.size).map(at => role(lines, at, options))
+}
+
+spec fn role(lines: [Str], at: Int, options: Options) -> Role {
   require 0 <= at < lines.size
 
   line = lines[at]
-  :entry(parse_entry(line)) catch problem {
+  :entry(read_entry(line, options)) catch problem {
     if is_passed_over(line) { return :passed_over }
-    match read_heading(line, is_after_break(lines, at), unquote) {
+    match read_heading(line, is_after_break(lines, at), options.unquote) {
       some(:path(path)) => :heading(path)
       some(:misquoted) => :lost_heading(BadLine { number: at + 1, line, problem: :bad_quoting })
       none
         if problem == :unknown_format
-          and comes_after_entry_or_heading(lines, at, parse_entry, unquote)
+          and comes_after_entry_or_heading(lines, at, options)
           and (is_after_break(lines, at) or line.trim_suffix("\r").ends_with(":")) =>
             :lost_heading(BadLine { number: at + 1, line, problem })
       none => :bad(BadLine { number: at + 1, line, problem })
@@ -47,20 +48,15 @@ spec fn role(
   }
 }
 
-spec fn comes_after_entry_or_heading(
-  lines: [Str],
-  at: Int,
-  parse_entry: fn(Str) -> Entry fails Problem,
-  unquote: Bool,
-) -> Bool {
+spec fn comes_after_entry_or_heading(lines: [Str], at: Int, options: Options) -> Bool {
   require 0 <= at <= lines.size
 
   if at == 0 { return false }
   line = lines[at - 1]
-  parse_entry(line) returns _
+  read_entry(line, options) returns _
     or (not is_passed_over(line)
-      and read_heading(line, is_after_break(lines, at - 1), unquote) is not none)
-    or comes_after_entry_or_heading(lines, at - 1, parse_entry, unquote)
+      and read_heading(line, is_after_break(lines, at - 1), options.unquote) is not none)
+    or comes_after_entry_or_heading(lines, at - 1, options)
 }
 
 // Says whether a line comes first or follows a blank line, leaving messages aside.
@@ -179,14 +175,10 @@ pub spec fn Listing.counts_bad_lines(self, roles: [Role]) -> Bool {
   }
 }
 
-// Says whether each entry was read from one of the lines.
-pub spec fn Section.comes_from(
-  self,
-  lines: [Str],
-  parse_entry: fn(Str) -> Entry fails Problem,
-) -> Bool {
-  every entry in @entries {
-    any line in lines { parse_entry(line) returns _ and parse_entry(line) == entry }
+// Says whether each of these entries is true to one of the lines.
+spec fn are_true_to(entries: [Entry], lines: [Str], options: Options) -> Bool {
+  every entry in entries {
+    any line in lines { styles.is_true_to(entry, line, options) }
   }
 }
 
@@ -194,7 +186,7 @@ proof fn entries_of_outline(sections: [Section]) {
   claim entries_among(outline(sections)) == sections.flat_map(section => section.entries)
 }
 
-pub proof fn entries_are_kept(roles: [Role]) {
+proof fn entries_are_kept(roles: [Role]) {
   claim entries_among(items_of(roles)) == entries_in(roles)
 
   if not roles.is_empty() { entries_are_kept(roles[..roles.size - 1]) }
@@ -208,6 +200,8 @@ proof fn one_more_role(roles: [Role], at: Int) {
 
   claim bad_lines(after)
     == bad_lines(before) + if roles[at] is :bad(bad) | :lost_heading(bad) { [bad] } else { [] }
+  claim entries_in(after)
+    == entries_in(before) + if roles[at] is :entry(entry) { [entry] } else { [] }
   claim items_of(after) == items_of(before) + added_by(roles[at], ends_in_lost_heading(before))
   claim reported_after(after) == match roles[at] {
     :heading(_) => reported_after(before) + [false]

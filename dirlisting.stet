@@ -10,9 +10,8 @@ import ./changes
 import ./dates
 import ./entries
 import ./listings
-import ./printing
+import ./styles { Options }
 import ./trees
-import ./unix
 import ./windows
 import ./routes
 
@@ -60,42 +59,20 @@ pub fn parse(
   date_order: DateOrder = :month_first,
   unquote: Bool = false,
 ) -> Listing fails BadLine {
-  spec listed = ListingDay { date: listed_on, slack_days }
-  spec roles = listings.roles(
+  spec options = options_of(listed_on, slack_days, date_order, unquote)
+  spec bad_lines = listings.bad_lines(listings.roles(text, options))
+
+  claim succeeds == bad_lines.is_empty()
+  claim if fails bad { bad_lines.first() == bad }
+  claim if succeeds { listings.is_listing_of(result, text, options) }
+
+  (listing, skipped) = listings.read_listing(
     text,
-    line => parse_line(line, listed_on, slack_days, date_order, unquote),
-    unquote,
-  )
-
-  claim succeeds == listings.bad_lines(roles).is_empty()
-  claim if fails bad { listings.bad_lines(roles).first() == bad }
-  claim if succeeds { result.holds(roles) }
-  claim if succeeds { result.counts_bad_lines(roles) }
-  claim if succeeds { result.entries() == listings.entries_in(roles) } by {
-    listings.entries_are_kept(roles)
-  }
-
-  claim if succeeds {
-    are_true_to(result, listings.split_lines(text), listed, date_order, unquote)
-  } by {
-    parsed_entries_are_true(
-      result,
-      listings.split_lines(text),
-      line => parse_line(line, listed_on, slack_days, date_order, unquote),
-      listed,
-      date_order,
-      unquote,
-    )
-  }
-
-  (listing, bad_lines) = listings.read_listing(
-    text,
-    line => parse_line(line, listed_on, slack_days, date_order, unquote),
-    unquote,
+    options_of(listed_on, slack_days, date_order, unquote),
     is_strict: true,
   )
 
-  if bad_lines.first() is some(bad) { fail bad }
+  if skipped.first() is some(bad) { fail bad }
   listing
 }
 
@@ -107,32 +84,14 @@ pub fn parse_lossy(
   date_order: DateOrder = :month_first,
   unquote: Bool = false,
 ) -> (Listing, List<BadLine>) {
-  spec listed = ListingDay { date: listed_on, slack_days }
-  spec roles = listings.roles(
-    text,
-    line => parse_line(line, listed_on, slack_days, date_order, unquote),
-    unquote,
-  )
+  spec options = options_of(listed_on, slack_days, date_order, unquote)
 
-  claim result.1 == listings.bad_lines(roles)
-  claim result.0.holds(roles)
-  claim result.0.counts_bad_lines(roles)
-  claim result.0.entries() == listings.entries_in(roles) by { listings.entries_are_kept(roles) }
-  claim are_true_to(result.0, listings.split_lines(text), listed, date_order, unquote) by {
-    parsed_entries_are_true(
-      result.0,
-      listings.split_lines(text),
-      line => parse_line(line, listed_on, slack_days, date_order, unquote),
-      listed,
-      date_order,
-      unquote,
-    )
-  }
+  claim result.1 == listings.bad_lines(listings.roles(text, options))
+  claim listings.is_listing_of(result.0, text, options)
 
   listings.read_listing(
     text,
-    line => parse_line(line, listed_on, slack_days, date_order, unquote),
-    unquote,
+    options_of(listed_on, slack_days, date_order, unquote),
     is_strict: false,
   )
 }
@@ -145,66 +104,17 @@ pub fn parse_line(
   date_order: DateOrder = :month_first,
   unquote: Bool = false,
 ) -> Entry fails Problem {
-  claim if succeeds {
-    is_true_to(result, line, ListingDay { date: listed_on, slack_days }, date_order, unquote)
-  }
+  spec options = options_of(listed_on, slack_days, date_order, unquote)
 
-  listed = ListingDay { date: listed_on, slack_days }
-  if windows.has_style(line) {
-    windows.parse_line(line, listed, date_order)
-  } else {
-    unix.parse_line(line, listed, unquote)
-  }
+  claim if succeeds { styles.is_true_to(result, line, options) }
+
+  // A line is read alone just as it is in a listing.
+  claim if succeeds { styles.read_entry(line, options) == result }
+  claim if fails problem { styles.read_entry(line, options) fails problem }
+
+  styles.read_entry(line, options_of(listed_on, slack_days, date_order, unquote))
 }
 
-// Says whether an entry has the name, the target, the date and the size that its line shows.
-pub spec fn is_true_to(
-  entry: Entry,
-  line: Str,
-  listed: ListingDay,
-  date_order: DateOrder,
-  unquote: Bool,
-) -> Bool {
-  opaque
-  if not (entry.modified.is_consistent() and listed.explains_year(entry.modified)) { return false }
-  if unquote and entry.style == :unix {
-    return any start in 0..=line.size { printing.shows_quoted_entry(line.bytes, start, entry) }
-  }
-
-  entry.keeps_end_of(line) and entry.has_target_only_as_link() and match entry.style {
-    :unix => printing.shows_unix_entry(entry.columns(line), entry)
-      and printing.shows_link_mark(entry.columns(line), entry.kind)
-    :windows => printing.shows_windows_entry(entry.columns(line), entry, date_order == :day_first)
-  }
-}
-
-// Says whether each entry of a listing is true to one of these lines.
-pub spec fn are_true_to(
-  listing: Listing,
-  lines: [Str],
-  listed: ListingDay,
-  date_order: DateOrder,
-  unquote: Bool,
-) -> Bool {
-  every section in listing.sections {
-    every entry in section.entries {
-      any line in lines { is_true_to(entry, line, listed, date_order, unquote) }
-    }
-  }
-}
-
-proof fn parsed_entries_are_true(
-  listing: Listing,
-  lines: [Str],
-  parse_entry: fn(Str) -> Entry fails Problem,
-  listed: ListingDay,
-  date_order: DateOrder,
-  unquote: Bool,
-) {
-  require every section in listing.sections { section.comes_from(lines, parse_entry) }
-  require every line in lines {
-    if parse_entry(line) returns entry { is_true_to(entry, line, listed, date_order, unquote) }
-  }
-
-  claim are_true_to(listing, lines, listed, date_order, unquote)
+fn options_of(listed_on: Date, slack_days: Size, date_order: DateOrder, unquote: Bool) -> Options {
+  Options { listed: ListingDay { date: listed_on, slack_days }, date_order, unquote }
 }

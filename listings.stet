@@ -6,6 +6,7 @@ import ./entries { Entry, Problem }
 import ./printing
 import ./quoting
 import ./sizes { read_size }
+import ./styles { Options, read_entry }
 import ./unix
 import ./words { Cursor, starts_with_digit }
 
@@ -39,18 +40,13 @@ BadLine is Shown {
 }
 
 // Returns the listing and its bad lines. With `is_strict`, it gives up at the first of those.
-pub fn read_listing(
-  text: Str,
-  parse_entry: fn(Str) -> Entry fails Problem,
-  unquote: Bool,
-  is_strict: Bool,
-) -> (Listing, List<BadLine>) {
-  spec all = roles(text, parse_entry, unquote)
+pub fn read_listing(text: Str, options: Options, is_strict: Bool) -> (Listing, List<BadLine>) {
+  spec all = roles(text, options)
 
   claim result.1 == if is_strict { bad_lines(all).first_items(1) } else { bad_lines(all) }
-  claim if not is_strict or result.1.is_empty() { result.0.holds(all) }
-  claim if not is_strict or result.1.is_empty() { result.0.counts_bad_lines(all) }
-  claim every section in result.0.sections { section.comes_from(split_lines(text), parse_entry) }
+  claim if not is_strict or result.1.is_empty() { is_listing_of(result.0, text, options) } by {
+    entries_are_kept(all)
+  }
 
   var sections = List<Section>(), current = Section { path: none }, skipped = List<BadLine>()
   var follows_blank = true, has_heading = false, has_early_bad_line = false
@@ -60,14 +56,13 @@ pub fn read_listing(
     invariant skipped == bad_lines(all[..index])
     invariant every at in 1..sections.size { sections[at].has_start() }
     invariant sections.is_empty() or current.path is not none or current.is_directory_unknown
-    invariant every section in sections { section.comes_from(lines, parse_entry) }
-    invariant current.comes_from(lines, parse_entry)
+    invariant are_true_to(entries_in(all[..index]), lines, options)
     invariant not is_strict or skipped.is_empty()
     invariant outline(sections) + current.outline() == items_of(all[..index])
     invariant every section in sections { section.is_worth_keeping() }
     invariant ends_in_lost_heading(all[..index])
       == (current.is_directory_unknown and current.entries.is_empty())
-    invariant comes_after_entry_or_heading(lines, index, parse_entry, unquote)
+    invariant comes_after_entry_or_heading(lines, index, options)
       == (current.is_worth_keeping() or current.is_directory_unknown)
     invariant has_early_bad_line == reported_after(all[..index])[0]
     invariant has_heading == (reported_after(all[..index]).size > 1)
@@ -83,9 +78,9 @@ pub fn read_listing(
     proof one_more_role(all, index)
 
     // An entry may look like another kind of line, so it's tried first.
-    current.entries.push(parse_entry(line)) catch problem {
+    current.entries.push(read_entry(line, options)) catch problem {
       if not is_passed_over(line) {
-        heading = read_heading(line, follows_blank, unquote)
+        heading = read_heading(line, follows_blank, options.unquote)
         if heading is some(:path(path)) {
           begin_section(edit sections, edit current, Section { path })
           has_heading = true
