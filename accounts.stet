@@ -2,14 +2,6 @@
 
 part of listings
 
-// A line is one of these things. A lost heading is a bad line that may have been a heading.
-pub spec type Role =
-  | entry(Entry)
-  | heading(Text)
-  | passed_over
-  | bad(BadLine)
-  | lost_heading(BadLine)
-
 // What a listing has in it, in order.
 pub spec type Item = entry(Entry) | heading(Text) | unknown_directory
 
@@ -26,22 +18,23 @@ pub spec fn is_listing_of(listing: Listing, text: Str, options: Options) -> Bool
 // Returns the role of each line of a listing, in order.
 pub spec fn roles(text: Str, options: Options) -> List<Role> {
   lines = split_lines(text)
-  range_list(0, lines.size).map(at => role(lines, at, options))
+  range_list(0, lines.size).map(at => role_at(lines, at, options))
 }
 
-spec fn role(lines: [Str], at: Int, options: Options) -> Role {
+spec fn role_at(lines: [Str], at: Int, options: Options) -> Role {
   require 0 <= at < lines.size
 
   line = lines[at]
   :entry(read_entry(line, options)) catch problem {
-    if is_passed_over(line) { return :passed_over }
-    match read_heading(line, is_after_break(lines, at), options.unquote) {
+    bare = without_cr(line)
+    if is_passed_over(bare) { return :passed_over }
+    match read_heading(bare, is_after_break(lines, at), options.unquote) {
       some(:path(path)) => :heading(path)
       some(:misquoted) => :lost_heading(BadLine { number: at + 1, line, problem: :bad_quoting })
       none
         if problem == :unknown_format
           and comes_after_entry_or_heading(lines, at, options)
-          and (is_after_break(lines, at) or line.trim_suffix("\r").ends_with(":")) =>
+          and (is_after_break(lines, at) or bare.ends_with(":")) =>
             :lost_heading(BadLine { number: at + 1, line, problem })
       none => :bad(BadLine { number: at + 1, line, problem })
     }
@@ -54,8 +47,9 @@ spec fn comes_after_entry_or_heading(lines: [Str], at: Int, options: Options) ->
   if at == 0 { return false }
   line = lines[at - 1]
   read_entry(line, options) returns _
-    or (not is_passed_over(line)
-      and read_heading(line, is_after_break(lines, at - 1), options.unquote) is not none)
+    or (not is_passed_over(without_cr(line))
+      and read_heading(without_cr(line), is_after_break(lines, at - 1), options.unquote)
+        is not none)
     or comes_after_entry_or_heading(lines, at - 1, options)
 }
 
@@ -63,9 +57,20 @@ spec fn comes_after_entry_or_heading(lines: [Str], at: Int, options: Options) ->
 spec fn is_after_break(lines: [Str], at: Int) -> Bool {
   require 0 <= at <= lines.size
 
-  at == 0
-    or lines[at - 1].is_blank()
-    or (is_message(lines[at - 1]) and is_after_break(lines, at - 1))
+  if at == 0 { return true }
+  bare = without_cr(lines[at - 1])
+  bare.is_blank() or (is_message(bare) and is_after_break(lines, at - 1))
+}
+
+spec fn without_cr(line: Str) -> Str { line.trim_suffix("\r") }
+
+spec fn context_at(lines: [Str], at: Int, options: Options) -> Context {
+  require 0 <= at <= lines.size
+
+  Context {
+    follows_blank: is_after_break(lines, at),
+    has_begun: comes_after_entry_or_heading(lines, at, options),
+  }
 }
 
 // Writes a listing out again, with each heading before its entries.

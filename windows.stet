@@ -26,6 +26,7 @@ pub fn has_style(line: Str) -> Bool {
 }
 
 // A directory may be named "2026-05-01 10:30 1 on 1". Unlike an entry, its heading has no padding.
+// The line may still have a CR, which would be part of an entry's name.
 fn is_like_heading(line: Str) -> Bool {
   line.trim_suffix("\r").ends_with(":") and not line.contains("  ")
 }
