@@ -127,7 +127,7 @@ pub spec fn entries_among(items: [Item]) -> List<Entry> {
 }
 
 // Says whether there's a section, and all but the first have a heading or an unknown directory.
-pub spec fn Listing.has_headings(self) -> Bool {
+pub spec fn Listing.is_well_formed(self) -> Bool {
   @sections.size > 0 and every at in 1..@sections.size { @sections[at].has_start() }
 }
 
@@ -138,7 +138,7 @@ spec fn Section.has_start(self) -> Bool {
 // Says whether the listing has just these lines' headings and entries, in their order, and a
 // section of unknown directory just where entries follow a lost heading.
 pub spec fn Listing.holds(self, roles: [Role]) -> Bool {
-  @has_headings()
+  @is_well_formed()
     and (every section in @sections { not section.is_directory_unknown or section.has_start() })
     and outline(@sections) == items_of(roles)
 }
@@ -163,21 +163,42 @@ spec fn Section.mark(self) -> List<Bool> {
   if @is_directory_unknown { [] } else { [@has_bad_lines] }
 }
 
-// A top section with no heading isn't marked until the whole listing has been read.
-spec fn Section.top_mark(self) -> List<Bool> {
-  if @path is none and not @is_directory_unknown { [false] } else { [] }
-}
-
 // Says whether each reported line counts against the last heading before it, or else against the
 // first section whose directory is known, and whether no other such section is marked.
 pub spec fn Listing.counts_bad_lines(self, roles: [Role]) -> Bool {
   opaque
+  marks(@sections)
+    == marks_due(roles, has_top: @sections.first() is some(top) and not top.has_start())
+}
+
+// With no top section, a line that's reported before any heading counts against the first heading.
+spec fn marks_due(roles: [Role], has_top: Bool) -> List<Bool> {
   reported = reported_after(roles)
-  marks(@sections) == match reported {
-    _ if @sections.first() is some(top) and not top.has_start() => reported
+  match reported {
+    _ if has_top => reported
     [early, first, ..] => [early or first] + reported[2..]
     else => []
   }
+}
+
+// Says whether the draft has just these lines' entries, headings, marks and bad lines.
+spec fn Draft.stands_for(self, roles: [Role]) -> Bool {
+  @is_well_formed()
+    and outline(@closed) + @known.outline() + outline(@unknown) == items_of(roles)
+    and @follows_lost_heading == ends_in_lost_heading(roles)
+    and @skipped == bad_lines(roles)
+    and (@known.path is none) == (reported_after(roles).size == 1)
+    and marks(@closed) + [@known.has_bad_lines]
+      == marks_due(roles, has_top: not (@closed.first() else @known).has_start())
+}
+
+spec fn Draft.is_well_formed(self) -> Bool {
+  not @known.is_directory_unknown
+    and (@known.path is not none or @closed.is_empty())
+    and (every at, section in @closed {
+      section.has_start() or (at == 0 and not section.is_directory_unknown)
+    })
+    and every section in @unknown { section.is_directory_unknown and section.has_start() }
 }
 
 // Says whether each of these entries is true to one of the lines.
@@ -207,15 +228,5 @@ proof fn one_more_role(roles: [Role], at: Int) {
     == bad_lines(before) + if roles[at] is :bad(bad) | :lost_heading(bad) { [bad] } else { [] }
   claim entries_in(after)
     == entries_in(before) + if roles[at] is :entry(entry) { [entry] } else { [] }
-  claim items_of(after) == items_of(before) + added_by(roles[at], ends_in_lost_heading(before))
-  claim reported_after(after) == match roles[at] {
-    :heading(_) => reported_after(before) + [false]
-    :bad(_) | :lost_heading(_) => reported_after(before)[..reported_after(before).size - 1] + [true]
-    :entry(_) | :passed_over => reported_after(before)
-  }
-
-  claim ends_in_lost_heading(after)
-    == (roles[at] is :lost_heading(_)
-      or (roles[at] is :passed_over | :bad(_) and ends_in_lost_heading(before)))
   claim bad_lines(roles) == bad_lines(after) + bad_lines(roles[at + 1..])
 }

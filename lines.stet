@@ -35,7 +35,7 @@ data Context {
   has_begun: Bool = false,  // whether there's been an entry or a heading, even a lost one
 }
 
-fn Context.sort_line(edit self, number: Int, line: Str, options: Options) -> Role {
+inline fn Context.sort_line(edit self, number: Int, line: Str, options: Options) -> Role {
   // Where most endings are a bare LF, `split_lines` leaves each CR, since it may be a name's. Only
   // an entry can end in a name, so to any other line it's still part of the ending.
   bare = line.trim_suffix("\r")

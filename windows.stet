@@ -8,7 +8,7 @@ import ./entries { Entry, FileSize, Kind, Problem }
 import ./links { Named }
 import ./printing
 import ./sizes
-import ./words { Cursor, digits }
+import ./words { Cursor, digits, starts_with_digit }
 import ./years { TwoDigits }
 
 // How to read 01/05/2027. A date with dots always has its day first.
@@ -22,7 +22,10 @@ const tag_width = 15
 // Says whether the line begins with a date, which no Unix entry does, and isn't a heading.
 pub fn has_style(line: Str) -> Bool {
   var cursor = Cursor(line)
-  read_date(cursor.word(), :month_first) is not none and not is_like_heading(line)
+  first = cursor.word()
+  starts_with_digit(first)
+    and read_date(first, :month_first) is not none
+    and not is_like_heading(line)
 }
 
 // A directory may be named "2026-05-01 10:30 1 on 1". Unlike an entry, its heading has no padding.
@@ -125,9 +128,7 @@ fn read_clock(edit cursor: Cursor) -> PrintedTime {
   printed
 }
 
-fn is_half_of_day(word: Str) -> Bool {
-  word.equals_no_case_ascii("AM") or word.equals_no_case_ascii("PM")
-}
+fn is_half_of_day(word: Str) -> Bool { word.bytes is ['A' | 'a' | 'P' | 'p', 'M' | 'm'] }
 
 // Leaves the cursor at the start of the name.
 fn read_tag_or_size(edit cursor: Cursor) -> (Kind, FileSize?) {
