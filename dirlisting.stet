@@ -13,9 +13,9 @@ import ./listings
 import ./styles { Options }
 import ./trees
 import ./windows
-import ./routes
+import ./roots
 
-pub type Route = routes.Route
+pub type SplitPath = roots.SplitPath
 
 pub type Layout = trees.Layout
 

@@ -2,12 +2,12 @@
 
 part of trees
 
-fn Tree.of_paths(section: Section, top: Route, rules: Rules) -> Tree {
+fn Tree.of_paths(section: Section, top: SplitPath, rules: Rules) -> Tree {
   spec layout = Layout.of(top, rules.style)
 
   claim if succeeds { result.is_safe(rules.style, rules.through_links) }
   claim if succeeds {
-    result.holds_paths_under(section.entries, section.has_bad_lines, layout.top)
+    result.holds_paths(section.entries, section.has_bad_lines, layout.top)
   }
 
   claim if succeeds { result.root_path == top.to_path(rules.style) }
@@ -21,7 +21,7 @@ fn Tree.of_paths(section: Section, top: Route, rules: Rules) -> Tree {
 
   for at, entry in section.entries {
     // The tree has the entries so far, and nothing else.
-    invariant tree.holds_paths_under(section.entries[..at], section.has_bad_lines, layout.top)
+    invariant tree.holds_paths(section.entries[..at], section.has_bad_lines, layout.top)
 
     // ls -a lists "..", which is left out as it is under a heading.
     if entry.name != ".." and path_from_root(entry, top, rules) is some(path) {
@@ -33,7 +33,7 @@ fn Tree.of_paths(section: Section, top: Route, rules: Rules) -> Tree {
 }
 
 // Returns an entry's path without the root's steps, or none if it's the root's own.
-fn path_from_root(entry: Entry, top: Route, rules: Rules) -> Str? {
+fn path_from_root(entry: Entry, top: SplitPath, rules: Rules) -> Str? {
   from entry
   spec steps = Layout.of(top, rules.style).top
 
@@ -121,18 +121,9 @@ spec fn names_root(name: Str, top: [[u8]]) -> Bool {
   if top.is_empty() { name is "." | "./" | "./." | "././" } else { steps_of(name) == top }
 }
 
-pub spec fn Tree.holds_paths(self, entries: [Entry], has_bad_lines: Bool) -> Bool {
-  @root_path == "." and @holds_paths_under(entries, has_bad_lines, top: [])
-}
-
 // Says whether the tree has just these entries, apart from the root's and "..", each at what's left
 // of its path after the root's steps, which are `top`.
-pub spec fn Tree.holds_paths_under(
-  self,
-  entries: [Entry],
-  has_bad_lines: Bool,
-  top: [[u8]],
-) -> Bool {
+pub spec fn Tree.holds_paths(self, entries: [Entry], has_bad_lines: Bool, top: [[u8]]) -> Bool {
   @lists_directories(is_complete: not has_bad_lines)
     and (every entry in entries {
       entry.name == ".."

@@ -22,25 +22,25 @@ spec fn are_linked(nodes: [Node]) -> Bool {
     }
 }
 
-// Returns the names that lead down to this node from the root.
+// A node's route is the names that lead down to it from the root.
 pub spec fn Node.route(self) -> List<List<u8>> { @place.names }
 
 // How a listing's headings are spelled, and the heading of its top directory.
 pub spec data Layout { style: Style, anchor: List<u8>, top: List<List<u8>> }
 
-pub spec fn Layout.of(top: Route, style: Style) -> Layout {
+pub spec fn Layout.of(top: SplitPath, style: Style) -> Layout {
   Layout { style, anchor: top.anchor.bytes, top: top.names.map(name => name.bytes) }
 }
 
 // Says whether a heading is the top directory's, followed by this route.
 spec fn Layout.leads_to(self, heading: [u8], route: [[u8]]) -> Bool {
-  routes.anchor_of(heading, @style) == @anchor and routes.names_of(heading, @style) == @top + route
+  roots.anchor_of(heading, @style) == @anchor and roots.names_of(heading, @style) == @top + route
 }
 
 // Returns the route of a section's directory. A section with no heading is the root's.
 spec fn Layout.directory(self, section: Section) -> List<List<u8>> {
   heading = section.path else return []
-  names = routes.names_of(heading.bytes, @style)
+  names = roots.names_of(heading.bytes, @style)
   names[min(@top.size, names.size)..]
 }
 

@@ -10,7 +10,7 @@ part differences, paths, places, verdicts
 import ./changes { Reason }
 import ./entries { Entry, Style }
 import ./listings { Listing, Section }
-import ./routes { Route }
+import ./roots { SplitPath }
 
 // The nodes are in one list, with the root first, so that no depth can overflow the stack.
 pub type Tree { pub readonly root_path: Text, nodes: List<Node> }
@@ -30,12 +30,8 @@ pub type Node {
   children: Map<Text, NodeId> = Map(),
   place: ProofOnly<Place> = proof_only(Place {}),
 }
-  claim every name, _ in @children { stays_inside(name) }
+  claim every name, _ in @children { is_plain(name.bytes, :unix) }
   claim @is_listed or not @is_complete
-
-spec fn stays_inside(name: Str) -> Bool {
-  name != "" and name != "." and name != ".." and not name.has('/')
-}
 
 type NodeId = Size
 
@@ -69,7 +65,9 @@ TreeError is Shown {
 // and tar -tv print. It changes nothing for a listing that has a heading.
 //
 // `root_path` is the root, as the listing's headings or paths would spell it. Without one, the root
-// is the deepest directory that holds every section.
+// is the deepest directory that holds every heading. But if the top has no heading, the root is the
+// parent of the shallowest heading whose last name the top lists as anything but a file. It's "."
+// if there's no such heading, or if the listing's first heading isn't inside that parent.
 pub fn Tree.new(
   listing: Listing,
   through_links: Bool = false,
@@ -78,34 +76,39 @@ pub fn Tree.new(
 ) -> Tree fails TreeError {
   spec has_paths =
     names_are_paths and listing.sections.size == 1 and listing.sections[0].path is none
-  spec spelling = routes.find_style(listing)
-  spec root_route = if root_path is some(path) {
-    Route(path, spelling)
+  spec spelling = roots.find_style(listing)
+  spec chosen_root = if root_path is some(path) {
+    SplitPath(path, spelling)
   } else {
-    routes.find_root(listing, spelling)
+    roots.find_root(listing, spelling)
   }
 
-  spec layout = Layout.of(root_route, spelling)
+  spec layout = Layout.of(chosen_root, spelling)
 
   claim if succeeds and not has_paths { result.holds_all(listing.sections, layout) }
   claim if succeeds and not has_paths { result.holds_only(listing.sections, layout) }
   claim if succeeds and not has_paths { result.marks_complete(listing.sections, layout) }
   claim if succeeds and has_paths {
     only = listing.sections[0]
-    result.holds_paths_under(only.entries, only.has_bad_lines, layout.top)
-      and (root_path is not none or result.holds_paths(only.entries, only.has_bad_lines))
+    result.holds_paths(only.entries, only.has_bad_lines, layout.top)
+      and (root_path is not none or (layout.top.is_empty() and result.root_path == "."))
   }
 
-  claim if succeeds { result.root_path == root_route.to_path(spelling) }
+  claim if succeeds { result.root_path == chosen_root.to_path(spelling) }
   claim if succeeds { result.is_safe(layout.style, through_links) }
   claim if listing.sections.any(section => section.is_directory_unknown) {
     fails :unknown_directory
   }
 
   if listing.sections.any(section => section.is_directory_unknown) { fail :unknown_directory }
-  style = routes.find_style(listing)
+  style = roots.find_style(listing)
   rules = Rules { style, through_links }
-  top = if root_path is some(path) { Route(path, style) } else { routes.find_root(listing, style) }
+  top = if root_path is some(path) {
+    SplitPath(path, style)
+  } else {
+    roots.find_root(listing, style)
+  }
+
   if names_are_paths and listing.sections is [only] and only.path is none {
     return Tree.of_paths(only, top, rules)
   }
@@ -135,7 +138,7 @@ fn Rules.can_have_children(self, entry: Entry) -> Bool {
   entry.kind == :directory or (entry.kind == :link and @through_links)
 }
 
-fn Tree.add_section(edit self, section: Section, top: Route, rules: Rules) {
+fn Tree.add_section(edit self, section: Section, top: SplitPath, rules: Rules) {
   spec layout = Layout.of(top, rules.style)
   spec route = layout.directory(section)
 
@@ -189,7 +192,7 @@ fn Tree.mark_partly_shown(edit self) {
 }
 
 // Returns the directory that a heading names, adding any that are missing on the way to it.
-fn Tree.add_directory(edit self, heading: Str, top: Route, rules: Rules) -> NodeId {
+fn Tree.add_directory(edit self, heading: Str, top: SplitPath, rules: Rules) -> NodeId {
   spec layout = Layout.of(top, rules.style)
 
   proved require @is_safe(rules.style, rules.through_links)
@@ -203,8 +206,8 @@ fn Tree.add_directory(edit self, heading: Str, top: Route, rules: Rules) -> Node
 
   claim if succeeds { layout.leads_to(heading.bytes, @nodes[result].route()) }
 
-  route = Route(heading, rules.style)
-  names = route.below(top) else fail TreeError.outside_root(heading)
+  path = SplitPath(heading, rules.style)
+  names = path.below(top) else fail TreeError.outside_root(heading)
   var directory = root
   for at, name in names {
     invariant directory < @nodes.size and @nodes[directory].can_hold(rules.through_links)
@@ -217,7 +220,7 @@ fn Tree.add_directory(edit self, heading: Str, top: Route, rules: Rules) -> Node
     }
   }
 
-  prove route.names == top.names + names
+  prove path.names == top.names + names
   directory
 }
 
@@ -252,7 +255,7 @@ fn Node.set_entry(edit self, prefix: Str, entry: Entry, rules: Rules) {
 
 // Returns the child with this name, adding it if it's new.
 fn Tree.child(edit self, parent: NodeId, name: Str) -> NodeId {
-  proved require parent < @nodes.size and stays_inside(name)
+  proved require parent < @nodes.size and is_plain(name.bytes, :unix)
   claim result < @nodes.size and @nodes[result].route() == @nodes[parent].route() + [name.bytes]
   claim @extends(old self)
   claim @nodes[parent].children.has(name)

@@ -4,7 +4,7 @@ import ./entries { Style }
 import ./listings { Listing }
 
 // `anchor` is where an absolute path starts, such as / or C:\, and is empty for a relative one.
-pub data Route { anchor: Str = "", names: List<Str> = [] }
+pub data SplitPath { anchor: Str = "", names: List<Str> = [] }
 
 const slashes = ascii_set("/\\")
 
@@ -38,14 +38,14 @@ spec fn names_between_separators(path: [u8], style: Style) -> List<List<u8>> {
   parts.filter(name => name.size > 0 and name != ".".bytes)
 }
 
-pub fn Route.new(path: Str, style: Style) -> Route {
+pub fn SplitPath.new(path: Str, style: Style) -> SplitPath {
   claim result.anchor.bytes == anchor_of(path.bytes, style)
   claim result.names.map(name => name.bytes) == names_of(path.bytes, style)
 
   has_drive = style == :windows and path.get(1) == ':'
   after_drive = if has_drive { path.cut(':').1 else path } else { path }
   rest = after_drive.trim_start_chars(separators(style))
-  Route { anchor: path.first_bytes(path.size - rest.size), names: split_names(rest, style) }
+  SplitPath { anchor: path.first_bytes(path.size - rest.size), names: split_names(rest, style) }
 }
 
 fn split_names(path: Str, style: Style) -> List<Str> {
@@ -64,13 +64,13 @@ fn split_names(path: Str, style: Style) -> List<Str> {
   }
 }
 
-pub fn Route.to_path(self, style: Style) -> Text {
+pub fn SplitPath.to_path(self, style: Style) -> Text {
   path = "{@anchor}{@names.join(if style == :windows { `\` } else { "/" })}"
   if path.is_empty() { "." } else { path }
 }
 
 // Returns the names that lead from `root` down to here, or none if this isn't under it.
-pub fn Route.below(self, root: Route) -> [Str]? {
+pub fn SplitPath.below(self, root: SplitPath) -> [Str]? {
   from self
 
   if @anchor != root.anchor or @names.first_items(root.names.size) != root.names { return none }
@@ -100,9 +100,9 @@ fn starts_as_windows_path(path: Str) -> Bool {
   has_drive or path.starts_with(`\\`) or path.starts_with(`.\`)
 }
 
-pub fn find_root(listing: Listing, style: Style) -> Route {
-  routes = listing.sections.filter_map(section => Route(try section.path, style))
-  var root = routes.first() else return Route {}
+pub fn find_root(listing: Listing, style: Style) -> SplitPath {
+  headings = listing.sections.filter_map(section => SplitPath(try section.path, style))
+  var root = headings.first() else return SplitPath {}
 
   // BSD's ls and most FTP servers give the top directory no heading. It's the parent of the
   // shallowest heading that it lists. That needn't be the first, whose line may be unreadable.
@@ -113,16 +113,20 @@ pub fn find_root(listing: Listing, style: Style) -> Route {
       if entry.kind != :file { subdirectories.add(entry.name) }
     }
 
-    listed = routes.filter(route => route.names.last() is some(name) and subdirectories.has(name))
-    var parent = listed.min_by(route => route.names.size) else return Route {}
+    listed =
+      headings.filter(heading => heading.names.last() is some(name) and subdirectories.has(name))
+    var parent = listed.min_by(heading => heading.names.size) else return SplitPath {}
     _ = parent.names.pop()
     holds_first = root.below(parent) is some(names) and not names.is_empty()
-    return if holds_first { parent } else { Route {} }
+    return if holds_first { parent } else { SplitPath {} }
   }
 
-  for route in routes {
+  for heading in headings {
     var shared = 0
-    while shared < root.names.size and route.names.get(shared) == root.names[shared] { shared += 1 }
+    while shared < root.names.size and heading.names.get(shared) == root.names[shared] {
+      shared += 1
+    }
+
     root.names.truncate(shared)
   }
 
