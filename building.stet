@@ -104,6 +104,15 @@ fn Rules.is_safe(self, name: Str) -> Bool {
   @style == :unix or not (name.has('\\') or name.has(':'))
 }
 
+// Returns the names that come before the first unsafe one.
+fn Rules.safe_start(self, names: [Str]) -> [Str] {
+  from names
+  claim result.size <= names.size and result == names[..result.size]
+  claim every name in result { is_plain(name.bytes, @style) }
+
+  names[..names.find_where(name => not @is_safe(name)) else names.size]
+}
+
 fn Rules.can_have_children(self, entry: Entry) -> Bool {
   entry.kind == :directory or (entry.kind == :link and @through_links)
 }
@@ -178,20 +187,42 @@ fn Tree.add_directory(edit self, heading: Str, top: SplitPath, rules: Rules) -> 
 
   path = SplitPath(heading, rules.style)
   names = path.below(top) else fail TreeError.outside_root(heading)
-  var directory = root
-  for at, name in names {
-    invariant directory < @nodes.size and @nodes[directory].can_hold(rules.through_links)
-    invariant @nodes[directory].route() == names[..at].map(each => each.bytes)
-
-    if not rules.is_safe(name) { fail TreeError.unsafe_name(heading) }
-    directory = @child(directory, name)
-    if @nodes[directory].entry is some(entry) and not rules.can_have_children(entry) {
-      fail TreeError.not_a_directory(heading)
-    }
+  safe = rules.safe_start(names)
+  directory = @descend(safe, rules) catch _ { fail TreeError.not_a_directory(heading) }
+  if @nodes[directory].entry is some(entry) and not rules.can_have_children(entry) {
+    fail TreeError.not_a_directory(heading)
   }
 
+  if safe.size < names.size { fail TreeError.unsafe_name(heading) }
   prove path.names == top.names + names
   directory
+}
+
+// Returns the node that these names lead down to, adding any that are missing on the way. It fails
+// if it would have to go through a file or a link.
+fn Tree.descend(edit self, names: [Str], rules: Rules) -> NodeId {
+  proved require every name in names { is_plain(name.bytes, rules.style) }
+  proved require @is_safe(rules.style, rules.through_links)
+  claim if succeeds {
+    @is_safe(rules.style, rules.through_links) and @extends(old self)
+  }
+
+  claim if succeeds {
+    result < @nodes.size and @nodes[result].route() == names.map(name => name.bytes)
+  }
+
+  var id = root
+  for at, name in names {
+    invariant id < @nodes.size and @nodes[id].route() == names[..at].map(each => each.bytes)
+
+    if @nodes[id].entry is some(parent) and not rules.can_have_children(parent) {
+      fail TreeError.not_a_directory(parent.name)
+    }
+
+    id = @child(id, name)
+  }
+
+  id
 }
 
 fn Tree.add_entry(edit self, directory: NodeId, prefix: Str, entry: Entry, rules: Rules) {

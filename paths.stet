@@ -19,95 +19,94 @@ fn Tree.of_paths(section: Section, top: SplitPath, rules: Rules) -> Tree {
     nodes: [Node { is_listed: true, is_complete }],
   }
 
+  // One list serves every entry, to save an allocation for each.
+  var path = SplitPath {}
   for at, entry in section.entries {
     // The tree has the entries so far, and nothing else.
     invariant tree.holds_paths(section.entries[..at], section.has_bad_lines, layout.top)
 
     // ls -a lists "..", which is left out as it is under a heading.
-    if entry.name != ".." and path_from_root(entry, top, rules) is some(path) {
-      tree.add_path(path, entry, is_complete, rules)
-    }
+    if entry.name == ".." { continue }
+    split_steps(entry.name, edit path.names)
+    tree.add_path(entry, path, top, is_complete, rules)
   }
 
   tree
 }
 
-// Returns an entry's path without the root's steps, or none if it's the root's own.
-fn path_from_root(entry: Entry, top: SplitPath, rules: Rules) -> Str? {
-  from entry
-  spec steps = Layout.of(top, rules.style).top
+// Puts an entry at what's left of its path after the root's steps. The root's own is left out.
+fn Tree.add_path(
+  edit self,
+  entry: Entry,
+  path: SplitPath,
+  top: SplitPath,
+  is_complete: Bool,
+  rules: Rules,
+) {
+  spec top_steps = Layout.of(top, rules.style).top
 
-  claim if succeeds and result is some(path) {
-    steps_of(entry.name) == steps + path.bytes.parts('/')
-  }
-
-  claim if succeeds and result is none { names_root(entry.name, steps) }
-
-  path = entry.name.trim_suffix("/").trim_prefix("./")
-  if top.anchor.is_empty() and top.names.is_empty() {
-    return if path == "." { none } else { path }
-  }
-
-  // No root makes a path safe, so none is under an absolute root.
-  if path != "." and not path.split('/').all(name => rules.is_safe(name)) {
-    fail TreeError.unsafe_name(entry.name)
-  }
-
-  if not top.anchor.is_empty() { fail TreeError.outside_root(entry.name) }
-  var rest: Str? = path
-  for at, step in top.names {
-    invariant steps_of(entry.name)
-      == steps[..at] + (rest.map(left => left.bytes.parts('/')) else [])
-
-    (name, after) = (rest else fail TreeError.outside_root(entry.name)).cut('/')
-    if name != step { fail TreeError.outside_root(entry.name) }
-    rest = after
-  }
-
-  // tar doesn't follow a link, so as the root it would look like an empty directory.
-  if rest is none and entry.kind != :directory { fail TreeError.not_a_directory(entry.name) }
-  rest
-}
-
-// Puts an entry at a path, adding any directories that are missing on the way to it.
-fn Tree.add_path(edit self, path: Str, entry: Entry, is_complete: Bool, rules: Rules) {
-  spec route = path.bytes.parts('/')
-
+  proved require are_steps_of(path.names, entry.name)
   proved require @is_safe(rules.style, rules.through_links) and @lists_directories(is_complete)
   claim if succeeds { @is_safe(rules.style, rules.through_links) }
   claim if succeeds { @lists_directories(is_complete) }
   claim if succeeds { @keeps(old self) }
   claim if succeeds {
-    any node in @nodes { node.route() == route and node.entry == entry }
+    names_root(entry.name, top_steps) or any node in @nodes { node.entry == entry }
   }
 
   claim if succeeds {
     every at, node in @nodes {
       node.entry is none
         or (at < old @nodes.size and node.entry == (old @nodes)[at].entry)
-        or (node.route() == route and node.entry == entry)
+        or (top_steps + node.route() == steps_of(entry.name) and node.entry == entry)
     }
   }
 
-  var id = root
-  for name in path.split('/') {
-    invariant id < @nodes.size and @nodes[id].route() + _rest.remaining() == route
-    invariant @is_safe(rules.style, rules.through_links) and @extends(old self)
-
-    if not rules.is_safe(name) { fail TreeError.unsafe_name(entry.name) }
-    if @nodes[id].entry is some(parent) and not rules.can_have_children(parent) {
-      fail TreeError.not_a_directory(parent.name)
-    }
-
-    id = @child(id, name)
+  safe = rules.safe_start(path.names)
+  if safe.size < path.names.size {
+    // No root makes a path safe. But with no root to take off, a file on the way is reported first.
+    if top == SplitPath {} { _ = @descend(safe, rules) }
+    fail TreeError.unsafe_name(entry.name)
   }
 
+  names = path.below(top) else fail TreeError.outside_root(entry.name)
+  prove path.names == top.names + names
+  if names.is_empty() {
+    // tar doesn't follow a link, so as the root it would look like an empty directory.
+    if entry.kind != :directory and not top.names.is_empty() {
+      fail TreeError.not_a_directory(entry.name)
+    }
+
+    return
+  }
+
+  id = @descend(names, rules)
   edit node = @nodes[id]
   node.set_entry(prefix: "", entry, rules)
   if entry.kind == :directory {
     node.is_listed = true
     node.is_complete = is_complete
   }
+}
+
+// Unlike a heading, a path keeps any other "." or empty step, which makes it unsafe.
+fn split_steps(name: Str, edit steps: List<Str>) {
+  from name
+  claim are_steps_of(steps, name)
+
+  steps.clear()
+  path = name.trim_suffix("/").trim_prefix("./")
+  if path == "." { return }
+  for step in path.split('/') {
+    invariant steps.map(each => each.bytes) + _rest.remaining() == steps_of(name)
+
+    steps.push(step)
+  }
+}
+
+spec fn are_steps_of(steps: [Str], name: Str) -> Bool {
+  steps.is_empty() == names_root(name, top: [])
+    and (steps.is_empty() or steps.map(step => step.bytes) == steps_of(name))
 }
 
 // Returns the steps of a listed path, with no ./ in front and no / at the end.
