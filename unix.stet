@@ -4,6 +4,7 @@
 //
 // Servers leave out any of the link count, the owner and the group, so counting columns won't do.
 // The date is found first. The size is just before it, and the name is all that comes after it.
+// tar.stet has the few ways in which tar's lines differ.
 
 import ./dates { ListingDay, PrintedDate }
 import ./entries { Entry, FileSize, Kind, Problem }
@@ -11,11 +12,11 @@ import ./links { Named }
 import ./modes { Mode }
 import ./printing
 import ./sizes { read_range, read_size }
-import ./unix_dates { read_date }
+import ./tar { Source }
 import ./words { Cursor, words_of, starts_with_digit }
 
 // `details` has the words between the mode and the size.
-data Columns { details: List<Str>, size: Str, date: PrintedDate, name: Str, is_from_tar: Bool }
+data Columns { details: List<Str>, size: Str, date: PrintedDate, name: Str, source: Source }
 
 data Details { link_count: Int?, owner: Text?, group: Text? }
 
@@ -43,9 +44,9 @@ pub fn parse_line(line: Str, listed: ListingDay, unquote: Bool) -> Entry {
 
   var cursor = Cursor(line)
   mode = find_mode(edit cursor) else fail Problem.unknown_format
-  columns = find_columns(cursor, mode) else fail Problem.no_date
-  is_count_unknown = has_unknown_link_count(cursor, mode)
-  details = read_details(columns.details, is_count_unknown) else fail Problem.no_date
+  count = find_link_count(cursor, mode)
+  columns = find_columns(cursor, mode, count) else fail Problem.no_date
+  details = read_details(columns.details, count) else fail Problem.no_date
   modified = columns.date.resolve(listed) else fail Problem.impossible_date
   size = size_of(mode.kind, columns.size)
   named = if unquote {
@@ -60,12 +61,7 @@ pub fn parse_line(line: Str, listed: ListingDay, unquote: Bool) -> Entry {
   }
 
   if named.name.is_empty() { fail Problem.no_name }
-
-  // tar pads each date to the width of the widest so far, so these spaces may not be the path's.
-  if columns.is_from_tar and not unquote and named.name.starts_with(" ") {
-    fail Problem.padded_path
-  }
-
+  columns.source.check_name(named.name, unquote)
   Entry {
     name: named.name,
     kind: mode.kind,
@@ -100,8 +96,19 @@ fn find_mode(edit cursor: Cursor) -> Mode? {
   none
 }
 
+// What comes right after the mode. OpenSSH's sftp prints a lone ? in place of the link count.
+type LinkCount = absent | unknown | shown
+
+fn find_link_count(after_mode: Cursor, mode: Mode) -> LinkCount {
+  if not mode.link_count.is_empty() { return :shown }
+  var cursor = after_mode
+  word = cursor.word()
+  if word == "?" { return :unknown }
+  if word.parse_digits(10) is none { :absent } else { :shown }
+}
+
 // Anchors on the first date in the line, since any later one is part of the name.
-fn find_columns(after_mode: Cursor, mode: Mode) -> Columns? {
+fn find_columns(after_mode: Cursor, mode: Mode, count: LinkCount) -> Columns? {
   claim if result is some(columns) { after_mode.line.bytes.ends_with(columns.name.bytes) }
   claim if result is some(columns) { columns.date.is_well_formed() }
   claim if result is some(columns) {
@@ -112,27 +119,26 @@ fn find_columns(after_mode: Cursor, mode: Mode) -> Columns? {
     }
   }
 
-  // tar prints owner/group, and no link count.
-  may_be_from_tar = not has_link_count(after_mode, mode)
-  var cursor = after_mode, details = List<Str>(), is_from_tar = false
+  var cursor = after_mode, details = List<Str>()
+  var source = Source(has_link_count: count != :absent)
   if not mode.link_count.is_empty() { details.push(mode.link_count) }
   loop {
     invariant cursor.follows(after_mode)
 
     word = cursor.word()
     if word.is_empty() { return none }
-    if read_date(cursor, is_from_tar) is some((date, name)) {
+    if source.read_date(cursor) is some((date, name)) {
       is_lookalike = details.is_empty()
         and could_be_other_columns(word, cursor, date)
-        and read_date(name, is_from_tar) is not none
+        and source.read_date(name) is not none
       if not is_lookalike {
         spec start = cursor.passed().size
         prove name.passed()[start - 1] == word.bytes and name.passed().size > start
-        return Columns { details, size: word, date, name: name.rest(), is_from_tar }
+        return Columns { details, size: word, date, name: name.rest(), source }
       }
     }
 
-    if may_be_from_tar and word.has('/') { is_from_tar = true }
+    source.note(word)
 
     // The first half of a device's "8, 1" isn't an owner or a group.
     if not (is_device(mode.kind) and word.ends_with(",")) { details.push(word) }
@@ -155,25 +161,12 @@ fn size_of(kind: Kind, word: Str) -> FileSize? {
   read_size(word) else fail Problem.bad_size
 }
 
-// OpenSSH's sftp prints a lone ? right after the mode, in place of the link count.
-fn has_unknown_link_count(after_mode: Cursor, mode: Mode) -> Bool {
-  var cursor = after_mode
-  mode.link_count.is_empty() and cursor.word() == "?"
-}
-
-// One that's shown as ? counts too.
-fn has_link_count(after_mode: Cursor, mode: Mode) -> Bool {
-  var cursor = after_mode
-  word = cursor.word()
-  not mode.link_count.is_empty() or word == "?" or word.parse_digits(10) is not none
-}
-
 // Owners may have spaces and a number, as in "Ann Lee 197121". But two numbers that run on past the
 // group are a size and a date that weren't recognized, and the date that was found is in the name.
-fn read_details(details: [Str], is_count_unknown: Bool) -> Details? {
+fn read_details(details: [Str], count: LinkCount) -> Details? {
   first = details.first() else return Details { link_count: none, owner: none, group: none }
   link_count = first.parse_digits(10)
-  names = if link_count is not none or is_count_unknown { details[1..] } else { details }
+  names = if link_count is not none or count == :unknown { details[1..] } else { details }
   has_late_number = names.size > 2 and names[2..].any(starts_with_digit)
   if has_late_number and names.count(starts_with_digit) > 1 { return none }
   Details {

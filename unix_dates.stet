@@ -6,13 +6,8 @@ import ./printing
 import ./words { Cursor, digits }
 
 // Reads a date if one comes next, and returns it with a cursor at the start of the name.
-pub fn read_date(start: Cursor, is_from_tar: Bool) -> (PrintedDate, Cursor)? {
-  claim if result is some((_, name)) { name.line == start.line }
-  claim if result is some((date, name)) {
-    name.follows(start)
-      and printing.shows_unix_date(name.since(start), date)
-      and date.is_well_formed()
-  }
+pub fn read_date(start: Cursor) -> (PrintedDate, Cursor)? {
+  claim if result is some((date, name)) { is_date_between(start, name, date) }
 
   var cursor = start
   first = cursor.word()
@@ -23,11 +18,17 @@ pub fn read_date(start: Cursor, is_from_tar: Bool) -> (PrintedDate, Cursor)? {
     month = try month_number(cursor.word())
     try read_year_or_time(edit cursor, month, day)
   } else {
-    try read_numeric_date(edit cursor, first, is_from_tar)
+    try read_numeric_date(edit cursor, first)
   }
 
   cursor.skip_padding(1)
   (date, cursor)
+}
+
+pub spec fn is_date_between(start: Cursor, name: Cursor, date: PrintedDate) -> Bool {
+  name.follows(start)
+    and printing.shows_unix_date(name.since(start), date)
+    and date.is_well_formed()
 }
 
 fn month_number(word: Str) -> Int? {
@@ -69,7 +70,7 @@ fn read_year_or_time(edit cursor: Cursor, month: Int, day: Int) -> PrintedDate? 
 }
 
 // Reads YYYY-MM-DD or rsync's YYYY/MM/DD, with or without a time, or MM-DD with one.
-fn read_numeric_date(edit cursor: Cursor, word: Str, is_from_tar: Bool) -> PrintedDate? {
+fn read_numeric_date(edit cursor: Cursor, word: Str) -> PrintedDate? {
   claim if result is some(date) {
     cursor.follows(old cursor)
       and printing.shows_numeric_date([word.bytes] + cursor.since(old cursor), date)
@@ -77,32 +78,15 @@ fn read_numeric_date(edit cursor: Cursor, word: Str, is_from_tar: Bool) -> Print
       and date.is_well_formed()
   }
 
-  (first, after_first) = word.cut_in(date_separators)
-  (second, after_second) = (try after_first).cut_in(date_separators)
-  third = after_second else return PrintedDate {
-    year: :omitted,
-    month: try digits(first, 2, 2),
-    day: try digits(second, 2, 2),
-    time: try read_time(cursor.word()),
-  }
-
-  var date = PrintedDate {
-    year: :full(try digits(first, 4, 4)),
-    month: try digits(second, 2, 2),
-    day: try digits(third, 2, 2),
+  var date = try read_numeric_day(word)
+  if date.year is :omitted {
+    date.time = try read_time(cursor.word())
+    return date
   }
 
   // GNU's iso style pads a date that has no time.
   if cursor.gap() > 1 {
     cursor.skip_padding(1)
-    return date
-  }
-
-  // tar's date ends with its time, even if there's no path after it.
-  if is_from_tar {
-    var ahead = cursor
-    date.time = read_time(ahead.word()) else return date
-    cursor = ahead
     return date
   }
 
@@ -119,6 +103,23 @@ fn read_numeric_date(edit cursor: Cursor, word: Str, is_from_tar: Bool) -> Print
 }
 
 const date_separators = ascii_set("-/")
+
+// Reads the word that begins a numeric date.
+pub fn read_numeric_day(word: Str) -> PrintedDate? {
+  (first, after_first) = word.cut_in(date_separators)
+  (second, after_second) = (try after_first).cut_in(date_separators)
+  third = after_second else return PrintedDate {
+    year: :omitted,
+    month: try digits(first, 2, 2),
+    day: try digits(second, 2, 2),
+  }
+
+  PrintedDate {
+    year: :full(try digits(first, 4, 4)),
+    month: try digits(second, 2, 2),
+    day: try digits(third, 2, 2),
+  }
+}
 
 // Reads +HHMM or -HHMM.
 fn read_offset(word: Str) -> Offset? {
