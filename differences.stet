@@ -12,7 +12,7 @@ pub type Verdict = added | removed | unconfirmed | changed(List<Reason>)
 data Nearest { id: NodeId, is_found: Bool }
 
 // A path that at least one of the trees has.
-data Pair { name: Str, in_old: Nearest, in_new: Nearest, parent_path_size: Size }
+data Pair { step: Step, in_old: Nearest, in_new: Nearest }
 
 // Visits each difference between this tree and a newer one. Each directory comes just before what's
 // inside it, and names within it are in byte order. `shift_minutes` is how far the new listing's
@@ -44,22 +44,24 @@ pub fn Tree.compare<E>(self, new_tree: Tree, visit: fn(Difference) fails E, shif
 
   top = Nearest { id: root, is_found: true }
   var path = "", pending = pairs_inside(self, top, new_tree, top, 0)
-  spec var old_done: List<Nearest> = []
-  spec var new_done: List<Nearest> = []
+  spec var old_done: List<Int> = []
+  spec var new_done: List<Int> = []
   while pending.pop() is some(pair) {
     invariant every item in pending { item.is_waiting(self, new_tree, path.bytes) }
     invariant every j in 0..pending.size {
-      every i in 0..j { pending[i].parent_path_size <= pending[j].parent_path_size }
+      every i in 0..j {
+        pending[i].step.parent_path_size <= pending[j].step.parent_path_size
+      }
     }
 
-    invariant are_found_once(@nodes, old_done, olds(pending))
-    invariant are_found_once(new_tree.nodes, new_done, news(pending))
+    invariant are_met_once(@nodes, old_done, olds(pending))
+    invariant are_met_once(new_tree.nodes, new_done, news(pending))
     invariant every id in 1..@nodes.size {
       visit_difference(_in_old: at_node(id)).calls.size
         == if times_due(self, new_tree, @nodes[id].route(), shift_minutes) == 0 {
           0
         } else {
-          old_done.count_of(at_node(id))
+          old_done.count_of(id)
         }
     }
 
@@ -68,18 +70,14 @@ pub fn Tree.compare<E>(self, new_tree: Tree, visit: fn(Difference) fails E, shif
         == if times_due(self, new_tree, new_tree.nodes[id].route(), shift_minutes) == 0 {
           0
         } else {
-          new_done.count_of(at_node(id))
+          new_done.count_of(id)
         }
     }
 
     spec route = route_of(self, pair.in_old, new_tree, pair.in_new)
-    spec before = path.bytes
     spec others = pending
-    if not path.is_boundary(pair.parent_path_size) { panic("the path begins with its parent's") }
-    path.truncate(pair.parent_path_size)
-    prove path.bytes == before[..pair.parent_path_size]
-    path.add(pair.name)
-    proof one_more_name(route[..route.size - 1], pair.name.bytes)
+    pair.step.enter(edit path)
+    proof one_more_name(route[..route.size - 1], pair.step.name.bytes)
     prove path.bytes == joined(route)
     if judge(self, pair.in_old, new_tree, pair.in_new, shift_minutes) is some(verdict) {
       proof nearest_decides(self, pair.in_old, route)
@@ -101,19 +99,19 @@ pub fn Tree.compare<E>(self, new_tree: Tree, visit: fn(Difference) fails E, shif
     prove path.bytes == as_prefix(route)
     prove every item in pending { item.is_waiting(self, new_tree, path.bytes) }
     inside = pairs_inside(self, pair.in_old, new_tree, pair.in_new, path.size)
-    proof one_more_found(@nodes, old_done, olds(others), pair.in_old, olds(inside))
-    proof one_more_found(new_tree.nodes, new_done, news(others), pair.in_new, news(inside))
+    proof one_more_met(@nodes, old_done, olds(others), pair.in_old.found_id(), olds(inside))
+    proof one_more_met(new_tree.nodes, new_done, news(others), pair.in_new.found_id(), news(inside))
     pending.append(inside)
-    spec old_done = old_done + [pair.in_old]
-    spec new_done = new_done + [pair.in_new]
+    spec old_done = old_done + [pair.in_old.found_id()]
+    spec new_done = new_done + [pair.in_new.found_id()]
   }
 
-  prove every id in 1..@nodes.size { old_done.count_of(at_node(id)) == 1 } by {
-    all_are_found(@nodes, old_done, id)
+  prove every id in 1..@nodes.size { old_done.count_of(id) == 1 } by {
+    all_are_met(@nodes, old_done, id)
   }
 
-  prove every id in 1..new_tree.nodes.size { new_done.count_of(at_node(id)) == 1 } by {
-    all_are_found(new_tree.nodes, new_done, id)
+  prove every id in 1..new_tree.nodes.size { new_done.count_of(id) == 1 } by {
+    all_are_met(new_tree.nodes, new_done, id)
   }
 }
 
@@ -180,31 +178,30 @@ fn pairs_inside(
 
   proved require are_nearest(old_tree, in_old, new_tree, in_new)
   claim every pair in result {
-    pair.is_under(old_tree, new_tree, route) and pair.parent_path_size == parent_path_size
+    pair.is_under(old_tree, new_tree, route) and pair.step.parent_path_size == parent_path_size
   }
 
-  claim are_children(old_tree.nodes, in_old, olds(result))
-  claim are_children(new_tree.nodes, in_new, news(result))
+  claim are_children(old_tree.nodes, in_old.found_id(), olds(result))
+  claim are_children(new_tree.nodes, in_new.found_id(), news(result))
 
   var pairs = List<Pair>()
   if in_old.is_found {
     children = old_tree.node(in_old.id).children
     for at in 0..children.size {
       invariant every pair in pairs {
-        pair.is_under(old_tree, new_tree, route) and pair.parent_path_size == parent_path_size
+        pair.is_under(old_tree, new_tree, route) and pair.step.parent_path_size == parent_path_size
       }
 
-      invariant pairs.size == at and every i in 0..at { pairs[i].name == children.key_at(i) }
+      invariant pairs.size == at and every i in 0..at { pairs[i].step.name == children.key_at(i) }
 
       name = children.key_at(at)
       proof steps_to_nearest(old_tree, in_old, route, name)
       proof steps_to_nearest(new_tree, in_new, route, name)
       found = Nearest { id: children.value_at(at), is_found: true }
       pairs.push(Pair {
-        name,
+        step: Step { name, parent_path_size },
         in_old: found,
-        in_new: new_tree.step(in_new, name),
-        parent_path_size,
+        in_new: new_tree.go_inside(in_new, name),
       })
     }
   }
@@ -213,41 +210,41 @@ fn pairs_inside(
     children = new_tree.node(in_new.id).children
     for at in 0..children.size {
       invariant every pair in pairs {
-        pair.is_under(old_tree, new_tree, route) and pair.parent_path_size == parent_path_size
+        pair.is_under(old_tree, new_tree, route) and pair.step.parent_path_size == parent_path_size
       }
 
       invariant every j in 0..pairs.size {
-        every i in 0..j { pairs[i].name != pairs[j].name }
+        every i in 0..j { pairs[i].step.name != pairs[j].step.name }
       }
 
       invariant every pair in pairs {
-        old_tree.step(in_old, pair.name).is_found
-          or any i in 0..at { pair.name == children.key_at(i) }
+        old_tree.go_inside(in_old, pair.step.name).is_found
+          or any i in 0..at { pair.step.name == children.key_at(i) }
       }
 
       invariant has_children(old_tree.nodes, in_old, pairs)
       invariant every i in 0..at {
-        any pair in pairs { pair.name == children.key_at(i) }
+        any pair in pairs { pair.step.name == children.key_at(i) }
       }
 
       name = children.key_at(at)
       proof steps_to_nearest(old_tree, in_old, route, name)
       proof steps_to_nearest(new_tree, in_new, route, name)
-      other = old_tree.step(in_old, name)
+      other = old_tree.go_inside(in_old, name)
       if other.is_found { continue }
       found = Nearest { id: children.value_at(at), is_found: true }
-      pairs.push(Pair { name, in_old: other, in_new: found, parent_path_size })
+      pairs.push(Pair { step: Step { name, parent_path_size }, in_old: other, in_new: found })
     }
   }
 
-  pairs.sort_with((a, b) => a.name > b.name)
-  proof named_once(old_tree, in_old, route, pairs, olds(pairs))
-  proof named_once(new_tree, in_new, route, pairs, news(pairs))
+  pairs.sort_with((a, b) => a.step.name > b.step.name)
+  proof named_once(old_tree, in_old, route, pairs, pairs.map(pair => pair.in_old))
+  proof named_once(new_tree, in_new, route, pairs, pairs.map(pair => pair.in_new))
   pairs
 }
 
 // Goes from a path to a name inside it.
-fn Tree.step(self, parent: Nearest, name: Str) -> Nearest {
+fn Tree.go_inside(self, parent: Nearest, name: Str) -> Nearest {
   if parent.is_found and @node(parent.id).children.get(name) is some(id) {
     return Nearest { id, is_found: true }
   }

@@ -1,6 +1,6 @@
 // A tree of files, and how to find a node in it. Its parts build, walk and compare trees.
 
-part building, differences, paths, places, verdicts, walking
+part building, differences, paths, places, verdicts, visits, walking
 
 import ./changes { Reason }
 import ./entries { Entry, Style }

@@ -132,61 +132,21 @@ spec fn are_nearest(old_tree: Tree, in_old: Nearest, new_tree: Tree, in_new: Nea
 
 spec fn Pair.is_under(self, old_tree: Tree, new_tree: Tree, parent: [[u8]]) -> Bool {
   are_nearest(old_tree, @in_old, new_tree, @in_new)
-    and route_of(old_tree, @in_old, new_tree, @in_new) == parent + [@name.bytes]
+    and route_of(old_tree, @in_old, new_tree, @in_new) == parent + [@step.name.bytes]
 }
 
 // Says whether this is a path below the roots, and `path` still begins with its parent's.
 spec fn Pair.is_waiting(self, old_tree: Tree, new_tree: Tree, path: [u8]) -> Bool {
-  route = route_of(old_tree, @in_old, new_tree, @in_new)
-  not route.is_empty()
-    and @is_under(old_tree, new_tree, route[..route.size - 1])
-    and @parent_path_size <= path.size
-    and path[..@parent_path_size] == as_prefix(route[..route.size - 1])
+  are_nearest(old_tree, @in_old, new_tree, @in_new)
+    and @step.ends(route_of(old_tree, @in_old, new_tree, @in_new), path)
 }
 
-spec fn olds(pairs: [Pair]) -> List<Nearest> { pairs.map(pair => pair.in_old) }
-spec fn news(pairs: [Pair]) -> List<Nearest> { pairs.map(pair => pair.in_new) }
-
-// Says whether each of a node's children is found once among these, and no other node is.
-spec fn are_children(nodes: [Node], parent: Nearest, found: [Nearest]) -> Bool {
-  every id in 1..nodes.size {
-    found.count_of(at_node(id))
-      == if parent.is_found and nodes[id].place.parent == parent.id { 1 } else { 0 }
-  }
+spec fn Nearest.found_id(self) -> Int {
+  if @is_found { @id } else { no_node }
 }
 
-// Says whether each node is done or pending once if its parent is done, and else never.
-spec fn are_found_once(nodes: [Node], done: [Nearest], pending: [Nearest]) -> Bool {
-  every id in 1..nodes.size {
-    parent = nodes[id].place.parent
-    done.count_of(at_node(id)) + pending.count_of(at_node(id))
-      == if parent == root or (0 < parent < id and done.count_of(at_node(parent)) > 0) {
-        1
-      } else {
-        0
-      }
-  }
-}
-
-proof fn one_more_found(
-  nodes: [Node],
-  done: [Nearest],
-  others: [Nearest],
-  next: Nearest,
-  inside: [Nearest],
-) {
-  require are_linked(nodes) and (not next.is_found or root < next.id < nodes.size)
-  require are_found_once(nodes, done, others + [next]) and are_children(nodes, next, inside)
-  claim are_found_once(nodes, done + [next], others + inside)
-}
-
-proof fn all_are_found(nodes: [Node], done: [Nearest], id: NodeId) {
-  require are_linked(nodes) and are_found_once(nodes, done, []) and root < id < nodes.size
-  decreases id
-  claim done.count_of(at_node(id)) == 1
-
-  if nodes[id].place.parent != root { all_are_found(nodes, done, nodes[id].place.parent) }
-}
+spec fn olds(pairs: [Pair]) -> List<Int> { pairs.map(pair => pair.in_old.found_id()) }
+spec fn news(pairs: [Pair]) -> List<Int> { pairs.map(pair => pair.in_new.found_id()) }
 
 proof fn nearest_decides(tree: Tree, nearest: Nearest, route: [[u8]]) {
   claim if tree.is_nearest(nearest, route) {
@@ -209,7 +169,7 @@ proof fn nearest_decides(tree: Tree, nearest: Nearest, route: [[u8]]) {
 
 proof fn steps_to_nearest(tree: Tree, parent: Nearest, route: [[u8]], name: Str) {
   require tree.is_nearest(parent, route)
-  claim tree.is_nearest(tree.step(parent, name), route + [name.bytes])
+  claim tree.is_nearest(tree.go_inside(parent, name), route + [name.bytes])
 
   prove every other in 0..tree.nodes.size {
     if (tree.nodes[parent.id].route() + [name.bytes]).is_prefix_of(tree.nodes[other].route()) {
@@ -223,38 +183,35 @@ proof fn steps_to_nearest(tree: Tree, parent: Nearest, route: [[u8]], name: Str)
 spec fn has_children(nodes: [Node], parent: Nearest, pairs: [Pair]) -> Bool {
   node = nodes.get(parent.id) else return false
   not parent.is_found or every name, _ in node.children {
-    any pair in pairs { pair.name == name }
+    any pair in pairs { pair.step.name == name }
   }
 }
 
 // `found` has this tree's half of each pair.
 proof fn named_once(tree: Tree, parent: Nearest, route: [[u8]], pairs: [Pair], found: [Nearest]) {
   require tree.is_nearest(parent, route) and found.size == pairs.size
-  require every at in 0..pairs.size { tree.is_nearest(found[at], route + [pairs[at].name.bytes]) }
+  require every at in 0..pairs.size {
+    tree.is_nearest(found[at], route + [pairs[at].step.name.bytes])
+  }
+
   require every j in 0..pairs.size {
-    every i in 0..j { pairs[i].name != pairs[j].name }
+    every i in 0..j { pairs[i].step.name != pairs[j].step.name }
   }
 
   require has_children(tree.nodes, parent, pairs)
-  claim are_children(tree.nodes, parent, found)
 
-  prove every at in 0..pairs.size { found[at] == tree.step(parent, pairs[at].name) } by {
-    steps_to_nearest(tree, parent, route, pairs[at].name)
-    routes_differ(tree.nodes, found[at].id, tree.step(parent, pairs[at].name).id)
+  spec ids = found.map(nearest => nearest.found_id())
+
+  claim are_children(tree.nodes, parent.found_id(), ids)
+
+  prove every at in 0..pairs.size { found[at] == tree.go_inside(parent, pairs[at].step.name) } by {
+    steps_to_nearest(tree, parent, route, pairs[at].step.name)
+    routes_differ(tree.nodes, found[at].id, tree.go_inside(parent, pairs[at].step.name).id)
   }
 
   prove every id in 1..tree.nodes.size {
-    found.count_of(at_node(id))
-      == if parent.is_found and tree.nodes[id].place.parent == parent.id { 1 } else { 0 }
+    ids.count_of(id) == if tree.nodes[id].place.parent == parent.found_id() { 1 } else { 0 }
   } by {
-    found_once(found, at_node(id))
+    counted_once(ids, id)
   }
-}
-
-proof fn found_once(found: [Nearest], wanted: Nearest) {
-  require every j in 0..found.size {
-    every i in 0..j { found[i] != wanted or found[j] != wanted }
-  }
-
-  claim found.count_of(wanted) == if found.has(wanted) { 1 } else { 0 }
 }
