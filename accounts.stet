@@ -3,7 +3,7 @@
 part of listings
 
 // What a listing has in it, in order.
-pub spec type Item = entry(Entry) | heading(Text) | unknown_directory
+spec type Item = entry(Entry) | heading(Text) | unknown_directory
 
 // Says whether the listing has just this text's entries, each under its heading and true to a line,
 // and whether each bad line has left its mark.
@@ -74,7 +74,7 @@ spec fn context_at(lines: [Str], at: Int, options: Options) -> Context {
 }
 
 // Writes a listing out again, with each heading before its entries.
-pub spec fn outline(sections: [Section]) -> List<Item> {
+spec fn outline(sections: [Section]) -> List<Item> {
   sections.flat_map(section => section.outline())
 }
 
@@ -89,7 +89,7 @@ spec fn Section.outline(self) -> List<Item> {
 }
 
 // Returns the headings and the entries, with a mark before the first entry after a lost heading.
-pub spec fn items_of(roles: [Role]) -> List<Item> {
+spec fn items_of(roles: [Role]) -> List<Item> {
   last = roles.last() else return []
   before = roles[..roles.size - 1]
   items_of(before) + added_by(last, ends_in_lost_heading(before))
@@ -118,16 +118,16 @@ pub spec fn bad_lines(roles: [Role]) -> List<BadLine> {
   roles.flat_map(role => if role is :bad(bad) | :lost_heading(bad) { [bad] } else { [] })
 }
 
-pub spec fn entries_in(roles: [Role]) -> List<Entry> {
+spec fn entries_in(roles: [Role]) -> List<Entry> {
   roles.flat_map(role => if role is :entry(entry) { [entry] } else { [] })
 }
 
-pub spec fn entries_among(items: [Item]) -> List<Entry> {
+spec fn entries_among(items: [Item]) -> List<Entry> {
   items.flat_map(item => if item is :entry(entry) { [entry] } else { [] })
 }
 
 // Says whether there's a section, and all but the first have a heading or an unknown directory.
-pub spec fn Listing.is_well_formed(self) -> Bool {
+spec fn Listing.is_well_formed(self) -> Bool {
   @sections.size > 0 and every at in 1..@sections.size { @sections[at].has_start() }
 }
 
@@ -137,14 +137,14 @@ spec fn Section.has_start(self) -> Bool {
 
 // Says whether the listing has just these lines' headings and entries, in their order, and a
 // section of unknown directory just where entries follow a lost heading.
-pub spec fn Listing.holds(self, roles: [Role]) -> Bool {
+spec fn Listing.holds(self, roles: [Role]) -> Bool {
   @is_well_formed()
     and (every section in @sections { not section.is_directory_unknown or section.has_start() })
     and outline(@sections) == items_of(roles)
 }
 
 // Says whether a line is reported before any heading, and then the same for the lines after each.
-pub spec fn reported_after(roles: [Role]) -> List<Bool> {
+spec fn reported_after(roles: [Role]) -> List<Bool> {
   claim result.size > 0
 
   last = roles.last() else return [false]
@@ -165,7 +165,7 @@ spec fn Section.mark(self) -> List<Bool> {
 
 // Says whether each reported line counts against the last heading before it, or else against the
 // first section whose directory is known, and whether no other such section is marked.
-pub spec fn Listing.counts_bad_lines(self, roles: [Role]) -> Bool {
+spec fn Listing.counts_bad_lines(self, roles: [Role]) -> Bool {
   opaque
   marks(@sections)
     == marks_due(roles, has_top: @sections.first() is some(top) and not top.has_start())

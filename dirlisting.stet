@@ -7,20 +7,14 @@ must only panic explicitly
 
 import time { Date }
 import ./changes
-import ./dates
+import ./dates { ListingDay }
 import ./entries
 import ./listings
 import ./styles { Options }
 import ./trees
 import ./windows
-import ./roots
 
-pub type SplitPath = roots.SplitPath
-
-pub type Layout = trees.Layout
-
-pub type ListingDay = dates.ListingDay
-
+// What the parsers take and return.
 pub type Listing = listings.Listing
 pub type Section = listings.Section
 pub type BadLine = listings.BadLine
@@ -34,16 +28,14 @@ pub type YearSource = entries.YearSource
 pub type Style = entries.Style
 pub type Problem = entries.Problem
 pub type DateOrder = windows.DateOrder
+
+// Trees, and what differs between two of them.
 pub type Tree = trees.Tree
 pub type Node = trees.Node
 pub type TreeError = trees.TreeError
 pub type Difference = trees.Difference
 pub type Verdict = trees.Verdict
 pub type Reason = changes.Reason
-
-// Only claims use these.
-pub type Role = listings.Role
-pub type Item = listings.Item
 
 // One day covers a server whose time zone is ahead of the caller's.
 pub const default_slack_days = 1

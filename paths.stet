@@ -122,7 +122,7 @@ spec fn names_root(name: Str, top: [[u8]]) -> Bool {
 
 // Says whether the tree has just these entries, apart from the root's and "..", each at what's left
 // of its path after the root's steps, which are `top`.
-pub spec fn Tree.holds_paths(self, entries: [Entry], has_bad_lines: Bool, top: [[u8]]) -> Bool {
+spec fn Tree.holds_paths(self, entries: [Entry], has_bad_lines: Bool, top: [[u8]]) -> Bool {
   @lists_directories(is_complete: not has_bad_lines)
     and (every entry in entries {
       entry.name == ".."

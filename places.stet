@@ -23,12 +23,12 @@ spec fn are_linked(nodes: [Node]) -> Bool {
 }
 
 // A node's route is the names that lead down to it from the root.
-pub spec fn Node.route(self) -> List<List<u8>> { @place.names }
+spec fn Node.route(self) -> List<List<u8>> { @place.names }
 
 // How a listing's headings are spelled, and the heading of its top directory.
-pub spec data Layout { style: Style, anchor: List<u8>, top: List<List<u8>> }
+spec data Layout { style: Style, anchor: List<u8>, top: List<List<u8>> }
 
-pub spec fn Layout.of(top: SplitPath, style: Style) -> Layout {
+spec fn Layout.of(top: SplitPath, style: Style) -> Layout {
   Layout { style, anchor: top.anchor.bytes, top: top.names.map(name => name.bytes) }
 }
 
@@ -45,7 +45,7 @@ spec fn Layout.directory(self, section: Section) -> List<List<u8>> {
 }
 
 // Says whether every section's directory is marked as listed, and has all of its entries.
-pub spec fn Tree.holds_all(self, sections: [Section], layout: Layout) -> Bool {
+spec fn Tree.holds_all(self, sections: [Section], layout: Layout) -> Bool {
   every section in sections { @holds(section, layout) }
 }
 
@@ -58,7 +58,7 @@ spec fn Tree.holds(self, section: Section, layout: Layout) -> Bool {
 
 // Says whether every section's directory is complete just if no line counts against it, and all
 // that's directly inside it has a line.
-pub spec fn Tree.marks_complete(self, sections: [Section], layout: Layout) -> Bool {
+spec fn Tree.marks_complete(self, sections: [Section], layout: Layout) -> Bool {
   every section in sections {
     any node in @nodes {
       node.route() == layout.directory(section)
@@ -101,7 +101,7 @@ spec fn Tree.has_entry(self, directory: [[u8]], entry: Entry) -> Bool {
 }
 
 // Says whether every entry is in a directory that listed it, and only those are marked as listed.
-pub spec fn Tree.holds_only(self, sections: [Section], layout: Layout) -> Bool {
+spec fn Tree.holds_only(self, sections: [Section], layout: Layout) -> Bool {
   every node in @nodes {
     (not node.is_listed or any section in sections { node.route() == layout.directory(section) })
       and (node.entry is none
@@ -114,7 +114,7 @@ spec fn Node.is_among(self, directory: [[u8]], entries: [Entry]) -> Bool {
 }
 
 // Says whether no route has a step that could lead out of the root, by its name or through a link.
-pub spec fn Tree.is_safe(self, style: Style, through_links: Bool) -> Bool {
+spec fn Tree.is_safe(self, style: Style, through_links: Bool) -> Bool {
   @nodes[root].entry is none and every node in @nodes {
     (every name in node.route() { is_plain(name, style) })
       and (node.can_hold(through_links) or (node.children.is_empty() and not node.is_listed))
@@ -174,7 +174,7 @@ spec fn Tree.extends(self, before: Tree) -> Bool {
     }
 }
 
-pub spec fn Tree.has_node(self, node: Node) -> Bool {
+spec fn Tree.has_node(self, node: Node) -> Bool {
   any own in @nodes { identical(own, node) }
 }
 

@@ -23,7 +23,7 @@ fn main() {
   old_tree.compare(read_tree("{new_file}", options), difference => {
     verdict: Text = match difference.verdict {
       :changed(reasons) => reasons.map(reason => reason.name).join(",")
-      else => "{difference.verdict}"
+      else => difference.verdict.name
     }
 
     Console.print("{verdict}\t{difference.path}")
