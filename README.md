@@ -1,8 +1,9 @@
 # dirlisting
-Parses the long file listings that FTP servers, `ls -l` and `dir` print into typed entries. It finds the columns, restores omitted years, keeps odd names whole, builds a tree from a recursive listing, and says what changed between two of them. It reads no files and no clock.
+This package reads the long file listings that FTP servers, `ls -l`, `dir`, rsync and tar print. It is for programs that have nothing better to go by, such as a file transfer client or an inventory script. It turns each line into a typed entry, builds a tree from a recursive listing, and says what changed between two trees. It reads no files and no clock.
 
-Add it to your program with `stet add DIR local/dirlisting`, where DIR is this folder.
+Add it to your program with `stet add DIR local/dirlisting`, where DIR is this folder. Each example below is a whole program, followed by what it prints.
 
+## Reading a listing
 ```stet
 import local/dirlisting
 import time { Date }
@@ -30,64 +31,14 @@ fn main() {
 2027-01-07 file old  photos/a -> b.jpg
 2019-03-05 link latest
 ```
-demo/main.stet is a larger example. Build it with `stet build demo/main.stet -o tmp/demo`, and try `ls -lR | tmp/demo`.
 
-## Calls
-| Call | What it does |
-|-|-|
-| `parse(text, listed_on)` | Returns a `Listing`, with a section for each directory. `entries()` gives all of their entries. It fails with a `BadLine`, which has the line's number, its text and the problem. |
-| `parse_lossy(text, listed_on)` | Carries on past bad lines, and returns `(listing, bad_lines)`. |
-| `parse_line(line, listed_on)` | Returns one `Entry`, or fails with a `Problem`. |
-| `Tree(listing)` | Builds a tree, or fails with a `TreeError`. It needs a heading for each subdirectory, or else `names_are_paths: true`, and may be given a `root_path`. It has `root_path`, `get("a/b")` and `walk(visit)`. A node has `entry`, `names()`, `is_listed`, which tells an empty directory from an unread one, and `is_complete`, which also says that the listing shows all that's inside. |
-| `old_tree.compare(new_tree, visit)` | Calls `visit` with each `Difference`. It also takes `shift_minutes`. |
+`parse` returns a `Listing`, which has a section for each directory, and whose `entries()` gives the entries of them all. It fails at the first line that it can't read, with a `BadLine` that has the line's number, its text and the problem. `parse_lossy` carries on instead, and returns the listing and its bad lines. `parse_line` reads one entry, or fails with a `Problem`.
 
-The three parsers also take `slack_days`, which says how far past the listing day a date with no year may fall (1 by default), `date_order: :day_first`, for Windows dates such as 31/01/2027, and `unquote: true`, for what GNU `ls` printed on a terminal.
+An `Entry` has a `name`, a `kind`, a `size`, a `link_target` and the time when it was `modified`. It also has whichever of `permissions`, `link_count`, `owner` and `group` were shown. The time is on the clock of the machine that made the listing, and says how precise it is and whether its year was restored. entries.stet describes every field.
 
-An `Entry` has a `name`, a `kind`, a `size` (`:exact` or `:rounded`), a `link_target` and `modified`, with `permissions`, `link_count`, `owner` and `group` where they were shown. A rounded size comes with a `size_range` of the bytes that it fits. `modified` has a `date`, perhaps a `time`, a `precision` (day, minute, second or subsecond) and a `year_source`. Times are on the clock of the machine that made the listing. entries.stet describes each field.
+`Tree(listing)` builds a tree, or fails with a `TreeError`. You can `walk` it, or `get` the node at a path such as `"a/b"`. A node has an `entry`, and the `names()` of what is inside it. Its `is_listed` tells an empty directory from an unread one, and its `is_complete` also says that the listing shows all that is inside.
 
-An entry's name is whatever the server sent, and may be `../x` or have a zero byte. If you'll save files under these names, take the paths from a `Tree`, which refuses such names. It doesn't know your own file system's rules, so on Windows also check for `\`, `:` and reserved names.
-
-### Listings from a terminal
-On a terminal, as under `ssh -t`, GNU `ls` prints names as the shell would need them, such as `'old photos'`, `"it's"` and `'x'$'\n''y'`, and pads the others with a space. Pass `unquote: true` to read those in Unix entries, link targets and headings. A line whose quoting is broken, or stands for a name that isn't UTF-8, is then refused with `:bad_quoting`, and the files under such a heading have an unknown directory. Leave the option off for any other listing, where a quote or a space is part of the name. Colors aren't taken off, so use `--color=never` if `ls` has them on.
-
-### When a heading can't be read
-A bad line may have been a heading if it's in no known style, comes after some entry or heading, and either follows a blank line or ends in a colon. `parse_lossy` puts the entries after it in a section that has no `path` and `is_directory_unknown`, and `Tree` refuses such a listing with `:unknown_directory`. To get a tree of the rest, drop those sections:
-
-```stet
-var listing = dirlisting.parse_lossy(text, listed_on).0
-listing.sections.retain(section => not section.is_directory_unknown)
-tree = dirlisting.Tree(listing)
-```
-
-### Listings from rsync and tar
-`rsync -r --list-only` and `tar -tv` print no headings, and give each file's whole path as its name. Pass `names_are_paths: true` to build a tree from one. The option changes nothing for a listing that has a heading. Leave it off for a plain `ls -l`, whose subdirectories would look empty.
-
-```stet
-import local/dirlisting { Tree }
-import time { Date }
-
-fn main() {
-  text = """
-    drwxr-xr-x ann/staff    0 2027-01-05 12:00 ./
-    drwxr-xr-x ann/staff    0 2027-01-05 12:00 ./docs/
-    -rw-r--r-- ann/staff 2048 2027-01-05 12:00 ./docs/plan b.txt
-    """
-
-  listing = dirlisting.parse(text, Date { year: 2027, month: 1, day: 8 })
-  Tree(listing, names_are_paths: true).walk((path, _) => Console.print(path))
-}
-```
-```
-docs
-docs/plan b.txt
-```
-A `./` in front and a `/` at the end are ignored, though an entry keeps its name as it was listed. The `root_path` is `.` unless you give one, and the root's own line is left out. The root is listed, and so is each directory that has a line, before or after its contents. One that only other paths mention has no entry and isn't listed. A path is refused if it's absolute, has a zero byte or a step that's empty, `.` or `..`, or lies under a file, or under a link without `through_links: true`. So is one that's given twice, as it can be after `tar -r` or `-u`.
-
-These are its limits:
-- A directory that the tool didn't enter looks empty, so its files look removed. So do files that were excluded, or left out of an archive's top directory.
-- These tools' escapes stay in a name, such as rsync's `\#012` and tar's `\\`, so that file looks renamed. GNU tar prints none with `--quoting-style=literal`.
-- A bad line may have named a file anywhere, so it leaves no directory complete. Among them are tar's lines for hard links, unless the archive was made with `--hard-dereference`, and for links with ` -> ` in their path or target.
-- tar pads its dates with spaces after one far-off date, and in a pax archive under `--full-time`. One line can't tell those from a name's own, so a line of tar's whose path would begin with a space is refused with `:padded_path`. List a padded archive with `--quoting-style=shell-escape`, and pass `unquote: true`. Do the same if a top name begins with a space. A line is tar's if it has no link count, and has a `/` between its mode and its size.
+An entry's name is whatever the server sent, and may be `../x`. **If you will save files under these names, take the paths from a tree,** which refuses such names. A tree doesn't know your own file system's rules, so on Windows also check for `\`, `:` and reserved names.
 
 ## Comparing two listings
 ```stet
@@ -139,30 +90,31 @@ delete gone.txt
 fetch new.txt
 update notes.txt [size, newer]
 ```
-A `Difference` has a `path`, a `verdict`, and an `old_entry` and a `new_entry` where there are any. Paths start at each tree's own root, and match byte for byte. Each directory comes just before its contents, and names within it are in byte order, so go backward to delete. The roots and unchanged paths are left out. To get a list, push each difference onto one. demo/compare.stet compares two files of listings.
 
-A path in one tree only is `:added` or `:removed` if the deepest node that the other tree has on the way to it is complete, or is neither a directory nor a link. Otherwise it's `:unconfirmed`. A directory, or a link with a section, is complete if it's listed and no bad line counts against it. Under headings, it also mustn't directly hold a directory that only a heading mentions, since its own lines then don't show everything. A bad line counts against the last heading read before it, or else against the first section whose directory is known, and sets that section's `has_bad_lines`. Where names are paths, it counts against every directory.
+A `Difference` has a `path` from the root, a `verdict`, and an `old_entry` and a `new_entry` where there are any. Paths match byte for byte. Each directory comes just before its contents, and the names within it are in byte order, so go backward to delete. Read [the limits](#limits) before you delete anything.
 
-A path in both trees is `:changed`, with each of these reasons that applies:
+A path that only one tree has is `:added` or `:removed` if the other listing shows that it isn't there. That is so when the other tree's deepest node on the way to it is complete, or is neither a directory nor a link. Otherwise the path is `:unconfirmed`.
 
-| Reason | When |
+A path that both trees have is `:changed` if any of these reasons applies, and is left out if none does.
+
+| Reason | When it applies |
 |-|-|
-| `:kind` | The kinds differ, and then it's the only reason. What only a heading or another path mentions is a directory or a link. |
+| `:kind` | The kinds differ. It is then the only reason. |
 | `:size` | No number of bytes fits both sizes of a plain file. 1.5K fits anything above 1.4K and below 1.6K. |
-| `:newer`, `:older` | A plain file's new time lies wholly after or before the old. A time stands for the whole day, minute or second that was printed, and one with a fraction for that nanosecond. |
-| `:target` | Both links show a target, and they differ. |
-| `:permissions` | Both entries show permissions, and they differ. |
+| `:newer`, `:older` | A plain file's new time lies wholly after or before its old one. A time stands for the whole day, minute or second that was printed. |
+| `:target` | Both links show a target, and the targets differ. |
+| `:permissions` | Both entries show permissions, and those differ. |
 
-Two times that both show an offset are compared as instants. Otherwise offsets are ignored, and `shift_minutes: 120` says that the new listing's clock is two hours ahead of the old one's. It may be negative, and is 0 by default.
+Two times that both show an offset are compared as instants. For any others, pass `shift_minutes: 120` to say that the new listing's clock is two hours ahead of the old one's.
 
-A comparison only knows what the listings show:
-- A listing that's cut short or hides dot files makes files look removed. So does an empty text, which reads as an empty directory. Check that the listing succeeded before you delete anything. A line that's misread without a report can also make a file look removed.
-- `ls -lR *` gives the directories in its top no lines, so it can't confirm what's missing from its top. If its only directory is unreadable and the message is lost, that directory still looks removed.
-- A change too fine for a listing to show is missed, such as an edit in the same minute that keeps the size.
-- Unless you give the root, a listing can get a deeper one. That happens to a damaged listing if no line of a top with no heading can be read, and to an undamaged `ls -lR *` of one directory and no files. If you can't give it, and both listings were made in the same way, check that their trees have the same `root_path`.
+demo/main.stet and demo/compare.stet are larger examples. To use one in your project, import `local/dirlisting` in it. The second reads the files that its arguments name, so it needs `may read args` in your package.stet.
 
-### Giving the root
-A listing can't always say which directory it's of, and two trees with different roots make untouched files look removed. So pass `root_path` whenever you know it: `"."` for `ls -lR *`, and `"proj"` to compare the archive from `tar -cf a.tar proj` with its folder.
+## Special cases
+**Some lines can't be read.** A directory with a bad line isn't complete, so what it lacks is unconfirmed. If a bad line may have been a heading, the entries after it go in a section that `is_directory_unknown`, and `Tree` refuses the listing. Drop those sections to get a tree of the rest, as `tree_of` does above.
+
+**The listing is from rsync or tar.** `rsync -r --list-only` and `tar -tv` print no headings, and give each file's whole path as its name. Pass `names_are_paths: true` to `Tree` for those. Leave it off for a plain `ls -l`, whose subdirectories would then look empty.
+
+**You know the root.** A listing can't always say which directory it is of, so pass `root_path` to `Tree` whenever you know it. Give `"."` for `ls -lR *`, and `"proj"` for the archive from `tar -cf a.tar proj`. Anything that isn't under the root is refused.
 
 ```stet
 import local/dirlisting { Tree }
@@ -199,10 +151,12 @@ fn main() {
 ```
 not archived: d/2
 ```
-The root is read as a heading's path is, so `./proj/` is the same as `proj`, and it becomes the tree's `root_path`. A section or a path that isn't under it is refused with `:outside_root`.
-- Under headings, a top section with no heading is the root's. A root with no section isn't listed.
-- Where names are paths, the root's steps are taken off the front of each, and entries keep their names. The root is listed. Its own line is left out, unless that shows a file or a link, which is refused.
-- An unsafe path is refused whatever the root is. So for `tar -cf a.tar /srv/proj`, which drops the first slash, give `srv/proj`.
+
+**The listing has a section under a link,** as `dir /s` prints for a junction. `Tree` refuses that unless you pass `through_links: true`. Don't create the links of such a tree and then write files through them.
+
+**The listing came from a terminal,** as under `ssh -t`. GNU `ls` then quotes names for the shell, as in `'old photos'`. Pass `unquote: true` to any of the three parsers to take the quotes off. Leave it off for other listings, where a quote is part of the name.
+
+**The dates need help.** The parsers take `date_order: :day_first` for Windows dates such as 31/01/2027. They also take `slack_days`, which is 1 by default, and says how far past the listing day a date with no year may fall.
 
 ## Styles
 Each line's style is found from the line itself. Month names and banners have to be in English.
@@ -218,65 +172,80 @@ Each line's style is found from the line itself. Month names and banners have to
 | IIS | `01-05-27  03:26PM       <DIR>          a` |
 | `dir` and `dir /s` | `01/05/2027  03:26 PM    <JUNCTION>     a [C:\b]` |
 
-These can be misread without a report: `ls --si`, `-b` and `-Q`, sizes grouped by plain spaces, dates in seconds since 1970, dates in other formats that stop early or run on, a link from `sftp` with an arrow in its name, one from tar whose target ends in an arrow, and a listing where most names end in a CR. NOTES.md has the details.
+## Limits
+### A good file can look removed
+These cases are silent, apart from those that are said to be reported. In the first group, the listing leaves the file out.
+- A listing may be cut short, or hide dot files, and an empty text reads as an empty directory. So check that the listing succeeded.
+- Where names are paths, a directory that the tool didn't enter looks empty. Files that were excluded look removed too, as do the other top files against `tar -c a/1`.
+- If BSD's `ls` prints its message before a locked directory's heading, the message is reported, but the directory looks empty.
+- If the only directory of `ls -lR *` is unreadable, and the message is lost, that directory looks removed.
+
+In the second group, the file goes in the wrong directory.
+- Unless you give the root, the wrong one can be chosen. It is too deep for `ls -lR *` of one directory and no files. If the top has no heading and none of its subdirectories' lines can be read, it can be too deep, or else be `.`, so that a heading `pub/a` gives `pub/a` and not `a`. If you can't give the root, check that two trees that were listed alike have the same `root_path`.
+- A damaged heading is reported, but leaves its files in the section before, if it is in a known style or has lost both its colon and its blank line. The same goes for one that comes before any entry or heading that was read, as after a greeting before `ls -lR a b`.
+- A heading with no `./` or `/` in front leaves its files in the section before if it reads as an entry or as one of `dir`'s banners. So does one that begins like a mode, such as `---------- old:`, though that is reported.
+- A greeting whose first line ends in a colon is taken for a heading, which also turns `names_are_paths` off. An entry with no readable mode is taken for one too, if it ends in a colon and comes first or after a blank line.
+- A name with a line feed in it is cut there. The rest is reported unless it reads as another kind of line, and if it reads as a heading, the files after it go in a made-up directory.
+
+In the third group, the file's name is misread.
+- Escapes stay in a name, such as rsync's `\#012`, tar's `\\`, and those of `ls -b` and `-Q`. In the C locale, as under cron, tar escapes every name that isn't ASCII. GNU tar prints no escapes with `--quoting-style=literal`.
+- The marks of `ls -F`, the codes of `ls --color`, and the extra columns of `dir /q` and `/x` join the name.
+- A date in another format may run on or stop early. In `Jan  5 12:00 2027` the year joins the name, even in a line of tar's, and so does the zone under `ls --time-style='+%F %T %Z'`. Under `+%F`, `10:30 standup.txt` loses its first word.
+- A date in seconds since 1970 is reported, unless the name begins with a date, which is then taken for the file's.
+- With no link count, owner or group, `2048 Mar  5  2019 2020-01-05 trip` is read as `trip`, of 2019 bytes, and a name that is only a date is reported.
+- A size that is grouped by plain spaces, such as `1 024`, is split, and part of it joins the name or the group.
+- A link from `sftp` that is named `from -> to` is read as `from`. A link from tar whose target ends in ` -> ` is split at that arrow.
+- If most names end in a CR, they lose it. Line endings of CR CR LF leave one on every name, and a listing with bare CRs for endings is one line.
+- GNU `ls` 9.1 misquotes a name that has a `'` and both begins and ends with an escaped byte, so its first escapes stay even with `unquote`.
+
+### Other limits
+- A change too fine for a listing to show is missed, such as an edit in the same minute that keeps the size.
+- No one shift fits a zone with summer time.
+- Only the `k` of `ls --si` can be told from `-h`, so its 1.5G is read as 7% too large.
+- `ls -lR *` can't confirm what is missing from its top.
+- Where names are paths, one bad line leaves every missing file unconfirmed. The first line of `rsync -v` is one. So are tar's lines for links with ` -> ` in their path or target, and for hard links, unless the archive was made with `--hard-dereference`.
+- tar pads its dates with spaces after one far-off date, and in a pax archive under `--full-time`. So a path of tar's that begins with a space is reported. List such an archive with `--quoting-style=shell-escape`, and pass `unquote: true`.
+- An archive gives no tree if it has absolute paths, if it was made of `proj/.`, or if it has a path twice, as it can after `tar -r` or `-u`.
 
 ## What's proved
-These hold for every input, on the calls that return.
+These hold for every input, on the calls that return. **Where a name starts is only tested,** so the proofs don't rule out a name that loses its first word to the date, or gains a space. Trees and comparisons are proved true to the entries as they were read, and not to the folder itself.
 
-A name is meant to be kept whole, but **where it starts is only tested**. So the proofs don't rule out a name that loses its first word to the date, or gains a space of padding. Trees and comparisons are proved true to the entries as they were read, and not to the folder itself.
+Of every entry:
+- Its name isn't empty. The name and any target are the end of the line byte for byte, or with `unquote` are just what a Unix line's quoting stands for.
+- Its size, date, time and offset are what the words just before the name say, and nothing finer than was printed is filled in. A rounded size's `size_range` has just the sizes that it fits.
+- An omitted year is the latest that gives a real date no later than the listing day plus the slack.
+- It is a link just if its mode or its tag says so, and only a link has a target.
 
-**An entry,** whether it comes from `parse_line`, `parse` or `parse_lossy`:
-- Its name isn't empty. The name and any link target are copied from the end of the line, byte for byte, unless they're unquoted.
-- With `unquote` on, a Unix entry's name and its target are each one word of the shell at the end of the line, and come out as just what that word stands for. Neither is empty or has a zero byte.
-- Its size, date, time and offset are what the words just before the name say. Only a device, or a Windows directory or link, has no size.
-- A size such as 1.5M is multiplied out in powers of 1024 (`k` is 1000). Its `size_range` has just the sizes less than one step of its last digit away.
-- Its `precision` and `year_source` say just which parts were printed, and nothing finer is filled in.
-- A `:restored` date is real, is no later than the listing day plus the slack, and has the latest year for which that's so. Restoring a year only fails if no year would do. A year of two digits is from 80 before the listing to 19 after it.
-- It's a link just if its mode or its tag says so. Only a link has a target, and a Unix link with an arrow always has one, unless `unquote` is on and the arrow is inside quotes.
+Of every listing:
+- No line is lost. Each is an entry, a heading or a bad line, or else looks like a blank, a total or one of `dir`'s banners. `parse_lossy` returns all of the bad lines, and `parse` fails with the first.
+- The entries are just those that `parse_line` gives for the lines, in order. If every line ending is CR LF, each is taken off whole.
+- An entry is under the last heading before it, unless a line that may have been a heading comes between them. Its directory is then unknown, and `Tree` refuses the listing.
+- A section whose directory is known `has_bad_lines` just if a bad line counts against it.
 
-**A listing,** from `parse` or `parse_lossy`:
-- No line is lost. Nothing is taken off a line but its ending, a final CR, or the text's byte order mark. If every ending is CR LF, each is taken off whole.
-- Every line that `parse_line` accepts gives that entry, once and in order. There are no other entries.
-- An entry is under the last heading before it, unless a line that may have been a heading comes between them. Then it's in a section of unknown directory, with just the entries up to the next heading or such line. There are no other such sections.
-- Every other line is a heading, is passed over, or is a bad line with its own number, text and problem. `parse_lossy` returns all of the bad lines. `parse` fails with the first, and succeeds if there's none.
-- A section whose directory is known has `has_bad_lines` just if a bad line counts against it.
-- Only lines that look like a blank, a total or one of `dir`'s banners are passed over. A heading's path is kept whole, or with `unquote` is what the word before its colon stands for.
+Of every tree:
+- It has the listing's entries and no others, apart from `.`, `..` and the root's own line. Each is in its section's directory, or at its own path below the root.
+- No step of a path is empty, is `.` or `..`, or has a slash or a zero byte, or a `\` or a `:` if the listing's paths are Windows paths. Nothing is under a file, or under a link without `through_links`. Links' targets and the `root_path` aren't checked, and may point anywhere.
+- A node is listed, and is complete, just when the rules in NOTES.md say so.
+- `walk` visits every node but the root exactly once, with its own path, unless the visitor fails. `get` finds the node at such a path, and never another.
 
-**A tree** that `Tree(listing)` has built:
-- Its listing has no section of unknown directory.
-- It has the listing's entries, unchanged, and no others. Only `.`, `..` and the root's own line are left out.
-- Each entry is under its own name, in its section's directory. Just the directories with a section are `is_listed`.
-- Where names are read as paths, each entry is at its path instead, less the root's steps, and the `root_path` is `.` unless one was given. Just the root and the directories with an entry are `is_listed`.
-- A node is `is_complete` just if it's listed, no bad line counts against it and, under headings, all that's directly inside it has an entry.
-- No step of a path is empty, is `.` or `..`, or has a slash or a zero byte, or a `\` or a `:` if the listing's paths are read as Windows paths. Nothing is under a file, or under a link without `through_links`. Links' targets and the `root_path` aren't checked, and may point anywhere.
-- `walk` gives each node's path, which is its names from the root joined by slashes. Unless the visitor fails, it visits every node but the root exactly once.
-- `get` finds the node at such a path if there is one, and never another. The root is at `""`, and `.` or `./a` finds nothing.
-
-**A comparison** of any two trees:
-- Each difference is for a path below the root that at least one tree has, with that path's entries, and the verdict and reasons that the rules above give. So nothing is called added or removed unless the other tree lacks it, and its deepest node on the way is complete or is neither a directory nor a link.
-- Unless the visitor fails, every path that's in one tree only, or for which a reason applies, is visited exactly once, and no other is.
-- Swapping the trees and negating the shift gives the same paths, and swaps added with removed, newer with older, and the two entries.
+Of every comparison:
+- Each difference has its path's entries, and the verdict and reasons that the rules above give. Each path that differs is visited exactly once, unless the visitor fails, and no other is.
+- Swapping the trees and negating the shift only swaps added with removed, newer with older, and the two entries.
 - With no shift, no reason applies between an entry and itself.
 
-No index or sum in the package can fail, whatever the input.
+No index or sum in the package can fail. `walk` and `compare` check two facts about their own bookkeeping at run time, and would panic if one were false.
 
-The claims begin in dirlisting.stet, trees.stet and differences.stet. printing.stet, accounts.stet, places.stet, verdicts.stet and fitting.stet define their terms.
+The claims are on the functions that you call. printing.stet, accounts.stet, places.stet, verdicts.stet and fitting.stet define most of their terms.
 
 ## What's only tested
-- That a good line is accepted, quoted or not, and which problem a bad one gets, so also whether it's in a known style. The proofs cover the lines that are accepted.
-- Which words are the date if a line has two readings. Also which of several arrows or brackets splits a link that isn't unquoted.
-- Whether a Unix entry that isn't a link is a file, a directory or another kind.
-- Permissions, link counts, owners and groups, and that a link count of `?` changes nothing else.
-- Whether a final CR is taken off when not every ending is CR LF.
-- That a heading isn't taken for an entry or a banner. NOTES.md lists the odd names for which it is. Also that a quoted heading is found with no blank line before it.
-- That totals and banners are recognized, and which lines count as a message or as a damaged Unix entry when headings are found.
-- Which lines are tar's, and that a path of tar's starts just where it should or its line is reported.
-- Choosing a tree's root from headings when none is given, how its `root_path` is spelled, and whether a listing's paths are Windows paths. The proofs place each entry relative to the root, whether that was chosen or given.
-- Where names are paths, that none is accepted under an absolute root, and that a given root's own line has to be a directory's.
-- That a good listing gives a tree, which error a bad one gets, and the order of `names`, `walk` and `compare`.
-- That a file which is really there is never called added or removed, when its listing has unreadable lines or lost headings, or is from `ls -lR *`. The proofs only go by which nodes are complete.
-- That one folder, listed whole by paths and by headings, gives two trees with no differences.
+Tests check each of these, and no proof does.
+- A good line is accepted, and a good listing gives a tree. A bad one gets the right problem or error, as a path under an absolute root does, or a root whose line shows a file or a link.
+- A line with two readings gets the right one. That covers which words are the date, which arrow or bracket splits a link, whether the line is tar's, and whether a final CR is the name's when endings are mixed.
+- Headings, totals, banners and messages are told from each other, and from entries.
+- Permissions, link counts, owners and groups are read rightly, and so is a Unix entry's kind when it isn't a link.
+- The right root is chosen when none is given, `root_path` is spelled rightly, and Windows paths are recognized.
+- `names`, `walk` and `compare` go in the right order.
+- A file that is really there isn't called added or removed when its listing has bad lines, or is from `ls -lR *`.
+- One folder, listed by paths and by headings, gives two trees with no differences.
 
-The tests use examples, generated listings and drawn folders, which they print in the styles of `ls`, FTP servers, `dir` and IIS, and with paths for names. test/real_ls.py compares what's read from GNU `ls` with the files themselves, both through a pipe and on a terminal. Comparisons are tested against a plain model, and test/compare.py runs them on GNU `ls` and `tar` in several forms and on a million entries. The samples of the other programs' styles were written by hand.
-
-`walk` and `compare` check two facts about their own bookkeeping at run time, and would panic if one were false.
+The tests in tests/ use examples and generated listings, and check comparisons against a plain model. The scripts in test/ try real GNU `ls` and `tar`, a million entries, and this page's examples. The samples of the other programs' styles were written by hand.

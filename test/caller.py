@@ -31,7 +31,7 @@ def readme_examples(project):
     readme = (PACKAGE / "README.md").read_text()
     blocks = re.findall(r"^```(\w*)\n(.*?)^```$", readme, re.M | re.S)
     examples = [(code, printed) for (language, code), (_, printed) in zip(blocks, blocks[1:])
-                if language == "stet" and "fn main" in code]
+                if language == "stet"]
     if not examples:
         sys.exit("README.md has no examples")
     for number, (code, printed) in enumerate(examples, 1):

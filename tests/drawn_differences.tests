@@ -222,7 +222,7 @@ test "whatever ls -lR * can't read, what's there isn't called added or removed" 
   // With no message and no heading, nothing would show that the top has any directories.
   if not has_messages { lines.push("\nother:") }
 
-  // A lost heading that comes before any entry is a limit that NOTES.md accepts.
+  // A lost heading that comes before any entry is a limit that README.md lists.
   if files.any(file => file.fate == :lost_heading) or each(true, false) {
     lines.insert(0, file_line("loose"))
   }

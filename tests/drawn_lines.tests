@@ -116,7 +116,7 @@ test "an entry with only a size before its date reads back" (name: Name, style: 
   (printed, _) = print_date(style, today, try TimeOfDay.of(12, 0, 0))
   text = each("", "Jan 5 2020 ", "2020-01-05 ") + spell(name)
 
-  // "2048 Jan 8 2027" could be a link count, an owner, a group and a size. See NOTES.md.
+  // "2048 Jan 8 2027" could be a link count, an owner, a group and a size. See README.md.
   size = if style == :old { each("2,048", "2.0K") } else { each("2048", "2,048", "2.0K") }
   found = entry("-rw-r--r-- {size} {printed} {text}")
   expect found.name == text and found.modified.date == today and found.size?.bytes() == 2048

@@ -67,3 +67,8 @@ test "only a count that follows the mode keeps a line from being tar's, however 
   expect entry("-rw-r--r--99999999999999999999 {rest}").name == " a"
   expect entry("crw-r--r-- 8, 1 {rest}") fails :padded_path
 }
+
+test "tar's escapes stay in a name, and so does a year that follows the minutes" {
+  expect entry(tar_file(`\303\251`)).name == `\303\251`
+  expect entry("-rw-r--r-- ann/staff 5 Jan  5 12:00 2027 a").name == "2027 a"
+}
