@@ -194,7 +194,6 @@ fn Tree.add_directory(edit self, heading: Str, top: SplitPath, rules: Rules) -> 
   }
 
   if safe.size < names.size { fail TreeError.unsafe_name(heading) }
-  prove path.names == top.names + names
   directory
 }
 

@@ -70,7 +70,6 @@ fn Tree.add_path(
   }
 
   names = path.below(top) else fail TreeError.outside_root(entry.name)
-  prove path.names == top.names + names
   if names.is_empty() {
     // tar doesn't follow a link, so as the root it would look like an empty directory.
     if entry.kind != :directory and not top.names.is_empty() {

@@ -215,3 +215,11 @@ proof fn named_once(tree: Tree, parent: Nearest, route: [[u8]], pairs: [Pair], f
     counted_once(ids, id)
   }
 }
+
+proof fn counted_once(ids: [Int], id: Int) {
+  require every j in 0..ids.size {
+    every i in 0..j { ids[i] != id or ids[j] != id }
+  }
+
+  claim ids.count_of(id) == if ids.has(id) { 1 } else { 0 }
+}

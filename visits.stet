@@ -73,11 +73,3 @@ proof fn all_are_met(nodes: [Node], done: [Int], id: Int) {
 
   if nodes[id].place.parent != root { all_are_met(nodes, done, nodes[id].place.parent) }
 }
-
-proof fn counted_once(ids: [Int], id: Int) {
-  require every j in 0..ids.size {
-    every i in 0..j { ids[i] != id or ids[j] != id }
-  }
-
-  claim ids.count_of(id) == if ids.has(id) { 1 } else { 0 }
-}

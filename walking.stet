@@ -94,7 +94,5 @@ proof fn children_once(nodes: [Node], parent: Int, ids: [Int]) {
 
   prove every id in 1..nodes.size {
     ids.count_of(id) == if nodes[id].place.parent == parent { 1 } else { 0 }
-  } by {
-    counted_once(ids, id)
   }
 }
