@@ -108,5 +108,9 @@ pub fn parse_line(
 }
 
 fn options_of(listed_on: Date, slack_days: Size, date_order: DateOrder, unquote: Bool) -> Options {
+  // The parsers' claims call this too, so they wouldn't catch a slip in it.
+  claim result.listed.date == listed_on and result.listed.slack_days == slack_days
+  claim result.date_order == date_order and result.unquote == unquote
+
   Options { listed: ListingDay { date: listed_on, slack_days }, date_order, unquote }
 }
